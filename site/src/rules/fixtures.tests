@@ -1,0 +1,14 @@
+import ./field { Field, Hazard }
+import ./geometry { Point, Rectangle, point }
+import ./rig { Rig }
+
+// It faces along x. The car's nose is at x = 3.6, and the caravan's tail at x = -7.7.
+pub const straight_rig = Rig { axle: Point.zero(), heading: 0.0 }
+
+// The pitch is straight behind that rig, which is parked on it after 29 meters.
+pub fn field_with(take hazards: List<Hazard>) -> Field {
+  pitch = Rectangle { center: point(-35.0, 0.0), forward: point(1.0, 0.0), length: 7.4, width: 4.0 }
+  Field { hazards, pitch }
+}
+
+pub fn tap_at(x: F64, y: F64) -> Hazard { Hazard { thing: :tap, at: point(x, y) } }
