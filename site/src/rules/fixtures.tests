@@ -1,6 +1,7 @@
 import ./field { Field, Hazard }
 import ./geometry { Point, Rectangle, point }
 import ./rig { Rig }
+import ./site { Site }
 
 // It faces along x. The car's nose is at x = 3.6, and the caravan's tail at x = -7.7.
 pub const straight_rig = Rig { axle: Point.zero(), heading: 0.0 }
@@ -12,3 +13,8 @@ pub fn field_with(take hazards: List<Hazard>) -> Field {
 }
 
 pub fn tap_at(x: F64, y: F64) -> Hazard { Hazard { thing: :tap, at: point(x, y) } }
+
+pub fn site_with(take hazards: List<Hazard>) -> Site {
+  Site.checked(field_with(hazards), straight_rig, List.filled(967, 0))
+    else panic("the way is blocked")
+}

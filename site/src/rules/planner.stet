@@ -90,7 +90,9 @@ fn centered_route(heading: F64, bends: [Bend]) -> Route? {
 data Lane { footprints: List<(Rectangle, Rectangle)>, room: F64 }
 
 fn Lane.new(route: Route, room: F64) -> Lane {
-  var footprints = List<(Rectangle, Rectangle)>()
+  // There's always room to pull forward from the start.
+  run_up = Rectangle { ..route.rigs[0].car(), length: 20.0 }
+  var footprints: List<(Rectangle, Rectangle)> = [(run_up, route.rigs[0].caravan())]
   for index in 0..route.rigs.size by 20 {
     footprints.push((route.rigs[index].car(), route.rigs[index].caravan()))
   }

@@ -1,4 +1,4 @@
-import ./fixtures { field_with, straight_rig, tap_at }
+import ./fixtures { field_with, site_with, straight_rig, tap_at }
 import ./geometry { point }
 
 // The pitch is 29 meters back, which takes 967 steps.
@@ -15,7 +15,7 @@ test "a site needs a reverse that ends on the pitch, and touches nothing" {
 }
 
 test "a site's route runs from the start to the pitch" {
-  site = Site.checked(field_with([]), straight_rig, List.filled(967, 0)) else panic("it's perfect")
+  site = site_with([])
   expect site.route().first() == straight_rig
   expect (site.route()[967].axle - point(-29.01, 0.0)).length() < 1e-6
 }

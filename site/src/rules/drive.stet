@@ -1,0 +1,56 @@
+// One attempt to park. Other modules can only change a Drive by `advance`, so its rules hold
+// whatever they do.
+import ./curve { Curve, foresight, outcome_of_holding }
+import ./field { Obstacle, Outcome, has_room_for }
+import ./rig { Gear, Rig, Wheel }
+import ./site { Site }
+
+// `latest` is what came of the last step that was tried, and `gear` is the way the rig last moved.
+pub type Drive {
+  pub readonly site: Site,
+  pub readonly rig: Rig,
+  pub readonly wheel: Wheel = 0,
+  pub readonly curve: Curve,
+  pub readonly latest: Outcome = :rolling,
+  pub readonly gear: Gear = :reverse,
+  pub readonly pulls: Size = 0,
+  pub readonly bumps: List<Obstacle> = [],
+}
+  // The rig is never in a hazard or the hedge, or folded past its limit.
+  claim has_room_for(@site.field, @rig) and not @rig.is_jackknifed()
+  // The curve is never out of date.
+  claim @curve.outcome == outcome_of_holding(@site.field, @rig, @wheel, foresight)
+
+pub fn Drive.new(take site: Site) -> Drive {
+  Drive { rig: site.start, curve: Curve(site.field, site.start, 0), site }
+}
+
+pub fn Drive.is_parked(self) -> Bool { @latest == :parked }
+
+// What the crowd is wincing at, if anything.
+pub fn Drive.wince(self) -> Obstacle? {
+  if @curve.outcome is :bump(obstacle) and not @is_parked() { obstacle } else { none }
+}
+
+// Turns the wheel, and then tries a step if there's a gear. A rig that's parked stays parked.
+pub fn Drive.advance(edit self, wheel: Wheel, gear: Gear?) {
+  // A pull is counted whenever the rig moves forward, unless that's how it last moved.
+  claim @gear == if @latest == :rolling { gear else old @gear } else { old @gear }
+  claim @pulls == old @pulls + (if old @gear == :reverse and @gear == :forward { 1 } else { 0 })
+  claim if old @is_parked() { identical(self, old self) }
+
+  if @is_parked() or (gear is none and wheel == @wheel) { return }
+  if gear is some(engaged) {
+    step = @site.field.step(@rig, wheel, engaged)
+    if step.outcome is :bump(obstacle) and step.outcome != @latest { @bumps.push(obstacle) }
+    if step.outcome == :rolling {
+      if engaged == :forward and @gear == :reverse { @pulls += 1 }
+      @gear = engaged
+    }
+
+    (@rig, @latest) = (step.rig, step.outcome)
+  }
+
+  @wheel = wheel
+  @curve = Curve(@site.field, @rig, wheel)
+}

@@ -1,0 +1,39 @@
+import ./fixtures { site_with }
+import ./planner
+
+fn hold(edit drive: Drive, wheel: Wheel, gear: Gear, steps: Int) {
+  for _ in 0..steps { drive.advance(wheel, gear) }
+}
+
+test "reversing blindly brings a wince, and 15 meters later a single bump" {
+  var drive = Drive(planner.plan(0))
+  hold(edit drive, 0, :forward, 200)
+  expect drive.wince() is none
+  while drive.wince() is none { drive.advance(0, :reverse) }
+  feared = drive.wince() else panic("they're wincing")
+
+  hold(edit drive, 0, :reverse, 499)
+  expect drive.bumps.is_empty()
+  hold(edit drive, 0, :reverse, 20)
+  expect drive.bumps == [feared] and drive.wince() == feared
+}
+
+test "a pull forward counts once, however long it is" {
+  var drive = Drive(planner.plan(0))
+  hold(edit drive, 0, :forward, 30)
+  drive.advance(90, none)
+  hold(edit drive, 90, :forward, 30)
+  expect drive.pulls == 1
+
+  hold(edit drive, 0, :reverse, 1)
+  hold(edit drive, 0, :forward, 1)
+  expect drive.pulls == 2
+}
+
+test "full lock jackknifes the rig, and pulling forward frees it" {
+  var drive = Drive(site_with([]))
+  hold(edit drive, 540, :reverse, 300)
+  expect drive.latest == :jackknife and drive.wince() is none
+  hold(edit drive, 0, :forward, 300)
+  expect drive.latest == :rolling and drive.rig.fold.abs() < 0.2
+}

@@ -1,0 +1,48 @@
+// The game's promises, put as a player would check them. Each claim is proved for every site and
+// every state of play. The page never calls these functions.
+import ./curve { foresight, outcome_of_holding }
+import ./drive { Drive }
+import ./field { Obstacle }
+import ./onlookers
+import ./site { Site, is_perfect }
+
+// The crowd never lies. Keep reversing with the wheel held still, and you hit just what they were
+// wincing at, or nothing if they weren't.
+pub fn hit_by_carrying_on(drive: Drive) -> Obstacle? {
+  claim result == drive.wince()
+
+  if drive.is_parked() { return none }
+  var trial = copy drive
+  for taken in 0..foresight {
+    invariant identical(trial.site, drive.site) and not trial.is_parked()
+    invariant drive.curve.outcome
+      == outcome_of_holding(drive.site.field, trial.rig, drive.wheel, foresight - taken)
+
+    trial.advance(drive.wheel, :reverse)
+    if trial.latest is :bump(obstacle) { return obstacle }
+    if trial.latest != :rolling { return none }
+  }
+
+  none
+}
+
+// Every pitch can be reached in one perfect reverse.
+pub fn driven_perfectly(site: Site) -> Drive {
+  claim result.is_parked() and result.pulls == 0 and result.bumps.is_empty()
+
+  var drive = Drive(site)
+  for taken, wheel in site.perfect_reverse {
+    invariant identical(drive.site, site) and drive.pulls == 0 and drive.bumps.is_empty()
+    invariant drive.is_parked() or is_perfect(site.field, drive.rig, site.perfect_reverse[taken..])
+
+    drive.advance(wheel, :reverse)
+  }
+
+  drive
+}
+
+pub proof fn every_pull_brings_more_onlookers(fewer: Size, more: Size) {
+  require fewer < more
+
+  claim 30_000 <= onlookers.count(fewer) < onlookers.count(more)
+}
