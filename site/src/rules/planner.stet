@@ -8,8 +8,8 @@ import ./rig { Rig, Wheel, step_length }
 import ./site { Site }
 import ./steering
 
-const pitch_length = 7.4
-const pitch_width = 4.0
+pub const pitch_length = 7.4
+pub const pitch_width = 4.0
 const tent_count = 34
 
 // Sites get harder up to this number, and after it they're only different.

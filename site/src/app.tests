@@ -1,0 +1,25 @@
+import test_tabs { open_tab, wait }
+import ./rules/geometry { point }
+import ./visit { Visit, is_blue, is_green, is_white }
+
+with test_tabs
+
+test "without a GPU, the page says so" {
+  tab = open_tab("/")
+  wait(100ms)
+  expect tab.is_visible("This page needs WebGPU.")
+}
+
+test "the view opens on the whole field, and then follows the rig as it's steered" {
+  set_time_limit(2m)
+  var visit = Visit()
+  visit.pass(500ms)
+  expect is_green(visit.color_at(point(0.0, -45.5)))
+
+  visit.hold(:left, 600ms)
+  visit.hold(:reverse, 3s)
+  rig = visit.game.drive.rig
+  expect rig.fold > 0.5
+  expect is_white(visit.color_at(rig.caravan().place(-0.3, -0.45)))
+  expect is_blue(visit.color_at(rig.car().place(1.6, 0.0)))
+}

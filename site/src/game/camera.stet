@@ -1,0 +1,38 @@
+// The view from overhead, which glides toward whatever it's asked to show.
+import ../rules/field { bounds }
+import ../rules/geometry { Point, point }
+import ../rules/rig { Rig }
+import ./driver { tick_seconds }
+
+// A part of the field, all of which shows in a window of any shape.
+pub data Camera { center: Point, size: Point }
+
+pub fn Camera.whole_field() -> Camera {
+  Camera { center: bounds.center, size: point(bounds.length + 8.0, bounds.width + 8.0) }
+}
+
+// Shows the rig, and as far behind it as the crowd can foresee.
+pub fn Camera.following(rig: Rig) -> Camera {
+  Camera { center: rig.caravan().place(-4.5, 0.0), size: point(30.0, 32.0) }
+}
+
+pub fn Camera.glide_toward(edit self, goal: Camera) {
+  @center = @center.mix(goal.center, tick_seconds * 1.6)
+  @size = @size.mix(goal.size, tick_seconds * 1.6)
+}
+
+// `aspect` is the window's width over its height.
+pub fn Camera.visible_size(self, aspect: F64) -> Point {
+  point(aspect, 1.0) * max(@size.y, @size.x / aspect)
+}
+
+// Where a place shows, from (0, 0) at the window's top left to (1, 1).
+pub fn Camera.in_window(self, place: Point, aspect: F64) -> Point {
+  (place - @center) / @visible_size(aspect) + 0.5
+}
+
+test "a wide window shows more at the sides, and a tall one more above and below" {
+  camera = Camera { center: point(5.0, 5.0), size: point(20.0, 20.0) }
+  expect camera.in_window(point(15.0, 15.0), 2.0) == point(0.75, 1.0)
+  expect camera.in_window(point(15.0, 15.0), 0.5) == point(1.0, 0.75)
+}

@@ -1,0 +1,22 @@
+// The keyboard.
+import ../game/driver { Control }
+import ./play
+
+table control_for(key: Str) -> Control? {
+  "arrowleft" or "a"  => :left
+  "arrowright" or "d" => :right
+  "arrowdown" or "s"  => :reverse
+  "arrowup" or "w"    => :forward
+  else                => none
+}
+
+pub fn press(event: KeyEvent) {
+  if event.ctrl or event.meta or event.alt { return }
+  control = control_for(event.key.lower_ascii()) else return
+  event.prevent_default()
+  play.hold(control)
+}
+
+pub fn lift(event: KeyEvent) {
+  if control_for(event.key.lower_ascii()) is some(control) { play.release(control) }
+}

@@ -1,0 +1,54 @@
+// Helpers for tests of the page. A Visit plays a twin of the page's game beside it, so that a test
+// knows where in the picture each thing should be.
+import test_tabs { BrowserTab, TestColor, css, open_blank_tab, wait }
+import ./game/driver { Control }
+import ./game/game { Game }
+import ./rules/geometry { Point, point }
+
+const width = 800
+const height = 600
+
+pub data Visit { tab: BrowserTab, game: Game }
+
+pub fn Visit.new() -> Visit {
+  tab = open_blank_tab()
+  tab.add_gpu()
+  tab.resize(width, height)
+  tab.visit("/")
+  tab.set_frame_rate(10)
+  Visit { tab, game: Game(0) }
+}
+
+// Only the last frame is drawn, since a test's GPU is slow.
+pub fn Visit.pass(edit self, time: Duration) {
+  @tab.set_gpu_drawing(false)
+  wait(time - 100ms)
+  @tab.set_gpu_drawing(true)
+  wait(100ms)
+  for _ in 0..time.ms() * 60 / 1000 { @game.tick() }
+}
+
+table key_for(control: Control) -> Str {
+  :left    => "left"
+  :right   => "right"
+  :reverse => "down"
+  :forward => "up"
+}
+
+pub fn Visit.hold(edit self, control: Control, time: Duration) {
+  @tab.key_down(key_for(control))
+  @game.driver.hold(control)
+  @pass(time)
+  @tab.key_up(key_for(control))
+  @game.driver.release(control)
+}
+
+pub fn Visit.color_at(self, place: Point) -> TestColor {
+  size = point(F64(width), F64(height))
+  pixel = @game.camera.in_window(place, size.x / size.y) * size
+  @tab.color_at(css("canvas"), pixel.x, pixel.y)
+}
+
+pub fn is_white(color: TestColor) -> Bool { min(color.r, min(color.g, color.b)) > 195 }
+pub fn is_blue(color: TestColor) -> Bool { color.b > color.r + 70 and color.b > color.g + 15 }
+pub fn is_green(color: TestColor) -> Bool { color.g > color.r + 15 and color.g > color.b + 15 }
