@@ -1,6 +1,6 @@
 import test_tabs { open_tab, wait }
 import ./rules/geometry { point }
-import ./visit { Visit, is_blue, is_green, is_white }
+import ./visit { Visit, is_blue, is_grass, is_green, is_orange, is_straw, is_white }
 
 with test_tabs
 
@@ -22,4 +22,18 @@ test "the view opens on the whole field, and then follows the rig as it's steere
   expect rig.fold > 0.5
   expect is_white(visit.color_at(rig.caravan().place(-0.3, -0.45)))
   expect is_blue(visit.color_at(rig.car().place(1.6, 0.0)))
+}
+
+test "hats hide the ground, marshals stand on the pitch, and tents show above them" {
+  set_time_limit(2m)
+  var visit = Visit()
+  field = copy visit.game.drive.site.field
+  visit.pass(500ms)
+  expect visit.percent(field.pitch.center, 1.8, is_orange) > 50
+  expect visit.percent(field.hazards[1].at, 1.4, color => color.b > color.r + 10) > 85
+
+  visit.pass(4s)
+  beside = visit.game.drive.rig.caravan().place(0.0, 8.0)
+  expect visit.percent(beside, 4.0, is_straw) > 30
+  expect visit.percent(beside, 4.0, is_grass) < 8
 }

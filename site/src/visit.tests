@@ -3,7 +3,7 @@
 import test_tabs { BrowserTab, TestColor, css, open_blank_tab, wait }
 import ./game/driver { Control }
 import ./game/game { Game }
-import ./rules/geometry { Point, point }
+import ./rules/geometry { Point, direction, point }
 
 const width = 800
 const height = 600
@@ -47,6 +47,27 @@ pub fn Visit.color_at(self, place: Point) -> TestColor {
   size = point(F64(width), F64(height))
   pixel = @game.camera.in_window(place, size.x / size.y) * size
   @tab.color_at(css("canvas"), pixel.x, pixel.y)
+}
+
+// The percentage of a disc on the ground whose color passes a test, judged from 50 pixels.
+pub fn Visit.percent(self, center: Point, radius: F64, passes: fn(TestColor) -> Bool) -> Int {
+  var percent = 0
+  for index in 0..50 {
+    offset = direction(F64(index) * 2.4) * (radius * (F64(index) / 50.0).sqrt())
+    if passes(@color_at(center + offset)) { percent += 2 }
+  }
+
+  percent
+}
+
+pub fn is_straw(color: TestColor) -> Bool {
+  color.r >= color.g > color.b and color.r - color.g < 45 and color.g > 130
+}
+
+pub fn is_orange(color: TestColor) -> Bool { color.r > color.g + 50 and color.g > color.b + 50 }
+
+pub fn is_grass(color: TestColor) -> Bool {
+  color.g > 110 and color.g > color.r + 25 and color.g > color.b + 60
 }
 
 pub fn is_white(color: TestColor) -> Bool { min(color.r, min(color.g, color.b)) > 195 }

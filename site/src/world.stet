@@ -2,17 +2,23 @@
 import browser
 import graphics { Frame }
 import shading { black }
+import ./crowd/crowd { Crowd }
+import ./crowd/person { Spectacle }
 import ./game/game { Game }
+import ./picture/campers
 import ./picture/ground
 import ./picture/scene { Scene }
+import ./picture/tents
 import ./picture/vehicles
 
-pub fn draw(game: Game, canvas: HTMLCanvasElement) {
+pub fn draw(game: Game, crowd: Crowd, canvas: HTMLCanvasElement) {
   frame = Frame.new(canvas)
   scene = Scene(game, frame.width, frame.height)
   frame.render_to_screen(black, (edit pass) => {
     pass.camera = scene.view
     pass.fill(pixel => ground.color_at(pixel.position_2d(), scene))
+    campers.draw(edit pass, crowd.people, Spectacle(game), scene)
+    tents.draw(edit pass, game.drive.site.field, scene)
     vehicles.draw(edit pass, scene, game.drive.wheel)
   })
 }

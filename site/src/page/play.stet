@@ -1,6 +1,7 @@
 // The game that's being played, and the loop that moves it on and draws it.
 import browser
 import graphics
+import ../crowd/crowd { Crowd }
 import ../game/driver { Control, tick_seconds }
 import ../game/game { Game }
 import ../world
@@ -12,20 +13,23 @@ pub fn hold(control: Control) { @game.driver.hold(control) }
 pub fn release(control: Control) { @game.driver.release(control) }
 
 pub fn run(canvas: HTMLCanvasElement) {
+  var crowd = Crowd(@game)
   var last_frame = await Window.next_frame(), unspent = tick_seconds / 4.0
   loop {
     now = await Window.next_frame()
 
     // Ticks are all the same length. A hidden tab gets no frames, so the gap is limited.
-    unspent = min(unspent + (now - last_frame) / 1000.0, 6.25 * tick_seconds)
+    seconds = min((now - last_frame) / 1000.0, 0.1)
+    unspent += seconds
     last_frame = now
     while unspent >= tick_seconds {
       @game.tick()
       unspent -= tick_seconds
     }
 
+    crowd.watch(@game, F32(seconds))
     graphics.resize_to_display(canvas)
-    world.draw(@game, canvas)
+    world.draw(@game, crowd, canvas)
   }
 }
 

@@ -49,7 +49,7 @@ fn Route.end(self) -> Rig { @rigs[@rigs.size - 1] }
 
 // The bends go left and right in turn, and a straight at the end lines the caravan up.
 fn choose_bends(edit rng: Rng, difficulty: Size) -> List<Bend> {
-  var bends: List<Bend> = [Bend { fold: 0.0, meters: 3.0 }]
+  var bends: List<Bend> = [Bend { fold: 0.0, meters: 7.0 }]
   var side = if rng.chance(0.5) { 1.0 } else { -1.0 }
   for _ in 0..1 + (difficulty + 1) / 2 {
     sharpness = 0.24 + F64(difficulty) * 0.035 + rng.float() * 0.1

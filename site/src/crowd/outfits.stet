@@ -1,0 +1,49 @@
+// What people wear. Nothing here is pink or red, which are kept for embarrassment.
+import random { Rng }
+import shading { Rgb, Vec2, floor, srgb, vec2 }
+
+// `brim` is the hat's radius, in meters.
+pub data Outfit { hat: Rgb, band: Rgb, shirt: Rgb, skin: Rgb, brim: F32 }
+
+const straws =
+  [0xf2dc9b, 0xe6c679, 0xfaf0cf, 0xd8b569, 0xfffaf0, 0xeed9a8].map(hex => srgb(u32(hex)))
+
+const dyes = [0x3566b5, 0x3f9fd0, 0x1f9c92, 0xf4c430, 0x7fd0b0, 0x9fd4e6].map(hex => srgb(u32(hex)))
+const skins = [0xf3cfae, 0xe8bb90, 0xc99568, 0x96633f, 0x6b452c].map(hex => srgb(u32(hex)))
+const high_visibility = srgb(0xff8a00)
+
+pub fn Outfit.camper(edit rng: Rng, home: Vec2) -> Outfit {
+  own_hat = if rng.chance(0.06) { pick(edit rng, dyes) } else { pick(edit rng, straws) }
+  hat = club_hat(edit rng, home) else own_hat
+  brim = 0.27 + F32(rng.float()) * 0.08
+  Outfit {
+    hat,
+    band: pick(edit rng, dyes),
+    shirt: pick(edit rng, dyes),
+    skin: pick(edit rng, skins),
+    brim,
+  }
+}
+
+// The marshals show where the pitch is, by standing on it.
+pub fn Outfit.marshal(edit rng: Rng) -> Outfit {
+  Outfit {
+    hat: high_visibility,
+    band: dyes[3],
+    shirt: high_visibility,
+    skin: pick(edit rng, skins),
+    brim: 0.3,
+  }
+}
+
+// Clubs stand together in matching hats, which gives the crowd landmarks to steer by.
+fn club_hat(edit rng: Rng, home: Vec2) -> Rgb? {
+  place = home.rotate(vec2(0.04, 0.017))
+  square = place.map(floor)
+  club = (square.x * 31 + square.y * 7 + 500).to_int_clamped(0, 1000)
+  center = square + 0.25 + vec2(shading.random(club), shading.random(club + 1000)) * 0.5
+  radius = 0.04 + shading.random(club + 2000) * 0.09 + F32(rng.float().powi(3)) * 0.1
+  if (place - center).length() < radius { dyes[club % dyes.size] } else { none }
+}
+
+fn pick(edit rng: Rng, colors: [Rgb]) -> Rgb { colors[rng.below(colors.size)] }

@@ -1,0 +1,43 @@
+// One camper. Nobody needs to know about their neighbors, so the GPU moves them all at once.
+import random { Rng }
+import shading { Vec2, direction, sin }
+import ../game/game { Game }
+import ./berth { Berth }
+import ./outfits { Outfit }
+
+// What everyone can see. `focus` is the place that they look at.
+pub data Spectacle { time: F32, focus: Vec2, berth: Berth }
+
+pub fn Spectacle.new(game: Game) -> Spectacle {
+  rig = game.drive.rig
+  Spectacle { time: F32(game.time), focus: rig.caravan().center.to_f32(), berth: Berth(rig) }
+}
+
+// `home` is where they'd like to stand. `temper` is from 0 to 1, and sets how quick they are.
+// `hurry` is from 0 to 1 too, and at 1 they're carrying their chair.
+pub data Person { home: Vec2, at: Vec2, outfit: Outfit, temper: F32, hurry: F32 = 0.0 }
+
+pub fn Person.new(edit rng: Rng, home: Vec2, outfit: Outfit) -> Person {
+  Person { home, at: home, outfit, temper: F32(rng.float()) }
+}
+
+pub fn Person.step(edit self, spectacle: Spectacle, seconds: F32) {
+  @walk_toward(spectacle.berth.clear_of(@home), seconds)
+
+  // This comes last, so that it holds whatever else they were doing.
+  @at = spectacle.berth.clear_of(@at)
+}
+
+fn Person.walk_toward(edit self, goal: Vec2, seconds: F32) {
+  distance = (goal - @at).length()
+  speed = min(distance * (5 + @temper * 4), 5 + @temper * 3)
+  @at += (goal - @at).normalize_or_zero() * min(speed * seconds, distance)
+  @hurry = max(@hurry - seconds * 1.2, min(speed / 2, min(@hurry + seconds * 8, 1)))
+}
+
+// They watch the caravan, with a glance now and then at a neighbor.
+pub fn Person.facing(self, spectacle: Spectacle) -> Vec2 {
+  glance = sin(spectacle.time * (0.3 + @temper * 0.5) + @temper * 700).powi(9) * 0.9
+  toward = spectacle.focus - @at
+  direction(toward.y.atan2(toward.x) + glance)
+}
