@@ -37,3 +37,20 @@ test "hats hide the ground, marshals stand on the pitch, and tents show above th
   expect visit.percent(beside, 4.0, is_straw) > 30
   expect visit.percent(beside, 4.0, is_grass) < 8
 }
+
+test "a parting opens behind the caravan, and swings with the wheel" {
+  set_time_limit(2m)
+  var visit = Visit()
+  visit.pass(3s)
+  (behind, aside) = (
+    visit.game.drive.rig.caravan().place(-9.0, 0.0),
+    visit.game.drive.rig.caravan().place(-6.0, 2.6),
+  )
+  expect visit.percent(behind, 0.7, is_grass) > 90
+  expect visit.percent(aside, 0.5, is_grass) < 10
+
+  visit.hold(:left, 500ms)
+  visit.pass(2s)
+  expect visit.percent(behind, 0.7, is_grass) < 10
+  expect visit.percent(aside, 0.5, is_grass) > 90
+}

@@ -3,6 +3,7 @@ import gpu
 import random
 import ../game/game { Game }
 import ./gathering
+import ./parting
 import ./person { Person, Spectacle }
 
 pub type Crowd { pub readonly people: gpu.Buffer<Person> }
@@ -14,5 +15,6 @@ pub fn Crowd.new(game: Game) -> Crowd {
 
 pub fn Crowd.watch(edit self, game: Game, seconds: F32) {
   spectacle = Spectacle(game)
-  @people.each((_, edit person) => person.step(spectacle, seconds))
+  strips = gpu.Buffer.of(parting.along_curve(game.drive))
+  @people.each((_, edit person) => person.step(spectacle, strips.items(), seconds))
 }

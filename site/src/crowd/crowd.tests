@@ -1,4 +1,21 @@
 import ../rules/field { bounds }
+import ../rules/rig { Rig }
+
+// The crowd gets ten frames a second, which is the least that the page gives it.
+fn play(edit game: Game, edit crowd: Crowd, frames: Int) {
+  for _ in 0..frames {
+    for _ in 0..6 { game.tick() }
+    crowd.watch(game, 0.1)
+  }
+}
+
+fn count_near(crowd: Crowd, rig: Rig, meters: F64) -> Int {
+  (car, caravan) = (rig.car(), rig.caravan())
+  crowd.people.items().count(person => {
+    at = person.at.to_f64()
+    min(car.distance_to(at), caravan.distance_to(at)) <= meters
+  })
+}
 
 test "thirty thousand people stand inside the hedge, and off the tents" {
   game = Game(each(0, 5))
@@ -8,5 +25,36 @@ test "thirty thousand people stand inside the hedge, and off the tents" {
   for person in crowd.people.items() {
     expect bounds.distance_to(person.at.to_f64()) == 0.0
     expect tents.all(tent => (tent.at - person.at.to_f64()).length() > 1.5)
+  }
+}
+
+test "the parting opens along the whole curve, and closes again when the wheel swings it away" {
+  var game = Game(0), crowd = Crowd(game)
+  degrees = each(-200.0, -60.0, 40.0, 120.0)
+  game.driver.turn_to(degrees)
+  play(edit game, edit crowd, 15)
+  curve = copy game.drive.curve
+  for index in 0..curve.rigs.size - 50 by 10 {
+    expect count_near(crowd, curve.rigs[index], 0.0) == 0
+  }
+
+  game.driver.turn_to(-degrees)
+  play(edit game, edit crowd, 3)
+  expect crowd.people.items().count(person => person.hurry > 0.7) > 50
+  play(edit game, edit crowd, 15)
+  expect count_near(crowd, curve.rigs[curve.rigs.size - 50], 0.0) > 5
+}
+
+test "however wildly the rig is driven, everyone steps clear in time" {
+  var rng = random.new(each(0..4))
+  var game = Game(rng.below(6)), crowd = Crowd(game)
+  for turn in 0..8 {
+    game.driver.release_all()
+    game.driver.hold(if turn % 2 == 0 { :reverse } else { :forward })
+    game.driver.turn_to(F64(rng.between(-540, 540)))
+    for _ in 0..30 {
+      play(edit game, edit crowd, 1)
+      expect count_near(crowd, game.drive.rig, 0.4) == 0
+    }
   }
 }

@@ -4,6 +4,7 @@ import shading { Vec2, direction, sin }
 import ../game/game { Game }
 import ./berth { Berth }
 import ./outfits { Outfit }
+import ./parting { Strip }
 
 // What everyone can see. `focus` is the place that they look at.
 pub data Spectacle { time: F32, focus: Vec2, berth: Berth }
@@ -21,8 +22,10 @@ pub fn Person.new(edit rng: Rng, home: Vec2, outfit: Outfit) -> Person {
   Person { home, at: home, outfit, temper: F32(rng.float()) }
 }
 
-pub fn Person.step(edit self, spectacle: Spectacle, seconds: F32) {
-  @walk_toward(spectacle.berth.clear_of(@home), seconds)
+pub fn Person.step(edit self, spectacle: Spectacle, strips: [Strip], seconds: F32) {
+  is_near = (@home - spectacle.focus).length() < parting.reach
+  goal = if is_near { parting.make_way(@home, strips) } else { @home }
+  @walk_toward(spectacle.berth.clear_of(goal), seconds)
 
   // This comes last, so that it holds whatever else they were doing.
   @at = spectacle.berth.clear_of(@at)
