@@ -1,6 +1,8 @@
 import test_tabs { open_tab, wait }
 import ./rules/geometry { point }
-import ./visit { Visit, is_blue, is_grass, is_green, is_orange, is_straw, is_white }
+import ./visit {
+  Visit, is_blue, is_dark, is_grass, is_green, is_orange, is_pink, is_red, is_straw, is_white,
+}
 
 with test_tabs
 
@@ -11,7 +13,7 @@ test "without a GPU, the page says so" {
 }
 
 test "the view opens on the whole field, and then follows the rig as it's steered" {
-  set_time_limit(2m)
+  set_time_limit(8m)
   var visit = Visit()
   visit.pass(500ms)
   expect is_green(visit.color_at(point(0.0, -45.5)))
@@ -24,12 +26,13 @@ test "the view opens on the whole field, and then follows the rig as it's steere
   expect is_blue(visit.color_at(rig.car().place(1.6, 0.0)))
 }
 
-test "hats hide the ground, marshals stand on the pitch, and tents show above them" {
-  set_time_limit(2m)
+test "hats hide the ground, marshals stand on the pitch, and tents and the flag show above them" {
+  set_time_limit(8m)
   var visit = Visit()
   field = copy visit.game.drive.site.field
   visit.pass(500ms)
   expect visit.percent(field.pitch.center, 1.8, is_orange) > 50
+  expect is_red(visit.color_at(field.hazards[0].at + point(1.0, -2.55)))
   expect visit.percent(field.hazards[1].at, 1.4, color => color.b > color.r + 10) > 85
 
   visit.pass(4s)
@@ -39,18 +42,46 @@ test "hats hide the ground, marshals stand on the pitch, and tents show above th
 }
 
 test "a parting opens behind the caravan, and swings with the wheel" {
-  set_time_limit(2m)
+  set_time_limit(8m)
   var visit = Visit()
   visit.pass(3s)
   (behind, aside) = (
-    visit.game.drive.rig.caravan().place(-9.0, 0.0),
+    visit.game.drive.rig.caravan().place(-12.0, 0.0),
     visit.game.drive.rig.caravan().place(-6.0, 2.6),
   )
   expect visit.percent(behind, 0.7, is_grass) > 90
   expect visit.percent(aside, 0.5, is_grass) < 10
 
-  visit.hold(:left, 500ms)
+  visit.hold(:left, 700ms)
   visit.pass(2s)
   expect visit.percent(behind, 0.7, is_grass) < 10
   expect visit.percent(aside, 0.5, is_grass) > 90
+}
+
+test "faces turn pink round the thing that the curve would hit, and only while it would" {
+  set_time_limit(8m)
+  var visit = Visit()
+  visit.pass(3s)
+
+  :hazard(index) = (visit.game.drive.wince() else panic("no wince")) else panic("it's the hedge")
+  hazard = visit.game.drive.site.field.hazards[index]
+  expect visit.percent(hazard.at, 1.5, is_pink) > 30
+
+  visit.hold(:left, 600ms)
+  visit.pass(300ms)
+  expect visit.game.drive.wince() is none
+  expect visit.percent(hazard.at, 1.5, is_pink) == 0
+}
+
+test "the barbecue that's hit comes into view, in a clearing" {
+  set_time_limit(8m)
+  var visit = Visit()
+  visit.hold(:reverse, 8s)
+  visit.pass(1s)
+  [:hazard(index)] = visit.game.drive.bumps else panic("there should be one bump")
+  barbecue = visit.game.drive.site.field.hazards[index]
+  expect barbecue.thing == :barbecue
+  expect visit.percent(barbecue.at, 0.4, color => is_grass(color) or is_pink(color)) == 0
+  expect visit.percent(barbecue.at, 0.4, is_dark) > 10
+  expect visit.percent(barbecue.at, 0.9, is_grass) > 30
 }

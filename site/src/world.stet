@@ -6,7 +6,9 @@ import ./crowd/crowd { Crowd }
 import ./crowd/person { Spectacle }
 import ./game/game { Game }
 import ./picture/campers
+import ./picture/flag
 import ./picture/ground
+import ./picture/props
 import ./picture/scene { Scene }
 import ./picture/tents
 import ./picture/vehicles
@@ -17,8 +19,10 @@ pub fn draw(game: Game, crowd: Crowd, canvas: HTMLCanvasElement) {
   frame.render_to_screen(black, (edit pass) => {
     pass.camera = scene.view
     pass.fill(pixel => ground.color_at(pixel.position_2d(), scene))
+    props.draw(edit pass, game.drive, scene)
     campers.draw(edit pass, crowd.people, Spectacle(game), scene)
     tents.draw(edit pass, game.drive.site.field, scene)
     vehicles.draw(edit pass, scene, game.drive.wheel)
+    flag.draw(edit pass, scene)
   })
 }

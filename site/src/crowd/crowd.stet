@@ -15,6 +15,6 @@ pub fn Crowd.new(game: Game) -> Crowd {
 
 pub fn Crowd.watch(edit self, game: Game, seconds: F32) {
   spectacle = Spectacle(game)
-  strips = gpu.Buffer.of(parting.along_curve(game.drive))
+  strips = gpu.Buffer.of(parting.along_curve(game.drive) + parting.around_damage(game.drive))
   @people.each((_, edit person) => person.step(spectacle, strips.items(), seconds))
 }

@@ -58,3 +58,19 @@ test "however wildly the rig is driven, everyone steps clear in time" {
     }
   }
 }
+
+test "at any turn of the wheel, people are wincing exactly if the curve would hit something" {
+  var game = Game(each(0, 5)), crowd = Crowd(game), winces = 0
+  for degrees in -540..=540 by 30 {
+    game.driver.turn_to(F64(degrees))
+    play(edit game, edit crowd, 2)
+    if game.drive.curve.outcome is :bump(_) {
+      expect crowd.people.items().count(person => person.wince == 1) > 5
+      winces += 1
+    } else {
+      expect crowd.people.items().all(person => person.wince == 0)
+    }
+  }
+
+  expect 0 < winces < 37
+}

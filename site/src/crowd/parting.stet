@@ -28,6 +28,17 @@ pub fn along_curve(drive: Drive) -> List<Strip> {
   strips
 }
 
+// People stand back in a ring to inspect whatever has been knocked.
+pub fn around_damage(drive: Drive) -> List<Strip> {
+  var strips = List<Strip>()
+  for index, hazard in drive.site.field.hazards {
+    at = hazard.at.to_f32()
+    if drive.bumps.has(:hazard(index)) { strips.push(Strip { from: at, to: at, radius: 1.1 }) }
+  }
+
+  strips
+}
+
 fn strip_under(body: Rectangle) -> Strip {
   ahead = body.length / 2.0 - 0.7
   Strip {

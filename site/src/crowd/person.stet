@@ -1,28 +1,42 @@
 // One camper. Nobody needs to know about their neighbors, so the GPU moves them all at once.
 import random { Rng }
-import shading { Vec2, direction, sin }
+import shading { Vec2, clamp, direction, saturate, sin }
+import ../game/alarm { Alarm }
 import ../game/game { Game }
 import ./berth { Berth }
 import ./outfits { Outfit }
 import ./parting { Strip }
 
 // What everyone can see. `focus` is the place that they look at.
-pub data Spectacle { time: F32, focus: Vec2, berth: Berth }
+pub data Spectacle { time: F32, focus: Vec2, berth: Berth, alarm: Alarm? }
 
 pub fn Spectacle.new(game: Game) -> Spectacle {
   rig = game.drive.rig
-  Spectacle { time: F32(game.time), focus: rig.caravan().center.to_f32(), berth: Berth(rig) }
+  Spectacle {
+    time: F32(game.time),
+    focus: rig.caravan().center.to_f32(),
+    berth: Berth(rig),
+    alarm: game.alarm,
+  }
 }
 
 // `home` is where they'd like to stand. `temper` is from 0 to 1, and sets how quick they are.
-// `hurry` is from 0 to 1 too, and at 1 they're carrying their chair.
-pub data Person { home: Vec2, at: Vec2, outfit: Outfit, temper: F32, hurry: F32 = 0.0 }
+// The moods run from 0 to 1 too. Someone in a `hurry` is carrying their chair.
+pub data Person {
+  home: Vec2,
+  at: Vec2,
+  outfit: Outfit,
+  temper: F32,
+  hurry: F32 = 0.0,
+  wince: F32 = 0.0,
+}
 
 pub fn Person.new(edit rng: Rng, home: Vec2, outfit: Outfit) -> Person {
   Person { home, at: home, outfit, temper: F32(rng.float()) }
 }
 
 pub fn Person.step(edit self, spectacle: Spectacle, strips: [Strip], seconds: F32) {
+  @react(spectacle, seconds)
   is_near = (@home - spectacle.focus).length() < parting.reach
   goal = if is_near { parting.make_way(@home, strips) } else { @home }
   @walk_toward(spectacle.berth.clear_of(goal), seconds)
@@ -31,11 +45,20 @@ pub fn Person.step(edit self, spectacle: Spectacle, strips: [Strip], seconds: F3
   @at = spectacle.berth.clear_of(@at)
 }
 
+// A face takes a tenth of a second to screw up, and a fifth to relax.
+fn Person.react(edit self, spectacle: Spectacle, seconds: F32) {
+  strength: F32 = if spectacle.alarm is some(alarm) { alarm.strength_at(@at) } else { 0 }
+
+  // As a ring fades, it only sets off the most excitable.
+  dread = saturate((strength - (1 - @temper) * 0.6) * 4)
+  @wince = clamp(dread, @wince - seconds * 5, @wince + seconds * 10)
+}
+
 fn Person.walk_toward(edit self, goal: Vec2, seconds: F32) {
   distance = (goal - @at).length()
   speed = min(distance * (5 + @temper * 4), 5 + @temper * 3)
   @at += (goal - @at).normalize_or_zero() * min(speed * seconds, distance)
-  @hurry = max(@hurry - seconds * 1.2, min(speed / 2, min(@hurry + seconds * 8, 1)))
+  @hurry = clamp(saturate(speed / 2), @hurry - seconds * 1.2, @hurry + seconds * 8)
 }
 
 // They watch the caravan, with a glance now and then at a neighbor.

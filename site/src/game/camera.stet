@@ -1,11 +1,11 @@
 // The view from overhead, which glides toward whatever it's asked to show.
 import ../rules/field { bounds }
-import ../rules/geometry { Point, point }
+import ../rules/geometry { Point, direction, point }
 import ../rules/rig { Rig }
 import ./driver { tick_seconds }
 
-// A part of the field, all of which shows in a window of any shape.
-pub data Camera { center: Point, size: Point }
+// A part of the field, all of which shows in a window of any shape. `shake` is in meters.
+pub data Camera { center: Point, size: Point, shake: F64 = 0.0 }
 
 pub fn Camera.whole_field() -> Camera {
   Camera { center: bounds.center, size: point(bounds.length + 8.0, bounds.width + 8.0) }
@@ -19,6 +19,8 @@ pub fn Camera.following(rig: Rig) -> Camera {
 pub fn Camera.glide_toward(edit self, goal: Camera) {
   @center = @center.mix(goal.center, tick_seconds * 1.6)
   @size = @size.mix(goal.size, tick_seconds * 1.6)
+  @center += direction(@shake * 130.0) * @shake
+  @shake = max(@shake - tick_seconds, 0.0)
 }
 
 // `aspect` is the window's width over its height.

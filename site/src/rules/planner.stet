@@ -2,6 +2,7 @@
 // ends, and then scatters hazards wherever the rig didn't go.
 import math { pi }
 import random { Rng }
+import ./curve { Curve }
 import ./field { Field, Hazard, Thing, bounds }
 import ./geometry { Point, Rectangle, point }
 import ./rig { Rig, Wheel, step_length }
@@ -10,6 +11,10 @@ import ./steering
 
 pub const pitch_length = 7.4
 pub const pitch_width = 4.0
+
+// The flag is this far behind the middle of the pitch.
+pub const flag_setback = 4.3
+
 const tent_count = 34
 
 // Sites get harder up to this number, and after it they're only different.
@@ -28,9 +33,12 @@ fn propose(edit rng: Rng, difficulty: Size) -> Site? {
   heading = F64(rng.below(2)) * pi + spread(edit rng, 0.6)
   var route = try centered_route(heading, choose_bends(edit rng, difficulty))
   pitch = Rectangle { ..route.end().caravan(), length: pitch_length, width: pitch_width }
-  flagpole = Hazard { thing: :flagpole, at: pitch.place(-pitch_length / 2.0 - 0.6, 0.0) }
+  flagpole = Hazard { thing: :flagpole, at: pitch.place(-flag_setback, 0.0) }
   var field = Field { hazards: [flagpole], pitch }
   scatter_hazards(edit field, edit rng, route, difficulty)
+
+  // Every site opens with a wince, which shows a new player what to look for.
+  if Curve(field, route.rigs[0], 0).outcome is not :bump(_) { return none }
   route.wheels.truncate(try route.rigs.find_where(rig => field.is_parked(rig)))
   Site.checked(field, route.rigs[0], route.wheels)
 }
@@ -49,7 +57,7 @@ fn Route.end(self) -> Rig { @rigs[@rigs.size - 1] }
 
 // The bends go left and right in turn, and a straight at the end lines the caravan up.
 fn choose_bends(edit rng: Rng, difficulty: Size) -> List<Bend> {
-  var bends: List<Bend> = [Bend { fold: 0.0, meters: 7.0 }]
+  var bends: List<Bend> = [Bend { fold: 0.0, meters: 3.0 }]
   var side = if rng.chance(0.5) { 1.0 } else { -1.0 }
   for _ in 0..1 + (difficulty + 1) / 2 {
     sharpness = 0.24 + F64(difficulty) * 0.035 + rng.float() * 0.1
@@ -58,7 +66,7 @@ fn choose_bends(edit rng: Rng, difficulty: Size) -> List<Bend> {
     side = -side
   }
 
-  bends + [Bend { fold: 0.0, meters: 9.0 }]
+  bends + [Bend { fold: 0.0, meters: 12.0 }]
 }
 
 fn drive_bends(start: Rig, bends: [Bend]) -> Route {
@@ -108,7 +116,9 @@ fn scatter_hazards(edit field: Field, edit rng: Rng, route: Route, difficulty: S
   }
 
   lane = Lane(route, 1.9 - F64(difficulty) * 0.2)
-  for _ in 0..route.rigs.size * (3 + difficulty) / 130 {
+  straight_behind = route.rigs[0].caravan().place(-16.0, spread(edit rng, 1.2))
+  add_if_room(edit field, clutter_at(edit rng, straight_behind), lane)
+  for _ in 0..route.rigs.size * (6 + difficulty) / 100 {
     beside = route.rigs[rng.below(route.rigs.size)].caravan().place(0.0, spread(edit rng, 7.0))
     add_if_room(edit field, clutter_at(edit rng, beside), lane)
   }

@@ -1,5 +1,3 @@
-import ./curve { Curve }
-
 test "any number has a site, with tents, plenty to hit, and a fair way to go" (number: Size) {
   site = plan(number)
   expect site.field.hazards.count(hazard => hazard.thing == :tent) == 34
@@ -13,11 +11,9 @@ test "the perfect reverse never asks for more than 10 degrees of wheel in a step
   for index in 1..wheels.size { expect (wheels[index] - wheels[index - 1]).abs() <= 10 }
 }
 
-test "no site can be done without steering" {
+test "no site can be done without steering, and the crowd knows that from the start" {
   site = plan(each(0..40))
-  var curve = Curve(site.field, site.start, 0)
-  while curve.outcome == :rolling { curve = Curve(site.field, curve.end(), 0) }
-  expect curve.outcome is :bump(_)
+  expect Curve(site.field, site.start, 0).outcome is :bump(_)
 }
 
 test "a site is the same each time, and later ones are longer" {

@@ -1,0 +1,33 @@
+import shading { vec2 }
+import ../rules/fixtures { site_with, tap_at }
+import ../rules/steering
+
+test "the alarm is at the thing that would be hit, and starts afresh for another" {
+  var drive = Drive(site_with([tap_at(-13.0, 3.5), tap_at(-13.0, -3.5)]))
+  expect raised_by(drive, none) is none
+
+  drive.advance(-60, none)
+  first = raised_by(drive, raised_by(drive, none))
+  expect first is some(alarm) and alarm.at == vec2(-13, 3.5) and alarm.age > 0
+  drive.advance(60, none)
+  expect raised_by(drive, first) is some(next) and next.at == vec2(-13, -3.5) and next.age == 0
+}
+
+test "an alarm for the hedge is where the caravan would meet it" {
+  var drive = Drive(site_with([]))
+  while drive.rig.heading < 1.57 { drive.advance(400, :forward) }
+  for _ in 0..1050 { drive.advance(0, :forward) }
+  while drive.wince() is none {
+    drive.advance(steering.wheel_for_fold(drive.rig, 0.0), :reverse)
+  }
+
+  expect raised_by(drive, none) is some(alarm) and alarm.at.y.is_near(-44, 0.05)
+}
+
+test "the nearest wince at once, and rings then travel outward with calm between them" {
+  fresh = Alarm { at: Vec2.zero(), age: 0, urgency: 1 }
+  expect [0, 2, 4, 7, 10, 15].map(x => fresh.strength_at(vec2(F32(x), 0))) == [1, 1, 0, 0, 0, 0]
+
+  later = Alarm { ..fresh, age: 1 }
+  expect [0, 2, 4, 7, 10, 15].filter(x => later.strength_at(vec2(0, F32(x))) > 0.5) == [0, 2, 4, 10]
+}
