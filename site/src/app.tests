@@ -1,7 +1,8 @@
 import test_tabs { open_tab, wait }
 import ./rules/geometry { point }
 import ./visit {
-  Visit, is_blue, is_dark, is_grass, is_green, is_orange, is_pink, is_red, is_straw, is_white,
+  Visit, is_blue, is_dark, is_grass, is_green, is_orange, is_pink, is_red, is_straw, is_violet,
+  is_white,
 }
 
 with test_tabs
@@ -84,4 +85,20 @@ test "the barbecue that's hit comes into view, in a clearing" {
   expect visit.percent(barbecue.at, 0.4, color => is_grass(color) or is_pink(color)) == 0
   expect visit.percent(barbecue.at, 0.4, is_dark) > 10
   expect visit.percent(barbecue.at, 0.9, is_grass) > 30
+}
+
+test "pulling forward brings people in nightcaps" {
+  set_time_limit(8m)
+  var visit = Visit()
+  beside = visit.game.drive.rig.caravan().place(0.0, 7.0)
+  visit.pass(3s)
+  expect visit.percent(beside, 5.0, is_violet) == 0
+
+  for _ in 0..5 {
+    visit.hold(:forward, 200ms)
+    visit.hold(:reverse, 200ms)
+  }
+
+  visit.pass(7s)
+  expect visit.percent(beside, 5.0, is_violet) > 10
 }

@@ -2,6 +2,8 @@
 import gpu
 import random
 import ../game/game { Game }
+import ../rules/drive { Drive }
+import ../rules/onlookers
 import ./gathering
 import ./parting
 import ./person { Person, Spectacle }
@@ -15,6 +17,18 @@ pub fn Crowd.new(game: Game) -> Crowd {
 
 pub fn Crowd.watch(edit self, game: Game, seconds: F32) {
   spectacle = Spectacle(game)
+  @admit_latecomers(game.drive)
   strips = gpu.Buffer.of(parting.along_curve(game.drive) + parting.around_damage(game.drive))
   @people.each((_, edit person) => person.step(spectacle, strips.items(), seconds))
+}
+
+fn Crowd.admit_latecomers(edit self, drive: Drive) {
+  (present, due) = (@people.size, onlookers.count(drive.pulls))
+  if present >= due { return }
+  var rng = random.new(present)
+  caravan = drive.rig.caravan().center.to_f32()
+  arriving = gpu.Buffer.of(gathering.latecomers(edit rng, drive.site.field, caravan, due - present))
+  @people = gpu.Buffer.filled_by(due, index => {
+    if index < present { @people.items()[index] } else { arriving.items()[index - present] }
+  })
 }

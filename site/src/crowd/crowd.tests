@@ -74,3 +74,22 @@ test "at any turn of the wheel, people are wincing exactly if the curve would hi
 
   expect 0 < winces < 37
 }
+
+test "each pull forward brings 400 more people out of the tents" {
+  var game = Game(0), crowd = Crowd(game)
+  tents = game.drive.site.field.hazards
+    .filter(hazard => hazard.thing == :tent)
+    .map(tent => tent.at.to_f32())
+  for pull in 1..=2 {
+    game.driver.hold(:forward)
+    play(edit game, edit crowd, 2)
+    expect crowd.people.size == 30_000 + 400 * pull
+    expect crowd.people.items().count(person => tents.has(person.at)) > 350
+
+    game.driver.release(:forward)
+    game.driver.hold(:reverse)
+    play(edit game, edit crowd, 40)
+    game.driver.release(:reverse)
+    expect crowd.people.items().count(person => tents.has(person.at)) == 0
+  }
+}

@@ -1,6 +1,7 @@
 // Where people stand.
+import math { tau }
 import random { Rng }
-import shading { Vec2, smoothstep, vec2 }
+import shading { Vec2, direction, smoothstep, vec2 }
 import ../rules/field { Field, Thing, bounds }
 import ../rules/onlookers
 import ./outfits { Outfit }
@@ -10,6 +11,8 @@ import ./person { Person }
 const columns = 200
 const rows = onlookers.at_first / columns
 const standing_room = vec2(F32(bounds.length - 0.8), F32(bounds.width - 0.8))
+
+const viewing_distance: F32 = 24
 
 pub fn first_comers(edit rng: Rng, field: Field) -> List<Person> {
   tents = tents_of(field)
@@ -23,6 +26,22 @@ pub fn first_comers(edit rng: Rng, field: Field) -> List<Person> {
 
   // People are drawn in order, and hats that overlapped in rows would look like roof tiles.
   rng.shuffle(edit people)
+  people
+}
+
+// They wait in the nearest tents, and then run out one by one for a good view of `scene`.
+pub fn latecomers(edit rng: Rng, field: Field, scene: Vec2, count: Size) -> List<Person> {
+  tents = tents_of(field).sorted_by(tent => (tent - scene).length())
+  var people = List<Person>()
+  while people.size < count {
+    offset = direction(F32(rng.float()) * tau) * (F32(rng.float().sqrt()) * viewing_distance)
+    home = between_tents(scene + offset, tents)
+    if (home / standing_room).max_abs_component() > 0.5 { continue }
+    person = Person(edit rng, home, Outfit.sleeper(edit rng))
+    tent = tents[rng.below(min(tents.size, 6))]
+    people.push(Person { ..person, at: tent, seconds_indoors: F32(rng.float()) * 3.5 })
+  }
+
   people
 }
 

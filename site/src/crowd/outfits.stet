@@ -10,6 +10,7 @@ const straws =
 
 const dyes = [0x3566b5, 0x3f9fd0, 0x1f9c92, 0xf4c430, 0x7fd0b0, 0x9fd4e6].map(hex => srgb(u32(hex)))
 const skins = [0xf3cfae, 0xe8bb90, 0xc99568, 0x96633f, 0x6b452c].map(hex => srgb(u32(hex)))
+const nightcaps = [0x8a55e0, 0x6c3fc4, 0xa98af0].map(hex => srgb(u32(hex)))
 const high_visibility = srgb(0xff8a00)
 
 pub fn Outfit.camper(edit rng: Rng, home: Vec2) -> Outfit {
@@ -34,6 +35,12 @@ pub fn Outfit.marshal(edit rng: Rng) -> Outfit {
     skin: pick(edit rng, skins),
     brim: 0.3,
   }
+}
+
+// Anyone who's fetched out of a tent is still in their pyjamas.
+pub fn Outfit.sleeper(edit rng: Rng) -> Outfit {
+  hat = pick(edit rng, nightcaps)
+  Outfit { hat, band: straws[4], shirt: hat, skin: pick(edit rng, skins), brim: 0.25 }
 }
 
 // Clubs stand together in matching hats, which gives the crowd landmarks to steer by.

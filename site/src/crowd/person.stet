@@ -29,6 +29,7 @@ pub data Person {
   temper: F32,
   hurry: F32 = 0.0,
   wince: F32 = 0.0,
+  seconds_indoors: F32 = 0.0,
 }
 
 pub fn Person.new(edit rng: Rng, home: Vec2, outfit: Outfit) -> Person {
@@ -39,7 +40,8 @@ pub fn Person.step(edit self, spectacle: Spectacle, strips: [Strip], seconds: F3
   @react(spectacle, seconds)
   is_near = (@home - spectacle.focus).length() < parting.reach
   goal = if is_near { parting.make_way(@home, strips) } else { @home }
-  @walk_toward(spectacle.berth.clear_of(goal), seconds)
+  @seconds_indoors = max(@seconds_indoors - seconds, 0)
+  if @seconds_indoors == 0 { @walk_toward(spectacle.berth.clear_of(goal), seconds) }
 
   // This comes last, so that it holds whatever else they were doing.
   @at = spectacle.berth.clear_of(@at)

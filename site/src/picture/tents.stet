@@ -1,8 +1,7 @@
 // Tents are tall enough to show above the hats. Each is painted with x running toward its door.
 import gpu
 import graphics { RenderPass }
-import math { tau }
-import shading { Quad, Rgb, Rgba, Vec2, abs, direction, random, sign, srgb, vec2, white }
+import shading { Quad, Rgb, Rgba, Vec2, abs, sign, srgb, vec2, white }
 import ../rules/field { Field, Thing }
 import ./paint { Paint, Pose, disc, seen_facing, stripes, stroke }
 import ./scene { Scene }
@@ -16,7 +15,7 @@ pub fn draw(edit pass: RenderPass, field: Field, scene: Scene) {
   var tents = List<Tent>()
   for index, hazard in field.hazards {
     if hazard.thing != :tent { continue }
-    pose = Pose { center: hazard.at.to_f32(), forward: direction(random(index) * tau) }
+    pose = Pose { center: hazard.at.to_f32(), forward: hazard.at.to_f32().normalize_or_zero() * -1 }
     tents.push(Tent { pose, color: canvases[index % canvases.size] })
   }
 
