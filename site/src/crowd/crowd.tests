@@ -93,3 +93,12 @@ test "each pull forward brings 400 more people out of the tents" {
     expect crowd.people.items().count(person => tents.has(person.at)) == 0
   }
 }
+
+test "nobody is left running on the spot against the caravan" {
+  var game = Game(0), crowd = Crowd(game)
+  game.driver.hold(:forward)
+  play(edit game, edit crowd, 5)
+  game.driver.release_all()
+  play(edit game, edit crowd, 200)
+  expect crowd.people.items().count(person => person.hurry > 0.1) == 0
+}

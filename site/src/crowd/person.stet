@@ -44,7 +44,14 @@ pub fn Person.step(edit self, spectacle: Spectacle, strips: [Strip], seconds: F3
   if @seconds_indoors == 0 { @walk_toward(spectacle.berth.clear_of(goal), seconds) }
 
   // This comes last, so that it holds whatever else they were doing.
-  @at = spectacle.berth.clear_of(@at)
+  @step_clear(spectacle.berth)
+}
+
+// Someone who finds the rig in their way gives up, and settles for this side of it.
+fn Person.step_clear(edit self, berth: Berth) {
+  cleared = berth.clear_of(@at)
+  @home = @home.mix(cleared, saturate((cleared - @at).length() * 0.3))
+  @at = cleared
 }
 
 // A face takes a tenth of a second to screw up, and a fifth to relax.
