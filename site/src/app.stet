@@ -3,6 +3,8 @@ import browser
 import gpu
 import ./page/keys
 import ./page/play
+import ./page/signs { SiteSign }
+import ./page/toolbar { Toolbar }
 
 var screen: HTMLCanvasElement? = none
 var has_gpu: Bool? = none
@@ -27,12 +29,14 @@ task run_game {
 }
 
 view Page() {
-  <main on.keydown={keys.press(event)} on.keyup={keys.lift(event)}>
+  <main class="light" on.keydown={keys.press(event)} on.keyup={keys.lift(event)}>
     <canvas
       role="img"
       aria-label="A car and caravan, seen from overhead in a field that's packed with campers in sun hats."
       on.mount={@screen = element}
     ></canvas>
+    <SiteSign/>
+    <Toolbar/>
     if @has_gpu == false { <p class="no-gpu" role="alert">"This page needs WebGPU."</p> }
   </main>
 }

@@ -1,4 +1,4 @@
-import test_tabs { open_tab, wait }
+import test_tabs { css, open_tab, wait }
 import ./rules/geometry { point }
 import ./visit {
   Visit, is_blue, is_dark, is_grass, is_green, is_orange, is_pink, is_red, is_straw, is_violet,
@@ -85,6 +85,7 @@ test "the barbecue that's hit comes into view, in a clearing" {
   expect visit.percent(barbecue.at, 0.4, color => is_grass(color) or is_pink(color)) == 0
   expect visit.percent(barbecue.at, 0.4, is_dark) > 10
   expect visit.percent(barbecue.at, 0.9, is_grass) > 30
+  expect visit.tab.texts(css(".sign dd")) == ["30,000", "0", "1"]
 }
 
 test "pulling forward brings people in nightcaps" {
@@ -101,4 +102,20 @@ test "pulling forward brings people in nightcaps" {
 
   visit.pass(7s)
   expect visit.percent(beside, 5.0, is_violet) > 10
+  expect visit.tab.texts(css(".sign dd")) == ["32,000", "5", "0"]
+}
+
+test "the sign names the site, and the toolbar and its keys move on and open the help" {
+  tab = open_tab("/")
+  expect tab.texts(css(".sign h1, .sign h2")) == ["Left Hand Down a Bit", "1. Buttercup Meadow"]
+  expect tab.texts(css(".sign dt")) == ["Watching", "Pulls forward", "Bumps"]
+  tab.click("Skip to the next site")
+  tab.press("n")
+  tab.click("Start again")
+  expect tab.texts(css(".sign h2")) == ["3. Drizzlecombe Farm"]
+
+  tab.press("?")
+  expect tab.has_text(css("dialog"), "inside the bunting")
+  tab.click("Right you are")
+  expect tab.count(css("dialog")) == 0
 }

@@ -5,18 +5,23 @@ import ./alarm { Alarm }
 import ./camera { Camera }
 import ./campsites { Campsite, campsite_for }
 import ./driver { Driver, tick_seconds }
+import ./warden { Warden }
 
 // A visit opens on the whole crowd for this many seconds.
 const opening_seconds = 1.2
 
-// `time` is the seconds since the visit began.
+// `time` is the seconds since the visit began. There's a `warden` while he has the wheel.
 pub type Game {
   pub readonly number: Size,
   pub readonly drive: Drive,
   pub readonly alarm: Alarm?,
   pub readonly camera: Camera = Camera.whole_field(),
   pub readonly time: F64 = 0.0,
+  pub readonly seconds_parked: F64 = 0.0,
+  pub readonly warden: Warden? = none,
+  pub readonly was_helped: Bool = false,
   pub driver: Driver = Driver(),
+  pub is_looking_around: Bool = false,
 }
   // The alarm is what the faces show, and there's one exactly when the curve would hit something.
   claim (@alarm is none) == (@drive.wince() is none)
@@ -28,17 +33,31 @@ pub fn Game.new(number: Size) -> Game {
 
 pub fn Game.campsite(self) -> Campsite { campsite_for(@number) }
 
+// The warden only knows the way from the start, so call this before the rig has moved.
+pub fn Game.hand_to_warden(edit self) { (@warden, @was_helped) = (Warden(), true) }
+
+pub fn Game.dismiss_warden(edit self) {
+  if @warden.take() is not none { @driver.turn_to(F64(@drive.wheel)) }
+}
+
 pub fn Game.tick(edit self) {
   @time += tick_seconds
-  gear = @driver.tick()
+  if @drive.is_parked() { @seconds_parked += tick_seconds }
+
   before = @drive.latest
-  @drive.advance(@driver.wheel(), gear)
+  if edit @warden is some(warden) {
+    warden.tick(edit @drive)
+  } else {
+    gear = @driver.tick()
+    @drive.advance(@driver.wheel(), gear)
+  }
+
   if @drive.latest != before and @drive.latest is :bump(_) | :jackknife { @camera.shake = 0.3 }
   @alarm = alarm.raised_by(@drive, @alarm)
   @camera.glide_toward(@best_view())
 }
 
 fn Game.best_view(self) -> Camera {
-  if @time < opening_seconds { return Camera.whole_field() }
+  if @time < opening_seconds or @is_looking_around { return Camera.whole_field() }
   Camera.following(@drive.rig)
 }

@@ -1,6 +1,7 @@
 // The keyboard.
 import ../game/driver { Control }
 import ./play
+import ./toolbar
 
 table control_for(key: Str) -> Control? {
   "arrowleft" or "a"  => :left
@@ -11,6 +12,7 @@ table control_for(key: Str) -> Control? {
 }
 
 pub fn press(event: KeyEvent) {
+  toolbar.press(event)
   if event.ctrl or event.meta or event.alt { return }
   control = control_for(event.key.lower_ascii()) else return
   event.prevent_default()

@@ -1,19 +1,28 @@
-// The game that's being played, and the loop that moves it on and draws it.
+// The tour that's being played, and the loop that moves it on and draws it.
 import browser
 import graphics
 import ../crowd/crowd { Crowd }
 import ../game/driver { Control, tick_seconds }
-import ../game/game { Game }
+import ../game/tour { Tour }
 import ../world
 
-pub var game = Game(0)
+pub var tour = Tour()
 
-pub fn hold(control: Control) { @game.driver.hold(control) }
+pub fn hold(control: Control) { @tour.hold(control) }
 
-pub fn release(control: Control) { @game.driver.release(control) }
+pub fn release(control: Control) { @tour.release(control) }
 
+pub fn start_again() { @tour.go_to(@tour.game.number) }
+
+pub fn next_site() { @tour.go_to(@tour.game.number + 1) }
+
+pub fn ask_warden() { @tour.ask_warden() }
+
+pub fn look_around() { @tour.look_around() }
+
+// Runs for as long as the page has its GPU.
 pub fn run(canvas: HTMLCanvasElement) {
-  var crowd = Crowd(@game)
+  var crowd = Crowd(@tour.game), visit = @tour.visits
   var last_frame = await Window.next_frame(), unspent = tick_seconds / 4.0
   loop {
     now = await Window.next_frame()
@@ -23,13 +32,14 @@ pub fn run(canvas: HTMLCanvasElement) {
     unspent += seconds
     last_frame = now
     while unspent >= tick_seconds {
-      @game.tick()
+      @tour.tick()
       unspent -= tick_seconds
     }
 
-    crowd.watch(@game, F32(seconds))
+    if visit != @tour.visits { (crowd, visit) = (Crowd(@tour.game), @tour.visits) }
+    crowd.watch(@tour.game, F32(seconds))
     graphics.resize_to_display(canvas)
-    world.draw(@game, crowd, canvas)
+    world.draw(@tour.game, crowd, canvas)
   }
 }
 
@@ -37,6 +47,6 @@ pub fn run(canvas: HTMLCanvasElement) {
 task release_keys {
   loop {
     await Window.wait_for(["blur"])
-    @game.driver.release_all()
+    @tour.release_all()
   }
 }

@@ -1,0 +1,76 @@
+// The buttons in the corner, their shortcuts, and the help that one of them opens.
+import icons { Icon }
+import widgets/dialog
+import widgets/shortcuts { Command }
+import widgets/tooltips
+import ./play
+
+table Action  | label: Str              | key: Str {
+  look_around | "Look around"           | "m"
+  start_again | "Start again"           | "r"
+  ask_warden  | "Let the warden do it"  | "p"
+  next_site   | "Skip to the next site" | "n"
+  help        | "How to play"           | "?"
+}
+
+const commands = Action.all.map(id => Command { id, label: id.label, keys: id.key })
+
+var listener = shortcuts.Listener()
+var shows_help = false
+
+pub fn press(event: KeyEvent) {
+  if @listener.press(event, commands) is some(chosen) and not event.repeat { perform(chosen) }
+}
+
+fn perform(chosen: Action) {
+  match chosen {
+    :look_around => play.look_around()
+    :start_again => play.start_again()
+    :ask_warden => play.ask_warden()
+    :next_site => play.next_site()
+    :help => @shows_help = true
+  }
+}
+
+pub view Toolbar() {
+  <nav class="toolbar" aria-label="Game">
+    <Tool does={:look_around}><Icon name={icons.binoculars}/></Tool>
+    <Tool does={:start_again}><Icon name={icons.rotate_ccw}/></Tool>
+    <Tool does={:ask_warden}><Icon name={icons.key_round}/></Tool>
+    <Tool does={:next_site}><Icon name={icons.skip_forward}/></Tool>
+    <Tool does={:help}><Icon name={icons.info}/></Tool>
+  </nav>
+  <tooltips.Tooltips/>
+  if @shows_help { <Help/> }
+}
+
+view Tool(does: Action, children: view()) {
+  <button
+    class="icon ghost"
+    aria-label={does.label}
+    data-tip={does.label}
+    data-tip-keys={does.key.upper_ascii()}
+    on.click={perform(does)}
+  >
+    children()
+  </button>
+}
+
+view Help() {
+  <dialog.Dialog aria-label="How to play" on.close={@shows_help = false}>
+    <div class="stack">
+      <h2>"How to play"</h2>
+      <p>
+        "Reverse until the whole caravan is inside the bunting by the flag. ← and → turn the wheel, ↓ reverses, and ↑ pulls forward."
+      </p>
+      <p>
+        "The parting shows where you'd go if you held the wheel still. If anyone is wincing, that way hits something, at the middle of the rings."
+      </p>
+      <p>
+        "A bend only gets sharper by itself. Start one with a little wheel, and then steer the other way to hold it."
+      </p>
+      <shortcuts.Sheet commands={commands}/>
+      <button class="primary" on.click={@shows_help = false}>"Right you are"</button>
+    </div>
+  </dialog.Dialog>
+}
