@@ -16,7 +16,7 @@ html, body { height: 100%; margin: 0; overflow: hidden; background: var(--pine);
 main { user-select: none; -webkit-user-select: none; }
 canvas { position: fixed; inset: 0; width: 100%; height: 100%; touch-action: none; }
 
-.sign, .toolbar, .no-gpu {
+.sign, .toolbar, .verdict, .no-gpu {
   position: fixed;
   border: 3px solid var(--cream);
   border-radius: 14px;
@@ -41,6 +41,26 @@ canvas { position: fixed; inset: 0; width: 100%; height: 100%; touch-action: non
 .toolbar button { color: inherit; }
 .toolbar button:hover { background: rgb(255 255 255 / 0.18); }
 .toolbar svg { width: 20px; height: 20px; }
+
+/* The verdict */
+.verdict {
+  bottom: 14px;
+  left: 50%;
+  translate: -50%;
+  display: flex;
+  flex-wrap: wrap;
+  align-items: center;
+  gap: 10px 28px;
+  width: max-content;
+  max-width: calc(100vw - 16px);
+  padding: 12px 20px;
+  animation: rise 0.6s 1s backwards;
+}
+.verdict h2 { font-size: 1.5rem; color: var(--butter); }
+.verdict small { color: inherit; opacity: 0.75; }
+.verdict button { background: var(--cream); color: var(--ink); }
+.verdict .next { background: var(--butter); font-weight: 700; }
+@keyframes rise { from { translate: -50% 130%; } }
 
 @media (max-width: 640px), (max-height: 480px) {
   .sign { top: 8px; left: 8px; width: 215px; padding: 6px 12px; }

@@ -3,7 +3,7 @@ import browser
 import gpu
 import ./page/keys
 import ./page/play
-import ./page/signs { SiteSign }
+import ./page/signs { SiteSign, VerdictSign }
 import ./page/toolbar { Toolbar }
 
 var screen: HTMLCanvasElement? = none
@@ -29,6 +29,8 @@ task run_game {
 }
 
 view Page() {
+  live verdict = play.tour.game.verdict()
+
   <main class="light" on.keydown={keys.press(event)} on.keyup={keys.lift(event)}>
     <canvas
       role="img"
@@ -37,6 +39,7 @@ view Page() {
     ></canvas>
     <SiteSign/>
     <Toolbar/>
+    if @verdict is some(verdict) { <VerdictSign verdict={verdict}/> }
     if @has_gpu == false { <p class="no-gpu" role="alert">"This page needs WebGPU."</p> }
   </main>
 }

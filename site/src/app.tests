@@ -1,8 +1,9 @@
 import test_tabs { css, open_tab, wait }
+import ./game/game { Game }
 import ./rules/geometry { point }
 import ./visit {
-  Visit, is_blue, is_dark, is_grass, is_green, is_orange, is_pink, is_red, is_straw, is_violet,
-  is_white,
+  Visit, is_blue, is_dark, is_grass, is_green, is_mud, is_orange, is_pink, is_red, is_straw,
+  is_violet, is_white,
 }
 
 with test_tabs
@@ -118,4 +119,27 @@ test "the sign names the site, and the toolbar and its keys move on and open the
   expect tab.has_text(css("dialog"), "inside the bunting")
   tab.click("Right you are")
   expect tab.count(css("dialog")) == 0
+}
+
+test "once the caravan is parked, everyone sits down and the tyre tracks show" {
+  set_time_limit(8m)
+  var visit = Visit()
+  visit.tab.press("p")
+  visit.game.hand_to_warden()
+  visit.pass(30s)
+  expect visit.tab.is_visible("That's how it's done")
+
+  trail = copy visit.game.trail
+  for index in 0..12 {
+    expect is_mud(visit.color_at(trail.ruts[index * 13].to.to_f64()))
+  }
+
+  expect is_white(visit.color_at(trail.chalk[3].from.mix(trail.chalk[3].to, 0.5).to_f64()))
+  expect visit.percent(trail.marks[0].car().place(0.0, -9.0), 3.0, is_grass) > 20
+
+  visit.tab.click("Next site")
+  visit.game = Game(1)
+  visit.pass(500ms)
+  expect not visit.tab.is_visible("That's how it's done")
+  expect visit.percent(visit.game.drive.site.field.pitch.center, 1.5, is_orange) > 50
 }

@@ -74,6 +74,7 @@ pub fn is_pink(color: TestColor) -> Bool { color.r > color.g + 70 and color.b > 
 pub fn is_red(color: TestColor) -> Bool { color.r > 150 and max(color.g, color.b) < 70 }
 pub fn is_dark(color: TestColor) -> Bool { max(color.r, max(color.g, color.b)) < 110 }
 pub fn is_violet(color: TestColor) -> Bool { color.b > color.r + 30 and color.r > color.g + 15 }
+pub fn is_mud(color: TestColor) -> Bool { 115 > color.r > color.g + 15 and color.g > color.b + 10 }
 pub fn is_white(color: TestColor) -> Bool { min(color.r, min(color.g, color.b)) > 195 }
 pub fn is_blue(color: TestColor) -> Bool { color.b > color.r + 70 and color.b > color.g + 15 }
 pub fn is_green(color: TestColor) -> Bool { color.g > color.r + 15 and color.g > color.b + 15 }

@@ -11,6 +11,7 @@ import ./picture/ground
 import ./picture/props
 import ./picture/scene { Scene }
 import ./picture/tents
+import ./picture/tracks
 import ./picture/vehicles
 
 pub fn draw(game: Game, crowd: Crowd, canvas: HTMLCanvasElement) {
@@ -19,6 +20,7 @@ pub fn draw(game: Game, crowd: Crowd, canvas: HTMLCanvasElement) {
   frame.render_to_screen(black, (edit pass) => {
     pass.camera = scene.view
     pass.fill(pixel => ground.color_at(pixel.position_2d(), scene))
+    tracks.draw(edit pass, game, scene)
     props.draw(edit pass, game.drive, scene)
     campers.draw(edit pass, crowd.people, Spectacle(game), scene)
     tents.draw(edit pass, game.drive.site.field, scene)

@@ -8,7 +8,7 @@ import ./gathering
 import ./parting
 import ./person { Person, Spectacle }
 
-pub type Crowd { pub readonly people: gpu.Buffer<Person> }
+pub type Crowd { pub readonly people: gpu.Buffer<Person>, has_seats: Bool = false }
 
 pub fn Crowd.new(game: Game) -> Crowd {
   var rng = random.new(game.number)
@@ -18,6 +18,7 @@ pub fn Crowd.new(game: Game) -> Crowd {
 pub fn Crowd.watch(edit self, game: Game, seconds: F32) {
   spectacle = Spectacle(game)
   @admit_latecomers(game.drive)
+  if game.drive.is_parked() and not @has_seats { @choose_seats(game) }
   strips = gpu.Buffer.of(parting.along_curve(game.drive) + parting.around_damage(game.drive))
   @people.each((_, edit person) => person.step(spectacle, strips.items(), seconds))
 }
@@ -31,4 +32,10 @@ fn Crowd.admit_latecomers(edit self, drive: Drive) {
   @people = gpu.Buffer.filled_by(due, index => {
     if index < present { @people.items()[index] } else { arriving.items()[index - present] }
   })
+}
+
+fn Crowd.choose_seats(edit self, game: Game) {
+  strips = gpu.Buffer.of(parting.along_trail(game.drive, game.trail.marks))
+  @people.each((_, edit person) => { person.home = parting.make_way(person.home, strips.items()) })
+  @has_seats = true
 }

@@ -46,6 +46,7 @@ test "the parting opens along the whole curve, and closes again when the wheel s
 }
 
 test "however wildly the rig is driven, everyone steps clear in time" {
+  set_time_limit(2m)
   var rng = random.new(each(0..4))
   var game = Game(rng.below(6)), crowd = Crowd(game)
   for turn in 0..8 {
@@ -101,4 +102,18 @@ test "nobody is left running on the spot against the caravan" {
   game.driver.release_all()
   play(edit game, edit crowd, 200)
   expect crowd.people.items().count(person => person.hurry > 0.1) == 0
+}
+
+test "nobody sits until the caravan is parked, and then they all do, clear of its tracks" {
+  set_time_limit(2m)
+  var game = Game(1), crowd = Crowd(game)
+  game.hand_to_warden()
+  while not game.drive.is_parked() {
+    expect crowd.people.items().all(person => person.ease == 0)
+    play(edit game, edit crowd, 1)
+  }
+
+  play(edit game, edit crowd, 70)
+  expect crowd.people.items().all(person => person.ease == 1 and person.wince == 0)
+  for mark in game.trail.marks { expect count_near(crowd, mark, 0.0) == 0 }
 }

@@ -2,7 +2,9 @@
 import shading { Vec2, exp }
 import ../picture/paint { nearest_on_line }
 import ../rules/drive { Drive }
+import ../rules/field { Hazard }
 import ../rules/geometry { Rectangle }
+import ../rules/rig { Rig }
 
 // A strip of ground with round ends. A parting is made of many, which overlap.
 pub data Strip { from: Vec2, to: Vec2, radius: F32 }
@@ -32,11 +34,23 @@ pub fn along_curve(drive: Drive) -> List<Strip> {
 pub fn around_damage(drive: Drive) -> List<Strip> {
   var strips = List<Strip>()
   for index, hazard in drive.site.field.hazards {
-    at = hazard.at.to_f32()
-    if drive.bumps.has(:hazard(index)) { strips.push(Strip { from: at, to: at, radius: 1.1 }) }
+    if drive.bumps.has(:hazard(index)) { strips.push(strip_around(hazard)) }
   }
 
   strips
+}
+
+// Nobody sits on the tyre tracks, or on the things that they only just missed.
+pub fn along_trail(drive: Drive, marks: [Rig]) -> List<Strip> {
+  bodies =
+    (marks.chunks(4).map(part => part[0]) + [drive.rig]).flat_map(rig => [rig.car(), rig.caravan()])
+  near_misses =
+    drive.site.field.hazards.filter(hazard => bodies.any(body => body.distance_to(hazard.at) < 5.0))
+  bodies.map(strip_under) + near_misses.map(strip_around)
+}
+
+fn strip_around(hazard: Hazard) -> Strip {
+  Strip { from: hazard.at.to_f32(), to: hazard.at.to_f32(), radius: 0.5 }
 }
 
 fn strip_under(body: Rectangle) -> Strip {

@@ -1,6 +1,6 @@
 // One camper. Nobody needs to know about their neighbors, so the GPU moves them all at once.
 import random { Rng }
-import shading { Vec2, clamp, direction, saturate, sin }
+import shading { Vec2, clamp, direction, saturate, sin, smoothstep }
 import ../game/alarm { Alarm }
 import ../game/game { Game }
 import ./berth { Berth }
@@ -8,7 +8,7 @@ import ./outfits { Outfit }
 import ./parting { Strip }
 
 // What everyone can see. `focus` is the place that they look at.
-pub data Spectacle { time: F32, focus: Vec2, berth: Berth, alarm: Alarm? }
+pub data Spectacle { time: F32, focus: Vec2, berth: Berth, alarm: Alarm?, seconds_parked: F32 }
 
 pub fn Spectacle.new(game: Game) -> Spectacle {
   rig = game.drive.rig
@@ -17,11 +17,13 @@ pub fn Spectacle.new(game: Game) -> Spectacle {
     focus: rig.caravan().center.to_f32(),
     berth: Berth(rig),
     alarm: game.alarm,
+    seconds_parked: F32(game.seconds_parked),
   }
 }
 
 // `home` is where they'd like to stand. `temper` is from 0 to 1, and sets how quick they are.
-// The moods run from 0 to 1 too. Someone in a `hurry` is carrying their chair.
+// The moods run from 0 to 1 too. Someone in a `hurry` is carrying their chair, and someone at
+// `ease` is sitting in it.
 pub data Person {
   home: Vec2,
   at: Vec2,
@@ -29,6 +31,8 @@ pub data Person {
   temper: F32,
   hurry: F32 = 0.0,
   wince: F32 = 0.0,
+  cheer: F32 = 0.0,
+  ease: F32 = 0.0,
   seconds_indoors: F32 = 0.0,
 }
 
@@ -38,7 +42,7 @@ pub fn Person.new(edit rng: Rng, home: Vec2, outfit: Outfit) -> Person {
 
 pub fn Person.step(edit self, spectacle: Spectacle, strips: [Strip], seconds: F32) {
   @react(spectacle, seconds)
-  is_near = (@home - spectacle.focus).length() < parting.reach
+  is_near = spectacle.seconds_parked == 0 and (@home - spectacle.focus).length() < parting.reach
   goal = if is_near { parting.make_way(@home, strips) } else { @home }
   @seconds_indoors = max(@seconds_indoors - seconds, 0)
   if @seconds_indoors == 0 { @walk_toward(spectacle.berth.clear_of(goal), seconds) }
@@ -61,6 +65,11 @@ fn Person.react(edit self, spectacle: Spectacle, seconds: F32) {
   // As a ring fades, it only sets off the most excitable.
   dread = saturate((strength - (1 - @temper) * 0.6) * 4)
   @wince = clamp(dread, @wince - seconds * 5, @wince + seconds * 10)
+
+  // The good news travels outward from the caravan. Each person cheers, and then sits down.
+  since_news = spectacle.seconds_parked - (@at - spectacle.focus).length() / 22 - @temper * 0.2
+  @cheer = smoothstep(0, 0.2, since_news) * smoothstep(1.1, 0.8, since_news)
+  @ease = smoothstep(0.9, 1.5, since_news)
 }
 
 fn Person.walk_toward(edit self, goal: Vec2, seconds: F32) {

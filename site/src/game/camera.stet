@@ -16,6 +16,18 @@ pub fn Camera.following(rig: Rig) -> Camera {
   Camera { center: rig.caravan().place(-4.5, 0.0), size: point(27.0, 28.0) }
 }
 
+// Shows everywhere that the rig has stood, with room below for the verdict.
+pub fn Camera.surveying(marks: [Rig]) -> Camera {
+  var low = marks[0].axle, high = low
+  for mark in marks {
+    low = low.min(mark.axle).min(mark.caravan_axle())
+    high = high.max(mark.axle).max(mark.caravan_axle())
+  }
+
+  size = (high - low + 16.0) * point(1.0, 1.25)
+  Camera { center: (low + high) / 2.0 + point(0.0, size.y * 0.08), size }
+}
+
 pub fn Camera.glide_toward(edit self, goal: Camera) {
   @center = @center.mix(goal.center, tick_seconds * 1.6)
   @size = @size.mix(goal.size, tick_seconds * 1.6)

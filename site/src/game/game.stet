@@ -5,6 +5,8 @@ import ./alarm { Alarm }
 import ./camera { Camera }
 import ./campsites { Campsite, campsite_for }
 import ./driver { Driver, tick_seconds }
+import ./trail { Trail }
+import ./verdict { Verdict, verdict_on }
 import ./warden { Warden }
 
 // A visit opens on the whole crowd for this many seconds.
@@ -15,6 +17,7 @@ pub type Game {
   pub readonly number: Size,
   pub readonly drive: Drive,
   pub readonly alarm: Alarm?,
+  pub readonly trail: Trail,
   pub readonly camera: Camera = Camera.whole_field(),
   pub readonly time: F64 = 0.0,
   pub readonly seconds_parked: F64 = 0.0,
@@ -28,10 +31,14 @@ pub type Game {
 
 pub fn Game.new(number: Size) -> Game {
   drive = Drive(planner.plan(number))
-  Game { number, alarm: alarm.raised_by(drive, none), drive }
+  Game { number, alarm: alarm.raised_by(drive, none), trail: Trail(drive.site), drive }
 }
 
 pub fn Game.campsite(self) -> Campsite { campsite_for(@number) }
+
+pub fn Game.verdict(self) -> Verdict? {
+  if @drive.is_parked() { verdict_on(@was_helped, @drive.pulls + @drive.bumps.size) } else { none }
+}
 
 // The warden only knows the way from the start, so call this before the rig has moved.
 pub fn Game.hand_to_warden(edit self) { (@warden, @was_helped) = (Warden(), true) }
@@ -54,10 +61,11 @@ pub fn Game.tick(edit self) {
 
   if @drive.latest != before and @drive.latest is :bump(_) | :jackknife { @camera.shake = 0.3 }
   @alarm = alarm.raised_by(@drive, @alarm)
+  @trail.follow(@drive.rig)
   @camera.glide_toward(@best_view())
 }
 
 fn Game.best_view(self) -> Camera {
   if @time < opening_seconds or @is_looking_around { return Camera.whole_field() }
-  Camera.following(@drive.rig)
+  if @drive.is_parked() { Camera.surveying(@trail.marks) } else { Camera.following(@drive.rig) }
 }

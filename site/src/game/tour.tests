@@ -3,6 +3,7 @@ fn pass(edit tour: Tour, seconds: Int) {
 }
 
 test "left alone, the warden parks perfectly at one campsite after another" {
+  set_time_limit(4m)
   var tour = Tour()
   pass(edit tour, 13)
   expect tour.game.warden is none

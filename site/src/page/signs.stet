@@ -1,4 +1,5 @@
 // The signs that say where you are and how it's going.
+import ../game/verdict { Verdict }
 import ../rules/onlookers
 import ./play
 
@@ -23,4 +24,18 @@ pub view SiteSign() {
 // The key replaces the number when it changes, which plays its animation.
 view Tally(label: Str, count: Int) {
   <div><dt>{label}</dt><dd key={count}>{count.with_commas()}</dd></div>
+}
+
+pub view VerdictSign(verdict: Verdict) {
+  <section class="verdict" role="status">
+    <div>
+      <h2>{verdict.title}</h2>
+      <p>{verdict.remark}</p>
+      <small>"The mud shows where you went, and the chalk shows a perfect reverse."</small>
+    </div>
+    <div class="row">
+      <button on.click={play.start_again()}>"Have another go"</button>
+      <button class="next" autofocus on.click={play.next_site()}>"Next site"</button>
+    </div>
+  </section>
 }

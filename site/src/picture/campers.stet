@@ -50,7 +50,8 @@ pub fn draw(edit pass: RenderPass, people: gpu.Buffer<Person>, spectacle: Specta
 
 fn shadow_corner(person: Person, number: Size, scene: Scene) -> (Vec4, Vec2) {
   corner = corners[number % corners.size]
-  (scene.view.project(person.at + scene.look.shadow * 0.5 + corner * 0.7), corner)
+  offset = (scene.look.shadow * 0.5 + corner * 0.7) * (1 - person.ease * 0.68)
+  (scene.view.project(person.at + offset), corner)
 }
 
 fn shadow_color(at: Vec2, scene: Scene) -> Rgba {
@@ -73,8 +74,11 @@ fn body_corner(person: Person, number: Size, spectacle: Spectacle, scene: Scene)
   }
 
   blush = pale_blush.mix(deep_blush, closeness)
+
+  // From above, someone looks larger when they jump, and smaller when they sit.
+  scale = 1 + person.cheer * 0.25 - person.ease * 0.45
   (
-    scene.view.project(person.at + sway + at.rotate(facing)),
+    scene.view.project(person.at + sway + at.rotate(facing) * scale),
     Spot { index: u32.wrap(number / corners.size), at, sun, blush },
   )
 }
@@ -82,6 +86,8 @@ fn body_corner(person: Person, number: Size, spectacle: Spectacle, scene: Scene)
 fn body_color(person: Person, spot: Spot, scene: Scene) -> Rgba {
   var paint = Paint { pixel: scene.pixel * 0.8 }
   paint_chair(edit paint, spot.at, person)
+  legs = stroke(mirrored(spot.at), vec2(0, 0.1), vec2(0.6 * person.ease, 0.16), 0.08)
+  paint.fill(legs, person.outfit.skin)
   paint.fill(oval(spot.at, vec2(0.21, 0.41)), person.outfit.shirt * 0.7)
 
   // A wince throws the head back, which slides the hat off a face that's turned up at the sky.
@@ -98,9 +104,9 @@ fn body_color(person: Person, spot: Spot, scene: Scene) -> Rgba {
   paint.color
 }
 
-// A deckchair stands behind its owner, and shows in full when it's picked up.
+// A deckchair stands behind its owner, and shows in full when it's picked up or sat in.
 fn paint_chair(edit paint: Paint, at: Vec2, person: Person) {
-  lift = person.hurry
+  lift = max(person.hurry, person.ease)
   chair = rounded_box(at + vec2(0.2 + lift * 0.27, 0), vec2(0.2, 0.22 + lift * 0.08), 0.03)
   cloth = person.outfit.band.mix(white, paint.coverage(stripes(at.y, 0.2, 0.09)))
   paint.fill(chair, cloth * (0.3 + lift * 0.7))
@@ -121,12 +127,13 @@ fn paint_face(edit paint: Paint, at: Vec2, skin: Rgb, person: Person) {
   paint.fill(gritted_teeth, white, opacity: wince)
 }
 
-// Hands fly to heads, with the elbows out.
+// Hands fly to heads, with the elbows out, or into the air for a cheer.
 fn paint_arms(edit paint: Paint, at: Vec2, skin: Rgb, person: Person) {
-  raised = smoothstep(0.1, 0.7, person.wince)
+  raised = smoothstep(0.1, 0.7, max(person.wince, person.cheer))
   if raised == 0 { return }
   shoulder = vec2(0, 0.36)
-  (elbow, hand) = (shoulder.mix(vec2(0.12, 0.43), raised), shoulder.mix(vec2(-0.17, 0.26), raised))
+  elbow = shoulder.mix(vec2(0.12, 0.43), raised)
+  hand = shoulder.mix(vec2(-0.17, 0.26).mix(vec2(0.42, 0.52), person.cheer), raised)
   paint.fill(stroke(at, elbow, hand, 0.055), skin * 0.6, opacity: raised)
   paint.fill(disc(at - hand, 0.11), skin * 0.25, opacity: raised)
   paint.fill(disc(at - hand, 0.088), skin.mix(white, 0.3), opacity: raised)

@@ -1,0 +1,55 @@
+// The record of where the rig has been.
+import shading { Vec2 }
+import ../rules/geometry { Point }
+import ../rules/rig { Rig, wheelbase }
+import ../rules/site { Site }
+
+const mark_spacing = 0.3
+
+// Only the last 1,200 meters are kept, so that a long struggle doesn't slow the page.
+const most_marks = 4000
+
+// A short piece of a line on the ground.
+pub data Dash { from: Vec2, to: Vec2 }
+
+// `marks` are places where the rig has stood, and `ruts` join up its tyres between them. `chalk` is
+// the line that the caravan takes in the perfect reverse.
+pub type Trail {
+  pub readonly marks: List<Rig>,
+  pub readonly ruts: List<Dash> = [],
+  pub readonly chalk: List<Dash>,
+} where marks.size >= 1
+
+pub fn Trail.new(site: Site) -> Trail {
+  line = site.route().map(rig => rig.caravan_axle().to_f32())
+  chalk = line.chunks(36).map(part => Dash { from: part[0], to: part[part.size / 2] })
+  Trail { marks: [site.start], chalk }
+}
+
+pub fn Trail.follow(edit self, rig: Rig) {
+  last = @marks[@marks.size - 1]
+  if (rig.axle - last.axle).length() < mark_spacing { return }
+  (before, after) = (tyres_of(last), tyres_of(rig))
+  for index, tyre in after {
+    @ruts.push(Dash { from: before[index].to_f32(), to: tyre.to_f32() })
+  }
+
+  @marks.push(rig)
+  if @marks.size > most_marks {
+    @marks.remove_range(0, 1)
+    @ruts.remove_range(0, after.size)
+  }
+}
+
+fn tyres_of(rig: Rig) -> [Point; 6] {
+  (car, ahead, aside) = (rig.car(), wheelbase / 2.0, 0.86)
+  half_axle = rig.caravan().forward.perpendicular() * 1.08
+  [
+    car.place(ahead, aside),
+    car.place(ahead, -aside),
+    car.place(-ahead, aside),
+    car.place(-ahead, -aside),
+    rig.caravan_axle() + half_axle,
+    rig.caravan_axle() - half_axle,
+  ]
+}
