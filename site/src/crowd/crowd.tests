@@ -117,3 +117,15 @@ test "nobody sits until the caravan is parked, and then they all do, clear of it
   expect crowd.people.items().all(person => person.ease == 1 and person.wince == 0)
   for mark in game.trail.marks { expect count_near(crowd, mark, 0.0) == 0 }
 }
+
+test "once the rig has gone by, everyone is back where they first stood" {
+  set_time_limit(2m)
+  var game = Game(1), crowd = Crowd(game)
+  homes = crowd.people.items().map(person => person.at)
+  game.hand_to_warden()
+  play(edit game, edit crowd, 250)
+  bend = game.drive.site.route()[300].axle.to_f32()
+  for index, person in crowd.people.items() {
+    if (homes[index] - bend).length() < 6 { expect (person.at - homes[index]).length() < 0.01 }
+  }
+}

@@ -21,11 +21,12 @@ pub fn Spectacle.new(game: Game) -> Spectacle {
   }
 }
 
-// `home` is where they'd like to stand. `temper` is from 0 to 1, and sets how quick they are.
-// The moods run from 0 to 1 too. Someone in a `hurry` is carrying their chair, and someone at
-// `ease` is sitting in it.
+// `home` is where they'd like to stand, and `compromise` is how far from it they'll settle for.
+// `temper` is from 0 to 1, and sets how quick they are. The moods run from 0 to 1 too. Someone in a
+// `hurry` is carrying their chair, and someone at `ease` is sitting in it.
 pub data Person {
   home: Vec2,
+  compromise: Vec2 = Vec2.zero(),
   at: Vec2,
   outfit: Outfit,
   temper: F32,
@@ -43,7 +44,8 @@ pub fn Person.new(edit rng: Rng, home: Vec2, outfit: Outfit) -> Person {
 pub fn Person.step(edit self, spectacle: Spectacle, strips: [Strip], seconds: F32) {
   @react(spectacle, seconds)
   is_near = spectacle.seconds_parked == 0 and (@home - spectacle.focus).length() < parting.reach
-  goal = if is_near { parting.make_way(@home, strips) } else { @home }
+  place = @home + @compromise
+  goal = if is_near { parting.make_way(place, strips) } else { place }
   @seconds_indoors = max(@seconds_indoors - seconds, 0)
   if @seconds_indoors == 0 { @walk_toward(spectacle.berth.clear_of(goal), seconds) }
 
@@ -51,10 +53,12 @@ pub fn Person.step(edit self, spectacle: Spectacle, strips: [Strip], seconds: F3
   @step_clear(spectacle.berth)
 }
 
-// Someone who finds the rig in their way gives up, and settles for this side of it.
+// Someone who finds the rig in their way gives up, and settles for this side of it until it has
+// gone by.
 fn Person.step_clear(edit self, berth: Berth) {
   cleared = berth.clear_of(@at)
-  @home = @home.mix(cleared, saturate((cleared - @at).length() * 0.3))
+  @compromise = @compromise.mix(cleared - @home, saturate((cleared - @at).length() * 0.3))
+  if (@at - berth.tow_ball).length() > 9 { @compromise = Vec2.zero() }
   @at = cleared
 }
 
