@@ -14,6 +14,8 @@
 
 html, body { height: 100%; margin: 0; overflow: hidden; background: var(--pine); }
 main { user-select: none; -webkit-user-select: none; }
+h1, h2 { font-family: var(--font-heading); }
+.verdict p, .verdict small { margin: 0; }
 canvas { position: fixed; inset: 0; width: 100%; height: 100%; touch-action: none; }
 
 .sign, .toolbar, .verdict, .no-gpu {
@@ -41,6 +43,54 @@ canvas { position: fixed; inset: 0; width: 100%; height: 100%; touch-action: non
 .toolbar button { color: inherit; }
 .toolbar button:hover { background: rgb(255 255 255 / 0.18); }
 .toolbar svg { width: 20px; height: 20px; }
+
+/* The dashboard */
+.dashboard {
+  position: fixed;
+  inset: auto 8px 10px;
+  display: grid;
+  justify-items: center;
+  gap: 6px;
+  pointer-events: none;
+}
+.hint { padding: 3px 14px; border-radius: 14px; background: var(--pine); color: var(--cream); text-align: center; }
+.controls { display: flex; align-items: end; gap: 10px; }
+.pedal, .wheel {
+  border: 3px solid var(--cream);
+  background: var(--pine);
+  color: var(--cream);
+  box-shadow: var(--raised);
+  pointer-events: auto;
+  touch-action: none;
+}
+.pedal { width: 108px; height: 54px; border-radius: 14px; font-weight: 700; }
+.pedal.held { background: var(--butter); color: var(--ink); translate: 0 2px; }
+.wheel { width: 104px; height: 104px; padding: 2px; border-radius: 50%; cursor: ew-resize; }
+.wheel svg { display: block; width: 100%; height: 100%; fill: none; }
+.wheel .spokes { stroke: #c4ccd2; stroke-width: 8; }
+.wheel .rim { stroke: #b8763a; stroke-width: 11; }
+.wheel .hub { fill: var(--cream); }
+.wheel .top { stroke: var(--butter); stroke-width: 9; }
+
+/* Markers over the field */
+.flag-pointer {
+  position: fixed;
+  translate: -50% -50%;
+  display: grid;
+  place-items: center;
+  width: 54px;
+  height: 54px;
+  pointer-events: none;
+}
+.flag-pointer i {
+  position: absolute;
+  inset: 0;
+  border: 3px solid white;
+  border-radius: 50% 0 50% 50%;
+  background: #d41818;
+  box-shadow: 0 0 10px rgb(0 0 0 / 0.6);
+}
+.flag-pointer span { position: relative; width: 38px; color: white; font: 700 12px/1.1 var(--font-sans); text-align: center; }
 
 /* The verdict */
 .verdict {

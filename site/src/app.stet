@@ -1,7 +1,9 @@
 // The page: a canvas that fills the window, with the words and the controls over it.
 import browser
 import gpu
+import ./page/dashboard { Dashboard }
 import ./page/keys
+import ./page/markers { FlagPointer }
 import ./page/play
 import ./page/signs { SiteSign, VerdictSign }
 import ./page/toolbar { Toolbar }
@@ -36,10 +38,15 @@ view Page() {
       role="img"
       aria-label="A car and caravan, seen from overhead in a field that's packed with campers in sun hats."
       on.mount={@screen = element}
+      on.pointerdown={dashboard.press(event, :reverse)}
+      on.pointermove={dashboard.drag(event)}
+      on.pointerup={dashboard.lift(event, :reverse)}
+      on.pointercancel={dashboard.lift(event, :reverse)}
     ></canvas>
+    <FlagPointer/>
     <SiteSign/>
     <Toolbar/>
-    if @verdict is some(verdict) { <VerdictSign verdict={verdict}/> }
+    if @verdict is some(verdict) { <VerdictSign verdict={verdict}/> } else { <Dashboard/> }
     if @has_gpu == false { <p class="no-gpu" role="alert">"This page needs WebGPU."</p> }
   </main>
 }

@@ -41,6 +41,12 @@ test "hats hide the ground, marshals stand on the pitch, and tents and the flag 
   beside = visit.game.drive.rig.caravan().place(0.0, 8.0)
   expect visit.percent(beside, 4.0, is_straw) > 30
   expect visit.percent(beside, 4.0, is_grass) < 8
+
+  // The pitch is out of sight by now, so a pointer lies in its direction from the window's middle.
+  (pointer, middle) = (visit.tab.bounding_box(css(".flag-pointer")), point(400.0, 300.0))
+  toward_pointer = point(pointer.x, pointer.y) + pointer.width / 2.0 - middle
+  toward_pitch = visit.pixel_of(field.pitch.center) - middle
+  expect toward_pointer.normalize_or_zero().dot(toward_pitch.normalize_or_zero()) > 0.999
 }
 
 test "a parting opens behind the caravan, and swings with the wheel" {
@@ -142,4 +148,22 @@ test "once the caravan is parked, everyone sits down and the tyre tracks show" {
   visit.pass(500ms)
   expect not visit.tab.is_visible("That's how it's done")
   expect visit.percent(visit.game.drive.site.field.pitch.center, 1.5, is_orange) > 50
+}
+
+test "dragging the wheel only steers, and a press on the crowd or a pedal drives too" {
+  set_time_limit(8m)
+  var visit = Visit()
+  visit.tab.set_gpu_drawing(false)
+  expect visit.tab.has_text(css(".hint"), "If anyone winces")
+  visit.drag("Steering wheel", -100.0, 4s)
+  expect visit.tab.attribute("Steering wheel", "aria-valuenow") == "-140"
+  expect visit.tab.texts(css(".flag-pointer")) == ["Flag 32 m"]
+
+  visit.drag(css("canvas"), 500.0, 5s)
+  expect visit.tab.attribute("Steering wheel", "aria-valuenow") == "540"
+  expect visit.tab.is_visible("Jackknifed. Pull forward to straighten up.")
+
+  visit.drag("Forward", 0.0, 1s)
+  expect visit.tab.texts(css(".sign dd")) == ["30,400", "1", "0"]
+  expect visit.tab.count(css(".pedal.held")) == 0
 }

@@ -43,9 +43,22 @@ pub fn Visit.hold(edit self, control: Control, time: Duration) {
   @game.driver.release(control)
 }
 
-pub fn Visit.color_at(self, place: Point) -> TestColor {
+// The twin doesn't follow this one.
+pub fn Visit.drag(self, target: Str, sideways: F64, time: Duration) {
+  @tab.point_at(target, 50.0, if target == css("canvas") { 300.0 } else { 30.0 })
+  @tab.pointer_down()
+  @tab.point_at(target, 50.0 + sideways, 30.0)
+  wait(time)
+  @tab.pointer_up()
+}
+
+pub fn Visit.pixel_of(self, place: Point) -> Point {
   size = point(F64(width), F64(height))
-  pixel = @game.camera.in_window(place, size.x / size.y) * size
+  @game.camera.in_window(place, size.x / size.y) * size
+}
+
+pub fn Visit.color_at(self, place: Point) -> TestColor {
+  pixel = @pixel_of(place)
   @tab.color_at(css("canvas"), pixel.x, pixel.y)
 }
 

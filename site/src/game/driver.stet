@@ -25,6 +25,8 @@ pub fn Driver.release(edit self, control: Control) { @held.swap_remove(control) 
 
 pub fn Driver.release_all(edit self) { @held.clear() }
 
+pub fn Driver.is_holding(self, control: Control) -> Bool { @held.has(control) }
+
 pub fn Driver.turn_to(edit self, degrees: F64) {
   @degrees = degrees.clamp(-F64(full_lock), F64(full_lock))
 }
@@ -34,7 +36,7 @@ pub fn Driver.turn_by(edit self, degrees: F64) { @turn_to(@degrees + degrees) }
 pub fn Driver.wheel(self) -> Wheel { @degrees.round().to_int_clamped(-full_lock, full_lock) }
 
 // Both pedals at once do nothing.
-pub fn Driver.pedal(self) -> Gear? {
+fn Driver.pedal(self) -> Gear? {
   if @held.has(:reverse) == @held.has(:forward) { return none }
   if @held.has(:reverse) { :reverse } else { :forward }
 }

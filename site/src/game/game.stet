@@ -12,6 +12,13 @@ import ./warden { Warden }
 // A visit opens on the whole crowd for this many seconds.
 const opening_seconds = 1.2
 
+pub table Hint | words: Str {
+  start        | "Steer with ← → or drag the wheel. If anyone winces, that way hits something."
+  bumped       | "You've hit something. Pull forward."
+  jackknifed   | "Jackknifed. Pull forward to straighten up."
+  watching     | "The warden is showing how it's done. Touch the controls to take over."
+}
+
 // `time` is the seconds since the visit began. There's a `warden` while he has the wheel.
 pub type Game {
   pub readonly number: Size,
@@ -38,6 +45,16 @@ pub fn Game.campsite(self) -> Campsite { campsite_for(@number) }
 
 pub fn Game.verdict(self) -> Verdict? {
   if @drive.is_parked() { verdict_on(@was_helped, @drive.pulls + @drive.bumps.size) } else { none }
+}
+
+pub fn Game.hint(self) -> Hint? {
+  if @warden is not none { return :watching }
+  match @drive.latest {
+    :bump(_) => :bumped
+    :jackknife => :jackknifed
+    :rolling if @number == 0 and @trail.marks.size < 15 => :start
+    :rolling | :parked => none
+  }
 }
 
 // The warden only knows the way from the start, so call this before the rig has moved.

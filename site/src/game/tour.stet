@@ -43,6 +43,11 @@ pub fn Tour.hold(edit self, control: Control) {
   @game.driver.hold(control)
 }
 
+pub fn Tour.turn_by(edit self, degrees: F64) {
+  @take_wheel()
+  @game.driver.turn_by(degrees)
+}
+
 pub fn Tour.release(edit self, control: Control) { @game.driver.release(control) }
 
 pub fn Tour.release_all(edit self) { @game.driver.release_all() }

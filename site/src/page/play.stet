@@ -8,6 +8,11 @@ import ../world
 
 pub var tour = Tour()
 
+// The window's width over its height.
+pub var aspect = 1.6
+
+pub fn turn_by(degrees: F64) { @tour.turn_by(degrees) }
+
 pub fn hold(control: Control) { @tour.hold(control) }
 
 pub fn release(control: Control) { @tour.release(control) }
@@ -39,6 +44,7 @@ pub fn run(canvas: HTMLCanvasElement) {
     if visit != @tour.visits { (crowd, visit) = (Crowd(@tour.game), @tour.visits) }
     crowd.watch(@tour.game, F32(seconds))
     graphics.resize_to_display(canvas)
+    @aspect = F64(canvas.width) / F64(canvas.height)
     world.draw(@tour.game, crowd, canvas)
   }
 }

@@ -61,7 +61,7 @@ view Help() {
     <div class="stack">
       <h2>"How to play"</h2>
       <p>
-        "Reverse until the whole caravan is inside the bunting by the flag. ← and → turn the wheel, ↓ reverses, and ↑ pulls forward."
+        "Reverse until the whole caravan is inside the bunting by the flag. ← and → turn the wheel, ↓ reverses, and ↑ pulls forward. Or press anywhere on the crowd to reverse, and drag sideways to steer."
       </p>
       <p>
         "The parting shows where you'd go if you held the wheel still. If anyone is wincing, that way hits something, at the middle of the rings."

@@ -1,0 +1,77 @@
+// The wheel and the pedals. A sideways drag on any of them steers, so one thumb can do it all.
+import ../game/driver { Control }
+import ../rules/rig { full_lock }
+import ./play
+
+const degrees_per_pixel = 1.4
+
+var pointers_down = Set<Int>()
+
+pub fn press(event: PointerEvent, pedal: Control?) {
+  if event.button != 0 { return }
+  @pointers_down.add(event.id)
+  if pedal is some(control) { play.hold(control) }
+}
+
+pub fn drag(event: PointerEvent) {
+  if @pointers_down.has(event.id) { play.turn_by(event.dx * degrees_per_pixel) }
+}
+
+pub fn lift(event: PointerEvent, pedal: Control?) {
+  @pointers_down.swap_remove(event.id)
+  if pedal is some(control) { play.release(control) }
+}
+
+pub view Dashboard() {
+  live hint = play.tour.game.hint()
+
+  <footer class="dashboard">
+    if @hint is some(hint) { <p class="hint" role="status">{hint.words}</p> }
+    <div class="controls">
+      <Pedal control={:forward} label="Forward" key_cap="↑"/>
+      <SteeringWheel/>
+      <Pedal control={:reverse} label="Reverse" key_cap="↓"/>
+    </div>
+  </footer>
+}
+
+view Pedal(control: Control, label: Str, key_cap: Str) {
+  live is_held = play.tour.game.driver.is_holding(control)
+
+  <button
+    class="pedal"
+    class.held={@is_held}
+    aria-label={label}
+    on.pointerdown={press(event, control)}
+    on.pointermove={drag(event)}
+    on.pointerup={lift(event, control)}
+    on.pointercancel={lift(event, control)}
+  >
+    "{key_cap} {label}"
+  </button>
+}
+
+view SteeringWheel() {
+  live degrees = play.tour.game.drive.wheel
+
+  <div
+    class="wheel"
+    role="slider"
+    tabindex="0"
+    aria-label="Steering wheel"
+    aria-valuemin={-full_lock}
+    aria-valuemax={full_lock}
+    aria-valuenow={@degrees}
+    on.pointerdown={press(event, none)}
+    on.pointermove={drag(event)}
+    on.pointerup={lift(event, none)}
+    on.pointercancel={lift(event, none)}
+  >
+    <svg viewBox="-50 -50 100 100" aria-hidden="true" style.rotate="{@degrees}deg">
+      <path class="spokes" d="M-40 -3 L0 0 L40 -3 M0 0 V40"/>
+      <circle class="rim" r="40"/>
+      <circle class="hub" r="11"/>
+      <path class="top" d="M0 -46 V-34"/>
+    </svg>
+  </div>
+}
