@@ -92,6 +92,40 @@ canvas { position: fixed; inset: 0; width: 100%; height: 100%; touch-action: non
 }
 .flag-pointer span { position: relative; width: 38px; color: white; font: 700 12px/1.1 var(--font-sans); text-align: center; }
 
+.bubble {
+  position: fixed;
+  translate: -50% calc(-100% - 12px);
+  transform-origin: 50% 130%;
+  width: max-content;
+  max-width: min(240px, 36vw);
+  padding: 5px 11px;
+  border: 2px solid var(--ink);
+  border-radius: 14px;
+  background: white;
+  color: var(--ink);
+  box-shadow: var(--raised);
+  font: 500 clamp(12px, 2.6vw, 15px) / 1.25 var(--font-sans);
+  text-align: center;
+  quotes: none;
+  pointer-events: none;
+  animation: pipe-up 0.18s ease-out;
+}
+.bubble::after {
+  content: "";
+  position: absolute;
+  left: calc(50% - 6px);
+  bottom: -7px;
+  width: 12px;
+  height: 12px;
+  rotate: 45deg;
+  border: inherit;
+  border-width: 0 2px 2px 0;
+  background: inherit;
+}
+.bubble.advice { background: var(--butter); font-weight: 700; }
+.bubble.pained { background: #ffe0ec; font-style: italic; }
+@keyframes pipe-up { from { scale: 0.3; opacity: 0; } }
+
 /* The verdict */
 .verdict {
   bottom: 14px;

@@ -3,7 +3,7 @@ import browser
 import gpu
 import ./page/dashboard { Dashboard }
 import ./page/keys
-import ./page/markers { FlagPointer }
+import ./page/markers { FlagPointer, Remarks }
 import ./page/play
 import ./page/signs { SiteSign, VerdictSign }
 import ./page/toolbar { Toolbar }
@@ -43,6 +43,7 @@ view Page() {
       on.pointerup={dashboard.lift(event, :reverse)}
       on.pointercancel={dashboard.lift(event, :reverse)}
     ></canvas>
+    <Remarks/>
     <FlagPointer/>
     <SiteSign/>
     <Toolbar/>

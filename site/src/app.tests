@@ -93,6 +93,13 @@ test "the barbecue that's hit comes into view, in a clearing" {
   expect visit.percent(barbecue.at, 0.4, is_dark) > 10
   expect visit.percent(barbecue.at, 0.9, is_grass) > 30
   expect visit.tab.texts(css(".sign dd")) == ["30,000", "0", "1"]
+
+  // Its owner has something to say, in a bubble that's just above their head.
+  lament = visit.game.chatter.remarks.first_where(remark => remark.topic == :bump(:barbecue))
+    else panic("nobody minded")
+  bubble = visit.tab.bounding_box(css(".bubble", text: lament.words))
+  tip = point(bubble.x + bubble.width / 2.0, bubble.y + bubble.height + 12.0)
+  expect (tip - visit.pixel_of(lament.at)).length() < 10.0
 }
 
 test "pulling forward brings people in nightcaps" {

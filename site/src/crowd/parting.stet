@@ -4,7 +4,7 @@ import ../picture/paint { nearest_on_line }
 import ../rules/drive { Drive }
 import ../rules/field { Hazard }
 import ../rules/geometry { Rectangle }
-import ../rules/rig { Rig }
+import ../rules/rig { Rig, footprints }
 
 // A strip of ground with round ends. A parting is made of many, which overlap.
 pub data Strip { from: Vec2, to: Vec2, radius: F32 }
@@ -20,14 +20,8 @@ const steps_kept_covered = 45
 
 pub fn along_curve(drive: Drive) -> List<Strip> {
   rigs = drive.curve.rigs
-  last = max(rigs.size - 1 - (if drive.wince() is none { 0 } else { steps_kept_covered }), 0)
-  var strips = List<Strip>()
-  for index in 0..last + steps_between_strips by steps_between_strips {
-    rig = rigs[min(index, last)]
-    strips.extend([strip_under(rig.car()), strip_under(rig.caravan())])
-  }
-
-  strips
+  covered = if drive.wince() is none { 0 } else { steps_kept_covered }
+  footprints(rigs[..max(rigs.size - covered, 1)], steps_between_strips).map(strip_under)
 }
 
 // People stand back in a ring to inspect whatever has been knocked.
@@ -42,8 +36,7 @@ pub fn around_damage(drive: Drive) -> List<Strip> {
 
 // Nobody sits on the tyre tracks, or on the things that they only just missed.
 pub fn along_trail(drive: Drive, marks: [Rig]) -> List<Strip> {
-  bodies =
-    (marks.chunks(4).map(part => part[0]) + [drive.rig]).flat_map(rig => [rig.car(), rig.caravan()])
+  bodies = footprints(marks, 4)
   near_misses =
     drive.site.field.hazards.filter(hazard => bodies.any(body => body.distance_to(hazard.at) < 5.0))
   bodies.map(strip_under) + near_misses.map(strip_around)

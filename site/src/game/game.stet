@@ -4,6 +4,7 @@ import ../rules/planner
 import ./alarm { Alarm }
 import ./camera { Camera }
 import ./campsites { Campsite, campsite_for }
+import ./chatter { Chatter }
 import ./driver { Driver, tick_seconds }
 import ./trail { Trail }
 import ./verdict { Verdict, verdict_on }
@@ -25,6 +26,7 @@ pub type Game {
   pub readonly drive: Drive,
   pub readonly alarm: Alarm?,
   pub readonly trail: Trail,
+  pub readonly chatter: Chatter,
   pub readonly camera: Camera = Camera.whole_field(),
   pub readonly time: F64 = 0.0,
   pub readonly seconds_parked: F64 = 0.0,
@@ -38,7 +40,13 @@ pub type Game {
 
 pub fn Game.new(number: Size) -> Game {
   drive = Drive(planner.plan(number))
-  Game { number, alarm: alarm.raised_by(drive, none), trail: Trail(drive.site), drive }
+  Game {
+    number,
+    alarm: alarm.raised_by(drive, none),
+    trail: Trail(drive.site),
+    chatter: Chatter(number),
+    drive,
+  }
 }
 
 pub fn Game.campsite(self) -> Campsite { campsite_for(@number) }
@@ -79,6 +87,7 @@ pub fn Game.tick(edit self) {
   if @drive.latest != before and @drive.latest is :bump(_) | :jackknife { @camera.shake = 0.3 }
   @alarm = alarm.raised_by(@drive, @alarm)
   @trail.follow(@drive.rig)
+  @chatter.tick(@drive, @campsite(), @time)
   @camera.glide_toward(@best_view())
 }
 

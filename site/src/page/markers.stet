@@ -1,4 +1,5 @@
 // Words that float over places in the field.
+import ../game/chatter { Remark }
 import ../rules/geometry { Point, point }
 import ./play
 
@@ -20,4 +21,24 @@ pub view FlagPointer() {
       <span>"Flag {@meters.to_fixed(0)} m"</span>
     </div>
   }
+}
+
+pub view Remarks() {
+  live remarks = play.tour.game.chatter.remarks
+
+  for remark in @remarks { <Bubble remark={remark}/> }
+}
+
+view Bubble(remark: Remark) {
+  live at = on_screen(remark.at)
+
+  <q
+    class="bubble"
+    class.advice={remark.topic is :advice(_)}
+    class.pained={remark.topic is :wince | :bump(_)}
+    style.left="{@at.x}%"
+    style.top="{@at.y}%"
+  >
+    {remark.words}
+  </q>
 }

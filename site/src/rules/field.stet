@@ -10,13 +10,13 @@ pub const bounds = Rectangle {
   width: 88.0,
 }
 
-pub table Thing | radius: F64 | noun: Str {
-  peg           | 0.2         | "tent peg"
-  tap           | 0.35        | "tap"
-  barbecue      | 0.5         | "barbecue"
-  gnome         | 0.3         | "gnome"
-  flagpole      | 0.15        | "flagpole"
-  tent          | 1.9         | "tent"
+pub table Thing | radius: F64 {
+  peg           | 0.2
+  tap           | 0.35
+  barbecue      | 0.5
+  gnome         | 0.3
+  flagpole      | 0.15
+  tent          | 1.9
 }
 
 pub data Hazard { thing: Thing, at: Point }

@@ -70,3 +70,13 @@ pub fn Rig.caravan(self) -> Rectangle {
   center = @tow_ball() - forward * (drawbar + caravan_length / 2.0)
   Rectangle { center, forward, length: caravan_length, width: caravan_width }
 }
+
+// The cars and the caravans of rigs that are `spacing` apart in the list, and of the last one.
+pub fn footprints(rigs: [Rig], spacing: Size) -> List<Rectangle> {
+  var bodies = List<Rectangle>()
+  for index, rig in rigs {
+    if index % spacing == 0 or index == rigs.size - 1 { bodies.extend([rig.car(), rig.caravan()]) }
+  }
+
+  bodies
+}

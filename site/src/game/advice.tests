@@ -1,0 +1,30 @@
+import ../rules/planner
+import ./driver { Driver }
+
+test "someone at the keyboard who does as they're told, four times a second, parks in one" {
+  set_time_limit(4m)
+  var drive = Drive(planner.plan(each(0..12))), driver = Driver()
+  for _ in 0..400 {
+    driver.release_all()
+    driver.hold(:reverse)
+    match advice_for(drive) {
+      :left_hand_down => driver.hold(:left)
+      :right_hand_down => driver.hold(:right)
+      :keep_coming | :pull_forward => {}
+    }
+
+    for _ in 0..15 {
+      gear = driver.tick()
+      drive.advance(driver.wheel(), gear)
+    }
+  }
+
+  expect drive.is_parked() and drive.bumps.is_empty()
+}
+
+test "someone who's stuck is told to pull forward" {
+  var drive = Drive(planner.plan(0))
+  wheel = each(0, 540)
+  while drive.latest == :rolling { drive.advance(wheel, :reverse) }
+  expect advice_for(drive) == :pull_forward
+}
