@@ -97,7 +97,7 @@ canvas { position: fixed; inset: 0; width: 100%; height: 100%; touch-action: non
   translate: -50% calc(-100% - 12px);
   transform-origin: 50% 130%;
   width: max-content;
-  max-width: min(240px, 36vw);
+  max-width: min(320px, 36vw);
   padding: 5px 11px;
   border: 2px solid var(--ink);
   border-radius: 14px;

@@ -174,3 +174,20 @@ test "dragging the wheel only steers, and a press on the crowd or a pedal drives
   expect visit.tab.texts(css(".sign dd")) == ["30,400", "1", "0"]
   expect visit.tab.count(css(".pedal.held")) == 0
 }
+
+test "it rains at the third site, and at the sixth the lamps shine in the dark" {
+  set_time_limit(8m)
+  var visit = Visit()
+  visit.skip_to(2)
+  visit.pass(4s)
+  parting = visit.game.drive.rig.caravan()
+  expect [5.0, 7.0, 9.0, 11.0].sum(
+    back => visit.percent(parting.place(-back, 0.0), 1.0, color => color.b > 120)
+  ) > 0
+
+  visit.skip_to(5)
+  visit.pass(4s)
+  car = visit.game.drive.rig.car()
+  expect visit.percent(car.place(5.0, 0.0), 1.2, is_straw) > 25
+  expect visit.percent(car.place(0.0, -9.0), 1.2, is_straw) < 5
+}

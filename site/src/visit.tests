@@ -43,6 +43,11 @@ pub fn Visit.hold(edit self, control: Control, time: Duration) {
   @game.driver.release(control)
 }
 
+pub fn Visit.skip_to(edit self, number: Size) {
+  for _ in @game.number..number { @tab.press("n") }
+  @game = Game(number)
+}
+
 // The twin doesn't follow this one.
 pub fn Visit.drag(self, target: Str, sideways: F64, time: Duration) {
   @tab.point_at(target, 50.0, if target == css("canvas") { 300.0 } else { 30.0 })

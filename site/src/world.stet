@@ -8,6 +8,7 @@ import ./game/game { Game }
 import ./picture/campers
 import ./picture/flag
 import ./picture/ground
+import ./picture/light
 import ./picture/props
 import ./picture/scene { Scene }
 import ./picture/tents
@@ -26,5 +27,6 @@ pub fn draw(game: Game, crowd: Crowd, canvas: HTMLCanvasElement) {
     tents.draw(edit pass, game.drive.site.field, scene)
     vehicles.draw(edit pass, scene, game.drive.wheel)
     flag.draw(edit pass, scene)
+    light.draw(edit pass, game.alarm, scene)
   })
 }

@@ -12,7 +12,8 @@ pub type Crowd { pub readonly people: gpu.Buffer<Person>, has_seats: Bool = fals
 
 pub fn Crowd.new(game: Game) -> Crowd {
   var rng = random.new(game.number)
-  Crowd { people: gpu.Buffer.of(gathering.first_comers(edit rng, game.drive.site.field)) }
+  people = gathering.first_comers(edit rng, game.drive.site.field, game.campsite())
+  Crowd { people: gpu.Buffer.of(people) }
 }
 
 pub fn Crowd.watch(edit self, game: Game, seconds: F32) {

@@ -2,6 +2,7 @@
 import math { tau }
 import random { Rng }
 import shading { Vec2, direction, smoothstep, vec2 }
+import ../game/campsites { Campsite }
 import ../rules/field { Field, Thing, bounds }
 import ../rules/onlookers
 import ./outfits { Outfit }
@@ -14,13 +15,18 @@ const standing_room = vec2(F32(bounds.length - 0.8), F32(bounds.width - 0.8))
 
 const viewing_distance: F32 = 24
 
-pub fn first_comers(edit rng: Rng, field: Field) -> List<Person> {
+pub fn first_comers(edit rng: Rng, field: Field, campsite: Campsite) -> List<Person> {
   tents = tents_of(field)
   var people = List<Person>()
   for index in 0..onlookers.at_first {
     home = between_tents(place_in_rows(edit rng, index), tents)
     is_on_pitch = field.pitch.distance_to(home.to_f64()) == 0.0
-    outfit = if is_on_pitch { Outfit.marshal(edit rng) } else { Outfit.camper(edit rng, home) }
+    outfit = if is_on_pitch {
+      Outfit.marshal(edit rng)
+    } else {
+      Outfit.camper(edit rng, home, campsite)
+    }
+
     people.push(Person(edit rng, home, outfit))
   }
 

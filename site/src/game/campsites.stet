@@ -4,7 +4,7 @@ pub table Campsite | title: Str          | notice: Str {
   meadow           | "Buttercup Meadow"  | "One gentle bend. Nobody is watching."
   dunes            | "Sandy Bottom"      | "Five minutes from the beach, which is empty today."
   bog              | "Drizzlecombe Farm" | "They've been out here since six, in this."
-  orchard          | "Windfall Orchard"  | "The owners' club is holding its national rally."
+  rally            | "The Rally Field"   | "The owners' club is holding its national rally."
   headland         | "Sunset View"       | "Not one of them is looking at the sunset."
   night            | "Late Arrivals"     | "Please keep noise to a minimum after ten."
 }

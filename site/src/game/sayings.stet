@@ -76,7 +76,7 @@ table local_sayings(campsite: Campsite) -> List<Text> {
   :meadow   => ["They only reseeded in April.", "I only came out for the showers."]
   :dunes    => ["Tide's in at four.", "My ice cream's gone, watching this."]
   :bog      => ["It's brightening up.", "We lost a Volvo there on Tuesday."]
-  :orchard  => ["This will go in the newsletter.", "Not a member, clearly."]
+  :rally    => ["This will go in the newsletter.", "Not a member, clearly."]
   :headland => ["They'll lose the light.", "It was lunchtime when I stood up."]
   :night    => ["Shhh!", "Some of us have a ferry to catch."]
 }
