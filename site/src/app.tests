@@ -1,5 +1,7 @@
 import test_tabs { css, open_tab, wait }
 import ./game/game { Game }
+import ./picture/paint { Pose }
+import ./picture/sky
 import ./rules/geometry { point }
 import ./visit {
   Visit, is_blue, is_dark, is_grass, is_green, is_mud, is_orange, is_pink, is_red, is_straw,
@@ -81,7 +83,7 @@ test "faces turn pink round the thing that the curve would hit, and only while i
   expect visit.percent(hazard.at, 1.5, is_pink) == 0
 }
 
-test "the barbecue that's hit comes into view, in a clearing" {
+test "the barbecue that's hit comes into view, in a clearing, and smokes" {
   set_time_limit(8m)
   var visit = Visit()
   visit.hold(:reverse, 8s)
@@ -92,6 +94,7 @@ test "the barbecue that's hit comes into view, in a clearing" {
   expect visit.percent(barbecue.at, 0.4, color => is_grass(color) or is_pink(color)) == 0
   expect visit.percent(barbecue.at, 0.4, is_dark) > 10
   expect visit.percent(barbecue.at, 0.9, is_grass) > 30
+  expect visit.percent(barbecue.at + point(4.0, 1.35), 0.5, color => color.r < 150) > 80
   expect visit.tab.texts(css(".sign dd")) == ["30,000", "0", "1"]
 
   // Its owner has something to say, in a bubble that's just above their head.
@@ -190,4 +193,24 @@ test "it rains at the third site, and at the sixth the lamps shine in the dark" 
   car = visit.game.drive.rig.car()
   expect visit.percent(car.place(5.0, 0.0), 1.2, is_straw) > 25
   expect visit.percent(car.place(0.0, -9.0), 1.2, is_straw) < 5
+}
+
+test "gulls and beach balls pass over the hats" {
+  set_time_limit(8m)
+  var visit = Visit()
+  visit.pass(3s)
+  (middle, caravan) = (visit.game.camera.center.to_f32(), Pose.of(visit.game.drive.rig.caravan()))
+  nearest = [
+    List.filled_by(16, index => sky.gull(index, 3)),
+    List.filled_by(26, index => sky.ball(index, 3, caravan)),
+  ].filter_map(
+    fliers => fliers.map(flier => flier.pose).min_by(pose => (pose.center - middle).length())
+  )
+  [gull, ball] = nearest else panic("there's one of each")
+  expect is_white(visit.color_at(gull.center.to_f64()))
+  wing = visit.color_at(
+    (gull.center + gull.forward * 0.15 + gull.forward.perpendicular() * 0.5).to_f64()
+  )
+  expect wing.b > wing.g > wing.r > 100
+  expect visit.percent(ball.center.to_f64(), 0.45, is_blue) > 10
 }

@@ -9,8 +9,10 @@ import ./picture/campers
 import ./picture/flag
 import ./picture/ground
 import ./picture/light
+import ./picture/plumes
 import ./picture/props
 import ./picture/scene { Scene }
+import ./picture/sky
 import ./picture/tents
 import ./picture/tracks
 import ./picture/vehicles
@@ -27,6 +29,8 @@ pub fn draw(game: Game, crowd: Crowd, canvas: HTMLCanvasElement) {
     tents.draw(edit pass, game.drive.site.field, scene)
     vehicles.draw(edit pass, scene, game.drive.wheel)
     flag.draw(edit pass, scene)
+    plumes.draw(edit pass, game.drive, scene)
+    sky.draw(edit pass, scene)
     light.draw(edit pass, game.alarm, scene)
   })
 }

@@ -26,12 +26,7 @@ pub fn along_curve(drive: Drive) -> List<Strip> {
 
 // People stand back in a ring to inspect whatever has been knocked.
 pub fn around_damage(drive: Drive) -> List<Strip> {
-  var strips = List<Strip>()
-  for index, hazard in drive.site.field.hazards {
-    if drive.bumps.has(:hazard(index)) { strips.push(strip_around(hazard)) }
-  }
-
-  strips
+  drive.knocked().map(hazard => strip_around(hazard, 1.1))
 }
 
 // Nobody sits on the tyre tracks, or on the things that they only just missed.
@@ -39,11 +34,11 @@ pub fn along_trail(drive: Drive, marks: [Rig]) -> List<Strip> {
   bodies = footprints(marks, 4)
   near_misses =
     drive.site.field.hazards.filter(hazard => bodies.any(body => body.distance_to(hazard.at) < 5.0))
-  bodies.map(strip_under) + near_misses.map(strip_around)
+  bodies.map(strip_under) + near_misses.map(hazard => strip_around(hazard, 0.5))
 }
 
-fn strip_around(hazard: Hazard) -> Strip {
-  Strip { from: hazard.at.to_f32(), to: hazard.at.to_f32(), radius: 0.5 }
+fn strip_around(hazard: Hazard, radius: F32) -> Strip {
+  Strip { from: hazard.at.to_f32(), to: hazard.at.to_f32(), radius }
 }
 
 fn strip_under(body: Rectangle) -> Strip {

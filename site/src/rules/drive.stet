@@ -1,7 +1,7 @@
 // One attempt to park. Other modules can only change a Drive by `advance`, so its rules hold
 // whatever they do.
 import ./curve { Curve, foresight, outcome_of_holding }
-import ./field { Obstacle, Outcome, has_room_for }
+import ./field { Hazard, Obstacle, Outcome, has_room_for }
 import ./rig { Gear, Rig, Wheel }
 import ./site { Site }
 
@@ -30,6 +30,16 @@ pub fn Drive.is_parked(self) -> Bool { @latest == :parked }
 // What the crowd is wincing at, if anything.
 pub fn Drive.wince(self) -> Obstacle? {
   if @curve.outcome is :bump(obstacle) and not @is_parked() { obstacle } else { none }
+}
+
+// The hazards that have been hit.
+pub fn Drive.knocked(self) -> List<Hazard> {
+  var knocked = List<Hazard>()
+  for index, hazard in @site.field.hazards {
+    if @bumps.has(:hazard(index)) { knocked.push(hazard) }
+  }
+
+  knocked
 }
 
 // Turns the wheel, and then tries a step if there's a gear. A rig that's parked stays parked.
