@@ -33,15 +33,19 @@ task run_game {
 view Page() {
   live verdict = play.tour.game.verdict()
 
-  <main class="light" on.keydown={keys.press(event)} on.keyup={keys.lift(event)}>
+  <main
+    class="light"
+    on.keydown={keys.press(event)}
+    on.keyup={keys.lift(event)}
+    on.pointerup={dashboard.lift(event)}
+    on.pointercancel={dashboard.lift(event)}
+  >
     <canvas
       role="img"
       aria-label="A car and caravan, seen from overhead in a field that's packed with campers in sun hats."
       on.mount={@screen = element}
       on.pointerdown={dashboard.press(event, :reverse)}
       on.pointermove={dashboard.drag(event)}
-      on.pointerup={dashboard.lift(event, :reverse)}
-      on.pointercancel={dashboard.lift(event, :reverse)}
     ></canvas>
     <Remarks/>
     <FlagPointer/>

@@ -214,3 +214,18 @@ test "gulls and beach balls pass over the hats" {
   expect wing.b > wing.g > wing.r > 100
   expect visit.percent(ball.center.to_f64(), 0.45, is_blue) > 10
 }
+
+test "a pointer that's lifted after its control has gone doesn't go on steering" {
+  set_time_limit(8m)
+  var visit = Visit()
+  visit.tab.set_gpu_drawing(false)
+  visit.tab.press("p")
+  wait(19s)
+  visit.drag("Reverse", 0.0, 6s)
+  expect visit.tab.is_visible("A joint effort")
+
+  visit.tab.click("Have another go")
+  for x in [300.0, 500.0] { visit.tab.point_at(css("canvas"), x, 300.0) }
+  wait(200ms)
+  expect visit.tab.attribute("Steering wheel", "aria-valuenow") == "0"
+}

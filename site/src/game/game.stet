@@ -7,7 +7,7 @@ import ./campsites { Campsite, campsite_for }
 import ./chatter { Chatter }
 import ./driver { Driver, tick_seconds }
 import ./trail { Trail }
-import ./verdict { Verdict, verdict_on }
+import ./verdict { Drivers, Verdict, verdict_on }
 import ./warden { Warden }
 
 // A visit opens on the whole crowd for this many seconds.
@@ -31,7 +31,7 @@ pub type Game {
   pub readonly time: F64 = 0.0,
   pub readonly seconds_parked: F64 = 0.0,
   pub readonly warden: Warden? = none,
-  pub readonly was_helped: Bool = false,
+  was_helped: Bool = false,
   pub driver: Driver = Driver(),
   pub is_looking_around: Bool = false,
 }
@@ -52,7 +52,16 @@ pub fn Game.new(number: Size) -> Game {
 pub fn Game.campsite(self) -> Campsite { campsite_for(@number) }
 
 pub fn Game.verdict(self) -> Verdict? {
-  if @drive.is_parked() { verdict_on(@was_helped, @drive.pulls + @drive.bumps.size) } else { none }
+  if not @drive.is_parked() { return none }
+  drivers: Drivers = if @warden is not none {
+    :warden
+  } else if @was_helped {
+    :both
+  } else {
+    :player
+  }
+
+  verdict_on(drivers, @drive.pulls + @drive.bumps.size)
 }
 
 pub fn Game.hint(self) -> Hint? {
@@ -66,10 +75,13 @@ pub fn Game.hint(self) -> Hint? {
 }
 
 // The warden only knows the way from the start, so call this before the rig has moved.
-pub fn Game.hand_to_warden(edit self) { (@warden, @was_helped) = (Warden(), true) }
+pub fn Game.hand_to_warden(edit self) { @warden = Warden() }
 
 pub fn Game.dismiss_warden(edit self) {
-  if @warden.take() is not none { @driver.turn_to(F64(@drive.wheel)) }
+  if @warden is none or @drive.is_parked() { return }
+  @warden = none
+  @was_helped = @drive.rig != @drive.site.start
+  @driver.turn_to(F64(@drive.wheel))
 }
 
 pub fn Game.tick(edit self) {

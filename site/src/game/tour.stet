@@ -16,7 +16,7 @@ pub fn Tour.tick(edit self) {
   if @game.seconds_parked > seconds_to_admire {
     @visit(@game.number + 1)
     @game.hand_to_warden()
-  } else if @game.time > seconds_before_warden_offers and not @game.was_helped {
+  } else if @game.time > seconds_before_warden_offers and @game.warden is none {
     @game.hand_to_warden()
   }
 }

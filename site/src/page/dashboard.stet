@@ -5,11 +5,12 @@ import ./play
 
 const degrees_per_pixel = 1.4
 
-var pointers_down = Set<Int>()
+// Each pointer that's down, and the pedal that it holds, if any.
+var pointers_down = Map<Int, Control?>()
 
 pub fn press(event: PointerEvent, pedal: Control?) {
   if event.button != 0 { return }
-  @pointers_down.add(event.id)
+  @pointers_down[event.id] = pedal
   if pedal is some(control) { play.hold(control) }
 }
 
@@ -17,9 +18,9 @@ pub fn drag(event: PointerEvent) {
   if @pointers_down.has(event.id) { play.turn_by(event.dx * degrees_per_pixel) }
 }
 
-pub fn lift(event: PointerEvent, pedal: Control?) {
-  @pointers_down.swap_remove(event.id)
-  if pedal is some(control) { play.release(control) }
+// The whole page listens for this, since the verdict may have replaced the pedal that was pressed.
+pub fn lift(event: PointerEvent) {
+  if @pointers_down.swap_remove(event.id) is some(some(control)) { play.release(control) }
 }
 
 pub view Dashboard() {
@@ -44,8 +45,6 @@ view Pedal(control: Control, label: Str, key_cap: Str) {
     aria-label={label}
     on.pointerdown={press(event, control)}
     on.pointermove={drag(event)}
-    on.pointerup={lift(event, control)}
-    on.pointercancel={lift(event, control)}
   >
     "{key_cap} {label}"
   </button>
@@ -64,8 +63,6 @@ view SteeringWheel() {
     aria-valuenow={@degrees}
     on.pointerdown={press(event, none)}
     on.pointermove={drag(event)}
-    on.pointerup={lift(event, none)}
-    on.pointercancel={lift(event, none)}
   >
     <svg viewBox="-50 -50 100 100" aria-hidden="true" style.rotate="{@degrees}deg">
       <path class="spokes" d="M-40 -3 L0 0 L40 -3 M0 0 V40"/>
