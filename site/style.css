@@ -42,6 +42,7 @@ canvas { position: fixed; inset: 0; width: 100%; height: 100%; touch-action: non
 .toolbar { top: 14px; right: 14px; display: flex; gap: 0; padding: 2px; }
 .toolbar button { color: inherit; }
 .toolbar button:hover { background: rgb(255 255 255 / 0.18); }
+.toolbar button[aria-pressed="true"] { background: var(--butter); color: var(--ink); }
 .toolbar svg { width: 20px; height: 20px; }
 
 /* The dashboard */

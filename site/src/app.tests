@@ -229,3 +229,28 @@ test "a pointer that's lifted after its control has gone doesn't go on steering"
   wait(200ms)
   expect visit.tab.attribute("Steering wheel", "aria-valuenow") == "0"
 }
+
+test "the game carries on after the GPU is lost, and looking around shows the whole field again" {
+  set_time_limit(8m)
+  var visit = Visit()
+  visit.hold(:forward, 3s)
+  visit.tab.lose_gpu(missing_for: 1s)
+  visit.tab.click("Look around")
+  visit.game.is_looking_around = true
+  visit.pass(7s)
+  expect visit.tab.attribute("Look around", "aria-pressed") == "true"
+  expect visit.tab.texts(css(".sign dd")) == ["30,400", "1", "0"]
+  expect visit.percent(visit.game.drive.site.field.pitch.center, 1.5, is_orange) > 50
+  expect is_white(visit.color_at(visit.game.drive.rig.caravan().place(-0.3, -0.45)))
+}
+
+test "the signs and controls fit a phone, without overlapping" {
+  tab = open_tab("/")
+  tab.resize(360, 640)
+  parts = tab.bounding_boxes(css(".sign, .toolbar, .hint, .pedal, .wheel"))
+  expect parts.size == 6
+  for index, part in parts {
+    expect part.x >= 0.0 and part.x + part.width <= 360.0 and part.y + part.height <= 640.0
+    expect not parts[..index].any(other => other.overlaps(part))
+  }
+}

@@ -13,7 +13,7 @@ pub fn Camera.whole_field() -> Camera {
 
 // Shows the rig, and as far behind it as the crowd can foresee.
 pub fn Camera.following(rig: Rig) -> Camera {
-  Camera { center: rig.caravan().place(-4.5, 0.0), size: point(27.0, 28.0) }
+  Camera { center: rig.caravan().place(-4.5, 0.0), size: point(30.0, 29.0) }
 }
 
 // Shows everywhere that the rig has stood, with room below for the verdict.

@@ -14,7 +14,7 @@ import ./warden { Warden }
 const opening_seconds = 1.2
 
 pub table Hint | words: Str {
-  start        | "Steer with ← → or drag the wheel. If anyone winces, that way hits something."
+  start        | "Reverse to the flag, steering with ← → or a drag. If anyone winces, think again."
   bumped       | "You've hit something. Pull forward."
   jackknifed   | "Jackknifed. Pull forward to straighten up."
   watching     | "The warden is showing how it's done. Touch the controls to take over."

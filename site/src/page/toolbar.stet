@@ -33,8 +33,12 @@ fn perform(chosen: Action) {
 }
 
 pub view Toolbar() {
+  live is_looking_around = play.tour.game.is_looking_around
+
   <nav class="toolbar" aria-label="Game">
-    <Tool does={:look_around}><Icon name={icons.binoculars}/></Tool>
+    <Tool does={:look_around} aria-pressed={@is_looking_around}>
+      <Icon name={icons.binoculars}/>
+    </Tool>
     <Tool does={:start_again}><Icon name={icons.rotate_ccw}/></Tool>
     <Tool does={:ask_warden}><Icon name={icons.key_round}/></Tool>
     <Tool does={:next_site}><Icon name={icons.skip_forward}/></Tool>
@@ -44,13 +48,14 @@ pub view Toolbar() {
   if @shows_help { <Help/> }
 }
 
-view Tool(does: Action, children: view()) {
+view Tool(does: Action, children: view(), ...button) {
   <button
     class="icon ghost"
     aria-label={does.label}
     data-tip={does.label}
     data-tip-keys={does.key.upper_ascii()}
     on.click={perform(does)}
+    ...
   >
     children()
   </button>
