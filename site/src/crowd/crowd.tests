@@ -1,3 +1,4 @@
+import ../game/alarm { Alarm }
 import ../rules/field { bounds }
 import ../rules/rig { Rig }
 
@@ -127,5 +128,16 @@ test "once the rig has gone by, everyone is back where they first stood" {
   bend = game.drive.site.route()[300].axle.to_f32()
   for index, person in crowd.people.items() {
     if (homes[index] - bend).length() < 6 { expect (person.at - homes[index]).length() < 0.01 }
+  }
+}
+
+test "there's someone to wince at each hazard, and all along the hedge" {
+  game = Game(5)
+  crowd = Crowd(game)
+  edges = bounds.corners()
+    .flat_map(corner => [corner, bounds.place(corner.x, 0.0), bounds.place(0.0, corner.y)])
+  for place in game.drive.site.field.hazards.map(hazard => hazard.at) + edges {
+    alarm = Alarm { at: place.to_f32(), age: 0, urgency: 0 }
+    expect crowd.people.items().count(person => alarm.strength_at(person.at) > 0.85) >= 5
   }
 }

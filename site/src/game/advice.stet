@@ -13,7 +13,8 @@ pub type Advice = left_hand_down | right_hand_down | keep_coming | pull_forward
 
 pub fn advice_for(drive: Drive) -> Advice {
   if drive.curve.outcome == :parked { return :keep_coming }
-  if drive.latest != :rolling or drive.rig.fold.abs() > 1.1 { return :pull_forward }
+  is_blocked = drive.curve.end() == drive.rig
+  if is_blocked or drive.rig.fold.abs() > 1.1 { return :pull_forward }
   error = best_wheel(drive) - drive.wheel
   if error.abs() <= tolerance { return :keep_coming }
   if error < 0 { :left_hand_down } else { :right_hand_down }

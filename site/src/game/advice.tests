@@ -28,3 +28,9 @@ test "someone who's stuck is told to pull forward" {
   while drive.latest == :rolling { drive.advance(wheel, :reverse) }
   expect advice_for(drive) == :pull_forward
 }
+
+test "someone who has driven forward into something isn't told to pull forward" {
+  var drive = Drive(planner.plan(0))
+  while drive.latest == :rolling { drive.advance(0, :forward) }
+  expect advice_for(drive) != :pull_forward
+}

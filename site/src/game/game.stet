@@ -15,7 +15,7 @@ const opening_seconds = 1.2
 
 pub table Hint | words: Str {
   start        | "Reverse to the flag, steering with ← → or a drag. If anyone winces, think again."
-  bumped       | "You've hit something. Pull forward."
+  bumped       | "You've hit something. Go back the way you came."
   jackknifed   | "Jackknifed. Pull forward to straighten up."
   watching     | "The warden is showing how it's done. Touch the controls to take over."
 }
