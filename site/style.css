@@ -147,6 +147,11 @@ canvas { position: fixed; inset: 0; width: 100%; height: 100%; touch-action: non
 .verdict .next { background: var(--butter); font-weight: 700; }
 @keyframes rise { from { translate: -50% 130%; } }
 
+/* A wide window has room for the dashboard in a corner, where it can't hide a wince. */
+@media (min-aspect-ratio: 1) {
+  .dashboard { inset: auto 14px 14px auto; width: 340px; }
+}
+
 @media (max-width: 640px), (max-height: 480px) {
   .sign { top: 8px; left: 8px; width: 215px; padding: 6px 12px; }
   .sign h1 { font-size: 0.95rem; }

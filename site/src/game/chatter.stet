@@ -5,7 +5,6 @@ import ../rules/field { Outcome, bounds }
 import ../rules/geometry { Point, point }
 import ../rules/rig { footprints }
 import ./advice { advice_for }
-import ./camera { Camera }
 import ./campsites { Campsite }
 import ./sayings { Topic, sayings_on }
 
@@ -32,13 +31,14 @@ pub type Chatter {
 
 pub fn Chatter.new(seed: Int) -> Chatter { Chatter { rng: random.new(seed) } }
 
-pub fn Chatter.tick(edit self, drive: Drive, campsite: Campsite, time: F64) {
+// Speakers are chosen from around `middle`, where the view is centered.
+pub fn Chatter.tick(edit self, drive: Drive, campsite: Campsite, middle: Point, time: F64) {
   @remarks.retain(remark => remark.until > time and is_honest(remark.topic, drive))
   if @news(drive) is some(topic) {
-    @say(topic, drive, time)
+    @say(topic, drive, middle, time)
   } else if time >= @quiet_until {
     topic = @passing_thought(drive, campsite)
-    @say(topic, drive, time)
+    @say(topic, drive, middle, time)
   }
 
   (@latest, @pulls) = (drive.latest, drive.pulls)
@@ -69,9 +69,9 @@ fn Chatter.passing_thought(edit self, drive: Drive, campsite: Campsite) -> Topic
   if @rng.chance(0.2) { :local(campsite) } else { :small_talk }
 }
 
-fn Chatter.say(edit self, topic: Topic, drive: Drive, time: F64) {
+fn Chatter.say(edit self, topic: Topic, drive: Drive, middle: Point, time: F64) {
   @quiet_until = time + seconds_between
-  at = @find_speaker(drive) else return
+  at = @find_speaker(drive, middle) else return
   sayings = sayings_on(topic)
   turn = @uses.get(topic) else (if topic is :advice(_) { 0 } else { @rng.below(sayings.size) })
   until = time + (if topic is :advice(_) | :wince { seconds_shown_briefly } else { seconds_shown })
@@ -81,8 +81,7 @@ fn Chatter.say(edit self, topic: Topic, drive: Drive, time: F64) {
 }
 
 // Looks for someone in view whose words won't cover the parting, or anyone else's.
-fn Chatter.find_speaker(edit self, drive: Drive) -> Point? {
-  middle = Camera.following(drive.rig).center
+fn Chatter.find_speaker(edit self, drive: Drive, middle: Point) -> Point? {
   parting = footprints(drive.curve.rigs, 50)
   for _ in 0..40 {
     at = middle + (point(@rng.float(), @rng.float()) - 0.5) * 17.0

@@ -10,7 +10,7 @@ fn Listener.drive_for(edit self, seconds: Int, wheel: Wheel, gear: Gear?) -> Lis
     said = @chatter.count
     @ticks += 1
     @drive.advance(wheel, gear)
-    @chatter.tick(@drive, :meadow, F64(@ticks) / 60.0)
+    @chatter.tick(@drive, :meadow, @drive.rig.caravan().center, F64(@ticks) / 60.0)
     topics += @chatter.remarks.filter(remark => remark.id >= said).map(remark => remark.topic)
     expect @chatter.remarks.size <= 4
   }

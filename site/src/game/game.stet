@@ -53,15 +53,11 @@ pub fn Game.campsite(self) -> Campsite { campsite_for(@number) }
 
 pub fn Game.verdict(self) -> Verdict? {
   if not @drive.is_parked() { return none }
-  drivers: Drivers = if @warden is not none {
-    :warden
-  } else if @was_helped {
-    :both
-  } else {
-    :player
-  }
+  verdict_on(@drivers(), @drive.pulls + @drive.bumps.size)
+}
 
-  verdict_on(drivers, @drive.pulls + @drive.bumps.size)
+fn Game.drivers(self) -> Drivers {
+  if @warden is not none { :warden } else if @was_helped { :both } else { :player }
 }
 
 pub fn Game.hint(self) -> Hint? {
@@ -99,8 +95,9 @@ pub fn Game.tick(edit self) {
   if @drive.latest != before and @drive.latest is :bump(_) | :jackknife { @camera.shake = 0.3 }
   @alarm = alarm.raised_by(@drive, @alarm)
   @trail.follow(@drive.rig)
-  @chatter.tick(@drive, @campsite(), @time)
-  @camera.glide_toward(@best_view())
+  goal = @best_view()
+  @chatter.tick(@drive, @campsite(), goal.center, @time)
+  @camera.glide_toward(goal)
 }
 
 fn Game.best_view(self) -> Camera {

@@ -14,7 +14,7 @@ pub view FlagPointer() {
 
   if @from_middle.max_abs_component() > 50.0 {
     // It keeps to an oval, which misses the signs and the dashboard.
-    at = @from_middle / (@from_middle / point(42.0, 26.0)).length() + 50.0
+    at = @from_middle / (@from_middle / point(41.0, 26.0)).length() + 50.0
     degrees = @from_middle.y.atan2(@from_middle.x * play.aspect).to_degrees()
     <div class="flag-pointer" style.left="{at.x}%" style.top="{at.y}%">
       <i style.rotate="{degrees + 45.0}deg"></i>

@@ -72,7 +72,7 @@ view Help() {
         "The parting shows where you'd go if you held the wheel still. If anyone is wincing, that way hits something, at the middle of the rings."
       </p>
       <p>
-        "A bend only gets sharper by itself. Start one with a little wheel, and then steer the other way to hold it."
+        "Left alone, a bend keeps getting sharper. Start one with a little wheel, and then steer the other way to hold it."
       </p>
       <shortcuts.Sheet commands={commands}/>
       <button class="primary" on.click={@shows_help = false}>"Right you are"</button>
