@@ -1,11 +1,12 @@
+// These tests have long time limits, since they compete for a GPU that is drawn in software.
 import test_tabs { css, open_tab, wait }
 import ./game/game { Game }
 import ./picture/paint { Pose }
 import ./picture/sky
 import ./rules/geometry { point }
 import ./visit {
-  Visit, is_blue, is_dark, is_grass, is_green, is_mud, is_orange, is_pink, is_red, is_straw,
-  is_violet, is_white,
+  Visit, is_blue, is_brass, is_dark, is_grass, is_green, is_mud, is_orange, is_pink, is_red,
+  is_straw, is_violet, is_white,
 }
 
 with test_tabs
@@ -17,7 +18,7 @@ test "without a GPU, the page says so" {
 }
 
 test "the view opens on the whole field, and then follows the rig as it's steered" {
-  set_time_limit(8m)
+  set_time_limit(30m)
   var visit = Visit()
   visit.pass(500ms)
   expect is_green(visit.color_at(point(0.0, -45.5)))
@@ -31,7 +32,7 @@ test "the view opens on the whole field, and then follows the rig as it's steere
 }
 
 test "hats hide the ground, marshals stand on the pitch, and tents and the flag show above them" {
-  set_time_limit(8m)
+  set_time_limit(30m)
   var visit = Visit()
   field = copy visit.game.drive.site.field
   visit.pass(500ms)
@@ -52,7 +53,7 @@ test "hats hide the ground, marshals stand on the pitch, and tents and the flag 
 }
 
 test "a parting opens behind the caravan, and swings with the wheel" {
-  set_time_limit(8m)
+  set_time_limit(30m)
   var visit = Visit()
   visit.pass(3s)
   (behind, aside) = (
@@ -69,13 +70,17 @@ test "a parting opens behind the caravan, and swings with the wheel" {
 }
 
 test "faces turn pink round the thing that the curve would hit, and only while it would" {
-  set_time_limit(8m)
+  set_time_limit(30m)
   var visit = Visit()
   visit.pass(3s)
 
   :hazard(index) = (visit.game.drive.wince() else panic("no wince")) else panic("it's the hedge")
   hazard = visit.game.drive.site.field.hazards[index]
   expect visit.percent(hazard.at, 1.5, is_pink) > 30
+
+  // After 3 seconds there's a ring about 7 meters out, with calm inside it.
+  expect visit.percent(hazard.at + point(0.0, 7.0), 0.7, is_pink) > 20
+  expect visit.percent(hazard.at + point(0.0, 4.4), 0.4, is_pink) == 0
 
   visit.hold(:left, 600ms)
   visit.pass(300ms)
@@ -84,7 +89,7 @@ test "faces turn pink round the thing that the curve would hit, and only while i
 }
 
 test "the barbecue that's hit comes into view, in a clearing, and smokes" {
-  set_time_limit(8m)
+  set_time_limit(30m)
   var visit = Visit()
   visit.hold(:reverse, 8s)
   visit.pass(1s)
@@ -106,7 +111,7 @@ test "the barbecue that's hit comes into view, in a clearing, and smokes" {
 }
 
 test "pulling forward brings people in nightcaps" {
-  set_time_limit(8m)
+  set_time_limit(30m)
   var visit = Visit()
   beside = visit.game.drive.rig.caravan().place(0.0, 7.0)
   visit.pass(3s)
@@ -137,8 +142,8 @@ test "the sign names the site, and the toolbar and its keys move on and open the
   expect tab.count(css("dialog")) == 0
 }
 
-test "once the caravan is parked, everyone sits down and the tyre tracks show" {
-  set_time_limit(8m)
+test "once the caravan is parked, everyone sits down and the tracks and the hazards show" {
+  set_time_limit(30m)
   var visit = Visit()
   visit.tab.press("p")
   visit.game.hand_to_warden()
@@ -153,6 +158,10 @@ test "once the caravan is parked, everyone sits down and the tyre tracks show" {
   expect is_white(visit.color_at(trail.chalk[3].from.mix(trail.chalk[3].to, 0.5).to_f64()))
   expect visit.percent(trail.marks[0].car().place(0.0, -9.0), 3.0, is_grass) > 20
 
+  expect visit.percent(visit.nearest(:peg), 0.2, is_brass) > 30
+  expect visit.percent(visit.nearest(:tap), 0.35, color => color.b > 170) > 40
+  expect visit.percent(visit.nearest(:gnome), 0.45, is_red) > 0
+
   visit.tab.click("Next site")
   visit.game = Game(1)
   visit.pass(500ms)
@@ -161,7 +170,7 @@ test "once the caravan is parked, everyone sits down and the tyre tracks show" {
 }
 
 test "dragging the wheel only steers, and a press on the crowd or a pedal drives too" {
-  set_time_limit(8m)
+  set_time_limit(30m)
   var visit = Visit()
   visit.tab.set_gpu_drawing(false)
   expect visit.tab.has_text(css(".hint"), "If anyone winces")
@@ -179,7 +188,7 @@ test "dragging the wheel only steers, and a press on the crowd or a pedal drives
 }
 
 test "it rains at the third site, and at the sixth the lamps shine in the dark" {
-  set_time_limit(8m)
+  set_time_limit(30m)
   var visit = Visit()
   visit.skip_to(2)
   visit.pass(4s)
@@ -196,7 +205,7 @@ test "it rains at the third site, and at the sixth the lamps shine in the dark" 
 }
 
 test "gulls and beach balls pass over the hats" {
-  set_time_limit(8m)
+  set_time_limit(30m)
   var visit = Visit()
   visit.pass(3s)
   (middle, caravan) = (visit.game.camera.center.to_f32(), Pose.of(visit.game.drive.rig.caravan()))
@@ -216,7 +225,7 @@ test "gulls and beach balls pass over the hats" {
 }
 
 test "a pointer that's lifted after its control has gone doesn't go on steering" {
-  set_time_limit(8m)
+  set_time_limit(30m)
   var visit = Visit()
   visit.tab.set_gpu_drawing(false)
   visit.tab.press("p")
@@ -231,7 +240,7 @@ test "a pointer that's lifted after its control has gone doesn't go on steering"
 }
 
 test "the game carries on after the GPU is lost, and looking around shows the whole field again" {
-  set_time_limit(8m)
+  set_time_limit(30m)
   var visit = Visit()
   visit.hold(:forward, 3s)
   visit.tab.lose_gpu(missing_for: 1s)

@@ -3,6 +3,7 @@
 import test_tabs { BrowserTab, TestColor, css, open_blank_tab, wait }
 import ./game/driver { Control }
 import ./game/game { Game }
+import ./rules/field { Thing }
 import ./rules/geometry { Point, direction, point }
 
 const width = 800
@@ -57,6 +58,13 @@ pub fn Visit.drag(self, target: Str, sideways: F64, time: Duration) {
   @tab.pointer_up()
 }
 
+// Where the one of these is that's nearest the caravan.
+pub fn Visit.nearest(self, thing: Thing) -> Point {
+  caravan = @game.drive.rig.caravan()
+  places = @game.drive.site.field.hazards.filter(hazard => hazard.thing == thing).map(hazard => hazard.at)
+  places.min_by(place => caravan.distance_to(place)) else panic("the site has none")
+}
+
 pub fn Visit.pixel_of(self, place: Point) -> Point {
   size = point(F64(width), F64(height))
   @game.camera.in_window(place, size.x / size.y) * size
@@ -93,6 +101,7 @@ pub fn is_red(color: TestColor) -> Bool { color.r > 150 and max(color.g, color.b
 pub fn is_dark(color: TestColor) -> Bool { max(color.r, max(color.g, color.b)) < 110 }
 pub fn is_violet(color: TestColor) -> Bool { color.b > color.r + 30 and color.r > color.g + 15 }
 pub fn is_mud(color: TestColor) -> Bool { 115 > color.r > color.g + 15 and color.g > color.b + 10 }
+pub fn is_brass(color: TestColor) -> Bool { color.r > color.g + 25 and color.g > color.b + 70 }
 pub fn is_white(color: TestColor) -> Bool { min(color.r, min(color.g, color.b)) > 195 }
 pub fn is_blue(color: TestColor) -> Bool { color.b > color.r + 70 and color.b > color.g + 15 }
 pub fn is_green(color: TestColor) -> Bool { color.g > color.r + 15 and color.g > color.b + 15 }

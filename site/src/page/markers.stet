@@ -6,13 +6,13 @@ import ./play
 // Where a place shows, in percentages of the window's width and height.
 fn on_screen(place: Point) -> Point { play.tour.game.camera.in_window(place, play.aspect) * 100.0 }
 
-// While the pitch is out of sight, this points to it from near the window's edge.
+// While the pitch is out of sight or nearly so, this points to it from near the window's edge.
 pub view FlagPointer() {
   live pitch = play.tour.game.drive.site.field.pitch.center
   live meters = (@pitch - play.tour.game.drive.rig.caravan().center).length()
   live from_middle = on_screen(@pitch) - 50.0
 
-  if @from_middle.max_abs_component() > 50.0 {
+  if @from_middle.max_abs_component() > 43.0 {
     // It keeps to an oval, which misses the signs and the dashboard.
     at = @from_middle / (@from_middle / point(41.0, 26.0)).length() + 50.0
     degrees = @from_middle.y.atan2(@from_middle.x * play.aspect).to_degrees()

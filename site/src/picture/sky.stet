@@ -32,7 +32,7 @@ pub fn ball(index: Int, time: F32, caravan: Pose) -> Flier {
   beat = time * (1.5 + random(index) * 0.5) + F32(index)
   parting = caravan.center - caravan.forward * 4
   offset = haunt(index) + direction(beat * 0.07) * 7 + direction(beat * -0.19) * 3 - parting
-  center = parting + offset.normalize_or_zero() * offset.length().hypot(12)
+  center = parting + offset.normalize_or_zero() * offset.length().hypot(15)
   Flier { pose: Pose { center, forward: direction(beat) }, height: abs(sin(beat)) * 4 }
 }
 
