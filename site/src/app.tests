@@ -158,6 +158,7 @@ test "once the caravan is parked, everyone sits down and the tracks and the haza
   expect is_white(visit.color_at(trail.chalk[3].from.mix(trail.chalk[3].to, 0.5).to_f64()))
   expect visit.percent(trail.marks[0].car().place(0.0, -9.0), 3.0, is_grass) > 20
 
+  expect visit.percent(visit.game.drive.site.field.pitch.place(0.0, 2.2), 0.8, is_red) > 5
   expect visit.percent(visit.nearest(:peg), 0.2, is_brass) > 30
   expect visit.percent(visit.nearest(:tap), 0.35, color => color.b > 170) > 40
   expect visit.percent(visit.nearest(:gnome), 0.45, is_red) > 0

@@ -61,7 +61,8 @@ pub fn Visit.drag(self, target: Str, sideways: F64, time: Duration) {
 // Where the one of these is that's nearest the caravan.
 pub fn Visit.nearest(self, thing: Thing) -> Point {
   caravan = @game.drive.rig.caravan()
-  places = @game.drive.site.field.hazards.filter(hazard => hazard.thing == thing).map(hazard => hazard.at)
+  places =
+    @game.drive.site.field.hazards.filter(hazard => hazard.thing == thing).map(hazard => hazard.at)
   places.min_by(place => caravan.distance_to(place)) else panic("the site has none")
 }
 
