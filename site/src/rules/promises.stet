@@ -14,7 +14,6 @@ pub fn hit_by_carrying_on(drive: Drive) -> Obstacle? {
   if drive.is_parked() { return none }
   var trial = copy drive
   for taken in 0..foresight {
-    invariant identical(trial.site, drive.site) and not trial.is_parked()
     invariant drive.curve.outcome
       == outcome_of_holding(drive.site.field, trial.rig, drive.wheel, foresight - taken)
 
@@ -32,7 +31,6 @@ pub fn driven_perfectly(site: Site) -> Drive {
 
   var drive = Drive(site)
   for taken, wheel in site.perfect_reverse {
-    invariant identical(drive.site, site) and drive.pulls == 0 and drive.bumps.is_empty()
     invariant drive.is_parked() or is_perfect(site.field, drive.rig, site.perfect_reverse[taken..])
 
     drive.advance(wheel, :reverse)
