@@ -39,7 +39,7 @@ There are six campsites, from a sunny meadow to an arrival after dark, each hard
 
 **The caravan swings and jackknifes like a real trailer.** This is only tested, against the known curves for a trailer on a straight and on a circle, and by checking that its tyres don't slide sideways.
 
-Nothing about the picture is proved. [app.tests](site/src/app.tests) opens the page with a GPU, looks for each kind of thing where it should be, and reads the signs and a speech bubble. A burst tap's spray has no test. It has only been run on a software GPU, so its frame rate on a real one hasn't been measured. Only the last 1,200 meters or so of tyre tracks are kept.
+Nothing about the picture is proved. [app.tests](site/src/app.tests) opens the page with a GPU, looks for each kind of thing where it should be, and reads the signs and a speech bubble. Hands, chairs and a burst tap's spray are tested on the CPU instead. The page has only been run on a software GPU, so its frame rate on a real one hasn't been measured. Only the last 1,200 meters or so of tyre tracks are kept.
 
 ## The code
 

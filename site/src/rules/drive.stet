@@ -49,6 +49,13 @@ pub fn Drive.advance(edit self, wheel: Wheel, gear: Gear?) {
   claim @pulls == old @pulls + (if old @gear == :reverse and @gear == :forward { 1 } else { 0 })
   claim if old @is_parked() { identical(self, old self) }
 
+  // The rig takes the step that was asked for, unless a bump or a jackknife stops it.
+  claim if gear is some(engaged) and not old @is_parked() and @latest is :rolling | :parked {
+    identical(@rig, (old @rig).rolled(wheel, engaged))
+  } else {
+    identical(@rig, old @rig)
+  }
+
   if @is_parked() or (gear is none and wheel == @wheel) { return }
   if gear is some(engaged) {
     step = @site.field.step(@rig, wheel, engaged)
