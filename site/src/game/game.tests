@@ -1,0 +1,132 @@
+import ../rules/field { Obstacle, Thing }
+import ./driver { Control }
+
+const buttercup_meadow = 0
+const sandy_bottom = 1
+const late_arrivals = 5
+
+fn pass(edit game: Game, seconds: Int) {
+  for _ in 0..seconds * 60 { game.tick() }
+}
+
+fn press(edit game: Game, control: Control) {
+  game.driver.hold(control)
+  game.tick()
+}
+
+fn let_go(edit game: Game) {
+  game.driver.release_all()
+  game.tick()
+}
+
+fn hold(edit game: Game, control: Control, seconds: Int) {
+  game.driver.hold(control)
+  pass(edit game, seconds)
+  let_go(edit game)
+}
+
+// Plays on until something happens, and returns how far the car went.
+fn meters_until(edit game: Game, has_happened: fn(Drive) -> Bool) -> F64 {
+  var meters = 0.0
+  for _ in 0..30 * 60 {
+    if has_happened(game.drive) { return meters }
+    before = game.drive.rig.axle
+    game.tick()
+    meters += (game.drive.rig.axle - before).length()
+  }
+
+  panic("it hadn't happened after {meters.to_fixed(1)} m")
+}
+
+// The hazard that's at the middle of the rings.
+fn feared_thing(game: Game) -> Thing? {
+  middle = (try game.alarm).at
+  game.drive.site.field.hazards.first_where(hazard => hazard.at.to_f32() == middle)?.thing
+}
+
+fn feared(game: Game) -> Obstacle { game.drive.wince() else panic("nobody is wincing") }
+
+test "a wince starts 6 meters before a bump ahead, and lasts until Forward is let go" {
+  var game = Game(sandy_bottom)
+  hold(edit game, :right, 2)
+  press(edit game, :forward)
+  expect meters_until(edit game, drive => drive.wince() is not none).is_near(3.6, 0.1)
+  expect feared_thing(game) == :barbecue
+  barbecue = feared(game)
+  expect meters_until(edit game, drive => drive.latest != :rolling).is_near(6.0, 0.05)
+
+  pass(edit game, 2)
+  expect game.drive.wince() == barbecue
+  expect game.drive.pulls == 1 and game.drive.bumps == [barbecue]
+  let_go(edit game)
+  expect game.alarm is none and game.drive.curve.outcome == :jackknife
+}
+
+test "the wince moves from the barbecue that's being left to the one ahead, and back" {
+  var game = Game(buttercup_meadow)
+  hold(edit game, :reverse, 8)
+  first = feared(game)
+  hold(edit game, :left, 2)
+
+  press(edit game, :forward)
+  second = feared(game)
+  expect second != first and feared_thing(game) == :barbecue
+  expect meters_until(edit game, drive => drive.bumps.size == 2).is_near(4.1, 0.1)
+  expect game.drive.bumps == [first, second]
+  let_go(edit game)
+  expect game.drive.wince() == first and feared_thing(game) == :barbecue
+}
+
+test "the wince comes before the rig moves, and doesn't flicker as it gathers speed" {
+  var game = Game(late_arrivals)
+  hold(edit game, :left, 2)
+  hold(edit game, :reverse, 4)
+  hold(edit game, :right, 3)
+  expect game.drive.latest == :jackknife and game.alarm is none
+
+  stuck = game.drive.rig
+  press(edit game, :forward)
+  expect game.drive.rig == stuck and game.drive.pulls == 0
+  var heedless = copy game
+  for _ in 1..60 {
+    expect feared_thing(game) == :gnome
+    game.tick()
+  }
+
+  let_go(edit game)
+  expect game.drive.bumps.is_empty()
+  expect meters_until(edit heedless, drive => drive.bumps.size == 1).is_near(3.1, 0.1)
+}
+
+test "nobody winces at what's behind while the rig pulls away from it" {
+  var game = Game(buttercup_meadow)
+  behind = feared(game)
+  press(edit game, :forward)
+  for _ in 1..60 {
+    expect game.alarm is none
+    game.tick()
+  }
+
+  let_go(edit game)
+  expect game.drive.wince() == behind
+}
+
+test "they wince where the car would meet the hedge" {
+  var game = Game(sandy_bottom)
+  expect game.alarm is not none
+  press(edit game, :forward)
+  expect meters_until(edit game, drive => drive.wince() is not none).is_near(32.9, 0.1)
+  middle = (game.alarm else panic("there's no alarm")).at.to_f64()
+
+  expect meters_until(edit game, drive => drive.latest != :rolling).is_near(6.0, 0.05)
+  expect game.drive.bumps == [:hedge] and game.drive.rig.car().distance_to(middle) < 0.05
+}
+
+test "with both pedals held, the rig stays put and they go on wincing at what's behind" {
+  var game = Game(buttercup_meadow)
+  before = copy game.drive
+  game.driver.hold(:forward)
+  game.driver.hold(:reverse)
+  pass(edit game, 2)
+  expect game.drive == before and feared_thing(game) == :barbecue
+}
