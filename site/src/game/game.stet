@@ -1,4 +1,5 @@
 // A visit to one site. None of it is on the GPU, so it carries on if the browser takes that away.
+import ../rules/curve { outcome_of_holding }
 import ../rules/drive { Drive }
 import ../rules/planner
 import ./alarm { Alarm }
@@ -81,6 +82,20 @@ pub fn Game.dismiss_warden(edit self) {
 }
 
 pub fn Game.tick(edit self) {
+  // The crowd looks 6 meters ahead while the player holds Forward alone, and otherwise 15 behind.
+  spec is_pulling_forward =
+    old (@warden is none and @driver.is_holding(:forward) and not @driver.is_holding(:reverse))
+  claim @drive.is_parked()
+    or @drive.curve.outcome
+      == if is_pulling_forward {
+        outcome_of_holding(@drive.site.field, @drive.rig, @drive.wheel, :forward, 200)
+      } else {
+        outcome_of_holding(@drive.site.field, @drive.rig, @drive.wheel, :reverse, 500)
+      }
+
+  // Nobody is charged for bumping something that the crowd isn't wincing at.
+  claim @drive.bumps == old @drive.bumps or @drive.bumps.last() == @drive.wince()
+
   @time += tick_seconds
   if @drive.is_parked() { @seconds_parked += tick_seconds }
 

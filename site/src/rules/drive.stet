@@ -19,7 +19,7 @@ pub type Drive {
   // The rig is never in a hazard or the hedge, or folded past its limit.
   claim has_room_for(@site.field, @rig) and not @rig.is_jackknifed()
   // The curve is never out of date.
-  claim @curve.outcome == outcome_of_holding(@site.field, @rig, @wheel, foresight)
+  claim @curve.outcome == outcome_of_holding(@site.field, @rig, @wheel, :reverse, foresight)
 
 pub fn Drive.new(take site: Site) -> Drive {
   Drive { rig: site.start, curve: Curve(site.field, site.start, 0), site }

@@ -15,7 +15,7 @@ pub fn hit_by_carrying_on(drive: Drive) -> Obstacle? {
   var trial = copy drive
   for taken in 0..foresight {
     invariant drive.curve.outcome
-      == outcome_of_holding(drive.site.field, trial.rig, drive.wheel, foresight - taken)
+      == outcome_of_holding(drive.site.field, trial.rig, drive.wheel, :reverse, foresight - taken)
 
     trial.advance(drive.wheel, :reverse)
     if trial.latest is :bump(obstacle) { return obstacle }
