@@ -138,6 +138,7 @@ test "the sign names the site, and the toolbar and its keys move on and open the
 
   tab.press("?")
   expect tab.has_text(css("dialog"), "inside the bunting")
+  expect tab.has_text(css("dialog"), "hold Forward on its own, they look 6 meters ahead")
   tab.click("Right you are")
   expect tab.count(css("dialog")) == 0
 }

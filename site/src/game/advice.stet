@@ -1,4 +1,5 @@
 // The advice is unwanted, but it's sound: it leads back to the perfect reverse.
+import ../rules/curve { Curve }
 import ../rules/drive { Drive }
 import ../rules/rig { Wheel, tow_length }
 import ../rules/steering
@@ -12,8 +13,10 @@ const tolerance = 25
 pub type Advice = left_hand_down | right_hand_down | keep_coming | pull_forward
 
 pub fn advice_for(drive: Drive) -> Advice {
-  if drive.curve.outcome == :parked { return :keep_coming }
-  is_blocked = drive.curve.end() == drive.rig
+  // Advice is about reversing, whichever way the crowd is looking.
+  behind = Curve(drive.site.field, drive.rig, drive.wheel, :reverse)
+  if behind.outcome == :parked { return :keep_coming }
+  is_blocked = behind.end() == drive.rig
   if is_blocked or drive.rig.fold.abs() > 1.1 { return :pull_forward }
   error = best_wheel(drive) - drive.wheel
   if error.abs() <= tolerance { return :keep_coming }

@@ -14,8 +14,8 @@ test "someone at the keyboard who does as they're told, four times a second, par
     }
 
     for _ in 0..15 {
-      gear = driver.tick()
-      drive.advance(driver.wheel(), gear)
+      is_step_due = driver.tick()
+      drive.advance(driver.wheel(), driver.pedal(), is_step_due)
     }
   }
 

@@ -24,7 +24,7 @@ pub fn raised_by(drive: Drive, before: Alarm?) -> Alarm? {
     0
   }
 
-  Alarm { at, age, urgency: 1 - F32(drive.curve.rigs.size - 1) / F32(foresight) }
+  Alarm { at, age, urgency: 1 - F32(drive.curve.rigs.size - 1) / F32(foresight(drive.curve.gear)) }
 }
 
 fn place_of(obstacle: Obstacle, drive: Drive) -> Point {

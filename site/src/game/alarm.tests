@@ -1,5 +1,6 @@
 import shading { vec2 }
 import ../rules/fixtures { site_with, tap_at }
+import ../rules/rig { Gear, Wheel }
 import ../rules/steering
 
 test "the alarm is at the thing that would be hit, and starts afresh for another" {
@@ -13,10 +14,22 @@ test "the alarm is at the thing that would be hit, and starts afresh for another
   expect raised_by(drive, first) is some(next) and next.at == vec2(-13, -3.5) and next.age == 0
 }
 
-test "an alarm for the hedge is where the caravan would meet it" {
+test "in either gear, urgency goes from 0 when the wince starts to 1 at the bump" {
+  var drive = Drive(site_with([tap_at(12.0, 0.0), tap_at(-24.0, 3.0)]))
+  (wheel, gear) = each((Wheel(0), Gear.forward), (Wheel(-5), Gear.reverse))
+  while drive.wince() is none and drive.latest == :rolling { drive.advance(wheel, gear) }
+  expect raised_by(drive, none) is some(first) and first.urgency == 0
+  while drive.latest == :rolling { drive.advance(wheel, gear) }
+  expect raised_by(drive, none) is some(last) and last.urgency > 0.99
+}
+
+test "an alarm for the hedge is where the car or the caravan would meet it" {
   var drive = Drive(site_with([]))
   while drive.rig.heading < 1.57 { drive.advance(400, :forward) }
   for _ in 0..1050 { drive.advance(0, :forward) }
+  expect raised_by(drive, none) is some(ahead) and ahead.at.y.is_near(44, 0.05)
+
+  drive.advance(0, none)
   while drive.wince() is none {
     drive.advance(steering.wheel_for_fold(drive.rig, 0.0), :reverse)
   }

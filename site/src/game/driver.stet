@@ -36,24 +36,24 @@ pub fn Driver.turn_by(edit self, degrees: F64) { @turn_to(@degrees + degrees) }
 pub fn Driver.wheel(self) -> Wheel { @degrees.round().to_int_clamped(-full_lock, full_lock) }
 
 // Both pedals at once do nothing.
-fn Driver.pedal(self) -> Gear? {
+pub fn Driver.pedal(self) -> Gear? {
   if @held.has(:reverse) == @held.has(:forward) { return none }
   if @held.has(:reverse) { :reverse } else { :forward }
 }
 
-// Returns the gear if the rig takes a step in this tick.
-pub fn Driver.tick(edit self) -> Gear? {
+// Returns whether a step is due in this tick.
+pub fn Driver.tick(edit self) -> Bool {
   @feed_wheel()
-  gear = @pedal() else {
+  if @pedal() is none {
     @speed = 0.0
-    return none
+    return false
   }
 
   @speed = min(@speed + tick_seconds / seconds_to_full_speed, 1.0)
   @owed += @speed
-  if @owed < 1.0 { return none }
+  if @owed < 1.0 { return false }
   @owed -= 1.0
-  gear
+  true
 }
 
 // The wheel starts slowly and gathers speed, so that a tap on a key makes a fine correction.

@@ -3,11 +3,13 @@ fn hold_for(edit driver: Driver, control: Control, ticks: Int) -> List<Gear> {
   var steps = List<Gear>()
   driver.hold(control)
   for _ in 0..ticks {
-    if driver.tick() is some(gear) { steps.push(gear) }
+    if driver.tick() {
+      steps.push(driver.pedal() else panic("a step needs a pedal"))
+    }
   }
 
   driver.release(control)
-  expect driver.tick() is none
+  expect not driver.tick()
   steps
 }
 

@@ -103,8 +103,8 @@ pub fn Game.tick(edit self) {
   if edit @warden is some(warden) {
     warden.tick(edit @drive)
   } else {
-    gear = @driver.tick()
-    @drive.advance(@driver.wheel(), gear)
+    is_step_due = @driver.tick()
+    @drive.advance(@driver.wheel(), @driver.pedal(), is_step_due)
   }
 
   if @drive.latest != before and @drive.latest is :bump(_) | :jackknife { @camera.shake = 0.3 }

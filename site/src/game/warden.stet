@@ -11,6 +11,8 @@ pub fn Warden.new() -> Warden { Warden {} }
 pub fn Warden.tick(edit self, edit drive: Drive) {
   if drive.site.perfect_reverse.get(@ticks - ticks_to_get_ready) is some(wheel) {
     drive.advance(wheel, :reverse)
+  } else {
+    drive.advance(drive.wheel, none)
   }
 
   @ticks += 1

@@ -72,6 +72,9 @@ view Help() {
         "The parting shows where you'd go if you held the wheel still. If anyone is wincing, that way hits something, at the middle of the rings."
       </p>
       <p>
+        "While you hold Forward on its own, they look 6 meters ahead. The rest of the time, they look 15 meters behind."
+      </p>
+      <p>
         "Left alone, a bend keeps getting sharper. Start one with a little wheel, and then steer the other way to hold it."
       </p>
       <shortcuts.Sheet commands={commands}/>

@@ -1,9 +1,12 @@
-// The present curve is where the rig would go if it reversed with the wheel held still.
+// The present curve is where the rig would go in one gear, with the wheel held still.
 import ./field { Field, Outcome }
 import ./rig { Gear, Rig, Wheel }
 
-// The crowd looks this many steps ahead, which is 15 meters.
-pub const foresight = 500
+// The crowd looks this many steps along the curve, which is 15 meters in reverse and 6 forward.
+pub table foresight(gear: Gear) -> Int {
+  :reverse => 500
+  :forward => 200
+}
 
 // What would come of driving for this many steps. It's the plain definition that the crowd is
 // held to.
@@ -21,20 +24,21 @@ pub spec fn outcome_of_holding(
 }
 
 // `rigs` begins with where the rig is now, and has one more for each step that was tried.
-pub data Curve { rigs: List<Rig>, outcome: Outcome } where rigs.size >= 1
+pub data Curve { gear: Gear, rigs: List<Rig>, outcome: Outcome } where rigs.size >= 1
 
-pub fn Curve.new(field: Field, start: Rig, wheel: Wheel) -> Curve {
-  claim result.outcome == outcome_of_holding(field, start, wheel, :reverse, foresight)
+pub fn Curve.new(field: Field, start: Rig, wheel: Wheel, gear: Gear) -> Curve {
+  claim result.gear == gear
+  claim result.outcome == outcome_of_holding(field, start, wheel, gear, foresight(gear))
 
   var rigs: List<Rig> = [start], rig = start
-  for _ in 0..foresight {
-    step = field.step(rig, wheel, :reverse)
+  for _ in 0..foresight(gear) {
+    step = field.step(rig, wheel, gear)
     rig = step.rig
     rigs.push(rig)
-    if step.outcome != :rolling { return Curve { rigs, outcome: step.outcome } }
+    if step.outcome != :rolling { return Curve { gear, rigs, outcome: step.outcome } }
   }
 
-  Curve { rigs, outcome: :rolling }
+  Curve { gear, rigs, outcome: :rolling }
 }
 
 pub fn Curve.end(self) -> Rig { @rigs[@rigs.size - 1] }

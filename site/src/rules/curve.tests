@@ -1,8 +1,9 @@
 import ./field { Hazard }
 import ./fixtures { field_with, straight_rig, tap_at }
+import ./geometry { point }
 
-fn curve_past(take hazards: List<Hazard>, wheel: Wheel) -> Curve {
-  Curve(field_with(hazards), straight_rig, wheel)
+fn curve_past(take hazards: List<Hazard>, wheel: Wheel, gear: Gear = :reverse) -> Curve {
+  Curve(field_with(hazards), straight_rig, wheel, gear)
 }
 
 test "a curve ends at the first thing in its way" {
@@ -11,9 +12,18 @@ test "a curve ends at the first thing in its way" {
   expect curve.end().axle.x.is_near(-7.95, 0.04)
 }
 
-test "the crowd looks 15 meters ahead" {
+test "the crowd looks 15 meters behind, and 6 ahead" {
   expect curve_past([tap_at(-23.0, 0.0)], 0).outcome == :bump(:hazard(0))
   expect curve_past([tap_at(-23.1, 0.0)], 0).outcome == :rolling
+  expect curve_past([tap_at(9.94, 0.0)], 0, :forward).outcome == :bump(:hazard(0))
+  expect curve_past([tap_at(9.96, 0.0)], 0, :forward).outcome == :rolling
+}
+
+test "a forward curve carries on across the pitch" {
+  field = field_with([tap_at(-23.0, 0.0)])
+  curve = Curve(field, Rig { ..straight_rig, axle: point(-32.0, 0.0) }, 0, :forward)
+  expect curve.rigs.any(rig => field.is_parked(rig))
+  expect curve.outcome == :bump(:hazard(0))
 }
 
 test "a curve swings with the wheel, and ends in a jackknife if nothing stops it" {

@@ -19,10 +19,11 @@ pub type Drive {
   // The rig is never in a hazard or the hedge, or folded past its limit.
   claim has_room_for(@site.field, @rig) and not @rig.is_jackknifed()
   // The curve is never out of date.
-  claim @curve.outcome == outcome_of_holding(@site.field, @rig, @wheel, :reverse, foresight)
+  claim @curve.outcome
+    == outcome_of_holding(@site.field, @rig, @wheel, @curve.gear, foresight(@curve.gear))
 
 pub fn Drive.new(take site: Site) -> Drive {
-  Drive { rig: site.start, curve: Curve(site.field, site.start, 0), site }
+  Drive { rig: site.start, curve: Curve(site.field, site.start, 0, :reverse), site }
 }
 
 pub fn Drive.is_parked(self) -> Bool { @latest == :parked }
@@ -42,32 +43,39 @@ pub fn Drive.knocked(self) -> List<Hazard> {
   knocked
 }
 
-// Turns the wheel, and then tries a step if there's a gear. A rig that's parked stays parked.
-pub fn Drive.advance(edit self, wheel: Wheel, gear: Gear?) {
+// Turns the wheel, and then tries a step if a pedal is down and one is due. A rig that's parked
+// stays parked.
+pub fn Drive.advance(edit self, wheel: Wheel, pedal: Gear?, is_step_due: Bool = true) {
+  // The curve follows the pedal, even between steps. With no pedal, it's there to aim a reverse by.
+  claim old @is_parked() or @curve.gear == (pedal else :reverse)
+
   // A pull is counted whenever the rig moves forward, unless that's how it last moved.
-  claim @gear == if @latest == :rolling { gear else old @gear } else { old @gear }
+  claim @gear == if is_step_due and @latest == :rolling { pedal else old @gear } else { old @gear }
   claim @pulls == old @pulls + (if old @gear == :reverse and @gear == :forward { 1 } else { 0 })
   claim if old @is_parked() { identical(self, old self) }
 
   // The rig takes the step that was asked for, unless a bump or a jackknife stops it.
-  claim if gear is some(engaged) and not old @is_parked() and @latest is :rolling | :parked {
+  spec may_step = is_step_due and not old @is_parked()
+  claim if pedal is some(engaged) and may_step and @latest is :rolling | :parked {
     identical(@rig, (old @rig).rolled(wheel, engaged))
   } else {
     identical(@rig, old @rig)
   }
 
-  if @is_parked() or (gear is none and wheel == @wheel) { return }
-  if gear is some(engaged) {
-    step = @site.field.step(@rig, wheel, engaged)
+  gear = pedal else :reverse
+  tries_step = pedal is not none and is_step_due
+  if @is_parked() or (not tries_step and wheel == @wheel and gear == @curve.gear) { return }
+  if tries_step {
+    step = @site.field.step(@rig, wheel, gear)
     if step.outcome is :bump(obstacle) and step.outcome != @latest { @bumps.push(obstacle) }
     if step.outcome == :rolling {
-      if engaged == :forward and @gear == :reverse { @pulls += 1 }
-      @gear = engaged
+      if gear == :forward and @gear == :reverse { @pulls += 1 }
+      @gear = gear
     }
 
     (@rig, @latest) = (step.rig, step.outcome)
   }
 
   @wheel = wheel
-  @curve = Curve(@site.field, @rig, wheel)
+  @curve = Curve(@site.field, @rig, wheel, gear)
 }

@@ -8,6 +8,7 @@ fn hold(edit drive: Drive, wheel: Wheel, gear: Gear, steps: Int) {
 test "reversing blindly brings a wince, and 15 meters later a single bump" {
   var drive = Drive(planner.plan(0))
   hold(edit drive, 0, :forward, 200)
+  drive.advance(0, none)
   expect drive.wince() is none
   while drive.wince() is none { drive.advance(0, :reverse) }
   feared = drive.wince() else panic("they're wincing")

@@ -38,7 +38,7 @@ fn propose(edit rng: Rng, difficulty: Size) -> Site? {
   scatter_hazards(edit field, edit rng, route, difficulty)
 
   // Every site opens with a wince, which shows a new player what to look for.
-  if Curve(field, route.rigs[0], 0).outcome is not :bump(_) { return none }
+  if Curve(field, route.rigs[0], 0, :reverse).outcome is not :bump(_) { return none }
   route.wheels.truncate(try route.rigs.find_where(rig => field.is_parked(rig)))
   Site.checked(field, route.rigs[0], route.wheels)
 }

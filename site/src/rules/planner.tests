@@ -13,7 +13,7 @@ test "the perfect reverse never asks for more than 10 degrees of wheel in a step
 
 test "no site can be done without steering, and the crowd knows that from the start" {
   site = plan(each(0..40))
-  expect Curve(site.field, site.start, 0).outcome is :bump(_)
+  expect Curve(site.field, site.start, 0, :reverse).outcome is :bump(_)
 }
 
 test "a site is the same each time, and later ones are longer" {

@@ -6,18 +6,19 @@ import ./field { Obstacle }
 import ./onlookers
 import ./site { Site, is_perfect }
 
-// The crowd never lies. Keep reversing with the wheel held still, and you hit just what they were
-// wincing at, or nothing if they weren't.
+// The crowd never lies. Carry on in either direction with the wheel held still, for as far as they
+// look, and you hit just what they were wincing at, or nothing if they weren't.
 pub fn hit_by_carrying_on(drive: Drive) -> Obstacle? {
   claim result == drive.wince()
 
   if drive.is_parked() { return none }
+  gear = drive.curve.gear
   var trial = copy drive
-  for taken in 0..foresight {
+  for taken in 0..foresight(gear) {
     invariant drive.curve.outcome
-      == outcome_of_holding(drive.site.field, trial.rig, drive.wheel, :reverse, foresight - taken)
+      == outcome_of_holding(drive.site.field, trial.rig, drive.wheel, gear, foresight(gear) - taken)
 
-    trial.advance(drive.wheel, :reverse)
+    trial.advance(drive.wheel, gear)
     if trial.latest is :bump(obstacle) { return obstacle }
     if trial.latest != :rolling { return none }
   }
