@@ -1,7 +1,7 @@
 // The view from overhead, which glides toward whatever it's asked to show.
 import ../rules/field { bounds }
 import ../rules/geometry { Point, direction, point }
-import ../rules/rig { Rig }
+import ../rules/rig { Gear, Rig, car_length }
 import ./driver { tick_seconds }
 
 // A part of the field, all of which shows in a window of any shape. `shake` is in meters.
@@ -11,9 +11,14 @@ pub fn Camera.whole_field() -> Camera {
   Camera { center: bounds.center, size: point(bounds.length + 8.0, bounds.width + 8.0) }
 }
 
-// Shows the rig, and as far behind it as the crowd can foresee.
-pub fn Camera.following(rig: Rig) -> Camera {
-  Camera { center: rig.caravan().place(-4.5, 0.0), size: point(30.0, 29.0) }
+// Shows the rig, and as far as the crowd can foresee in this gear.
+pub fn Camera.following(rig: Rig, gear: Gear) -> Camera {
+  center = match gear {
+    :reverse => rig.caravan().place(-4.5, 0.0)
+    :forward => rig.car().place(car_length / 2.0, 0.0)
+  }
+
+  Camera { center, size: point(30.0, 29.0) }
 }
 
 // Shows everywhere that the rig has stood, with room below for the verdict.

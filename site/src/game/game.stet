@@ -117,5 +117,6 @@ pub fn Game.tick(edit self) {
 
 fn Game.best_view(self) -> Camera {
   if @time < opening_seconds or @is_looking_around { return Camera.whole_field() }
-  if @drive.is_parked() { Camera.surveying(@trail.marks) } else { Camera.following(@drive.rig) }
+  if @drive.is_parked() { return Camera.surveying(@trail.marks) }
+  Camera.following(@drive.rig, @drive.curve.gear)
 }

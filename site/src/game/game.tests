@@ -1,4 +1,5 @@
 import ../rules/field { Obstacle, Thing }
+import ../rules/rig { Wheel }
 import ./driver { Control }
 
 const buttercup_meadow = 0
@@ -129,4 +130,36 @@ test "with both pedals held, the rig stays put and they go on wincing at what's 
   game.driver.hold(:reverse)
   pass(edit game, 2)
   expect game.drive == before and feared_thing(game) == :barbecue
+}
+
+// The middle of the wince has to be well inside a phone's window, whichever way up that is.
+fn shows_wince(game: Game) -> Bool {
+  middle = (game.alarm else return false).at.to_f64()
+  [0.5, 2.0].all(aspect => (game.camera.in_window(middle, aspect) - 0.5).max_abs_component() < 0.4)
+}
+
+test "a wince ahead is in view within a second of pressing Forward, and until the bump" (
+  site: u8,
+  wheel: Wheel,
+  seconds_turning: u8,
+) {
+  set_time_limit(4m)
+  var game = Game(site % 6)
+  game.driver.turn_to(F64(wheel))
+  hold(edit game, :forward, seconds_turning % 12)
+  game.driver.turn_to(0.0)
+  press(edit game, :forward)
+  while game.alarm is none { game.tick() }
+
+  // The view has farthest to go if it has settled behind the caravan again.
+  let_go(edit game)
+  pass(edit game, 4)
+  press(edit game, :forward)
+  pass(edit game, 1)
+  for _ in 0..4 * 60 {
+    expect shows_wince(game)
+    game.tick()
+  }
+
+  expect game.drive.latest == :bump(feared(game))
 }
