@@ -18,7 +18,7 @@ There are six campsites, from a sunny meadow to an arrival after dark, each hard
 ## What the words mean
 
 - **Your present curve** is where you'd go with the wheel held still. The parting, the wince, its rings and the gasps all follow it.
-  - While Forward is held and Reverse isn't, it's the next 6 meters forward. That starts before the rig moves, and lasts even against something that you've hit. It ends sooner at a bump, but not on the pitch, since going forward doesn't park. The view glides to the car's nose to show it.
+  - While Forward is held and Reverse isn't, it's the next 6 meters forward. That starts before the rig moves, and lasts even against something that you've hit. It ends sooner at a bump, but not on the pitch, since going forward doesn't park. The view glides to the car's nose to show it, and speech bubbles keep off the middle of its wince.
   - At all other times it's the next 15 meters in reverse, so that you can aim first. It ends sooner at a bump, at a jackknife or on the pitch.
 - **A bump** is the body of the car or the caravan touching a hazard, a tent, the flagpole or the hedge. It stops you dead. The drawbar passes over things.
 - **A jackknife** is a fold of 80 degrees. It stops you too, but it isn't a bump, so people mutter and don't wince. Almost any curve ends in one if it's held, and a wince at that would tell you nothing.

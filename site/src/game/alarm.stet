@@ -27,7 +27,7 @@ pub fn raised_by(drive: Drive, before: Alarm?) -> Alarm? {
   Alarm { at, age, urgency: 1 - F32(drive.curve.rigs.size - 1) / F32(foresight(drive.curve.gear)) }
 }
 
-fn place_of(obstacle: Obstacle, drive: Drive) -> Point {
+pub fn place_of(obstacle: Obstacle, drive: Drive) -> Point {
   match obstacle {
     :hazard(index) => drive.site.field.hazards[index].at
     :hedge => {

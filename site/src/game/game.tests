@@ -163,3 +163,24 @@ test "a wince ahead is in view within a second of pressing Forward, and until th
 
   expect game.drive.latest == :bump(feared(game))
 }
+
+test "no speech bubble hides the middle of a wince ahead" {
+  set_time_limit(4m)
+  var game = Game(sandy_bottom)
+  hold(edit game, :right, each(2..12))  // Each wait gives different speakers.
+  press(edit game, :forward)
+  while game.alarm is none { game.tick() }
+
+  // On a phone, a bubble is about 15 meters wide, and reaches 5 above its speaker.
+  for _ in 0..5 * 60 {
+    middle = (game.alarm else panic("there's no alarm")).at.to_f64()
+    for remark in game.chatter.remarks {
+      expect not ((middle.x - remark.at.x).abs() < 7.5
+        and remark.at.y - 5.0 < middle.y < remark.at.y)
+    }
+
+    game.tick()
+  }
+
+  expect game.chatter.remarks.any(remark => remark.topic == :bump(:barbecue))
+}
