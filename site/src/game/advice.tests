@@ -1,3 +1,4 @@
+import ../rules/fixtures { site_with, tap_at }
 import ../rules/planner
 import ./driver { Driver }
 
@@ -33,4 +34,12 @@ test "someone who has driven forward into something isn't told to pull forward" 
   var drive = Drive(planner.plan(0))
   while drive.latest == :rolling { drive.advance(0, :forward) }
   expect advice_for(drive) != :pull_forward
+}
+
+test "the advice is the same while Forward is held" (wheel: Wheel, steps: u8) {
+  var drive = Drive(site_with([tap_at(-13.0, 3.5), tap_at(3.96, 0.0)]))
+  for _ in 0..steps { drive.advance(wheel, :reverse) }
+  advice = advice_for(drive)
+  drive.advance(drive.wheel, :forward, is_step_due: false)
+  expect advice_for(drive) == advice
 }

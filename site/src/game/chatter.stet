@@ -48,7 +48,12 @@ pub fn Chatter.tick(edit self, drive: Drive, campsite: Campsite, middle: Point, 
 
 // Nobody gasps at nothing, or waves the rig on into something.
 fn is_honest(topic: Topic, drive: Drive) -> Bool {
-  if drive.wince() is none { topic != :wince } else { topic != :advice(:keep_coming) }
+  match topic {
+    :wince => drive.wince() is not none
+    :advice(:keep_coming) => drive.wince() is none
+    :advice(:pull_forward) => drive.wince() is none or drive.curve.gear == :reverse
+    else => true
+  }
 }
 
 fn Chatter.news(self, drive: Drive) -> Topic? {

@@ -26,6 +26,15 @@ test "people only gasp while they wince, and never wave you on into something" {
   expect tense.has(:wince) and not tense.has(:advice(:keep_coming))
 }
 
+test "people gasp at what's ahead while Forward is held, and don't urge you on into it" {
+  var listener = Listener { drive: Drive(site_with([tap_at(-1.4, -2.9)])) }
+  expect listener.drive_for(10, 540, :reverse).has(:advice(:pull_forward))
+  tense = listener.drive_for(30, -540, :forward)
+  expect listener.drive.latest is :bump(_) and advice_for(listener.drive) == :pull_forward
+  expect tense.has(:wince) and not tense.has(:advice(:pull_forward))
+  expect not listener.drive_for(30, -540, none).has(:wince)
+}
+
 test "each bump, pull and jackknife is remarked on once" {
   var listener = Listener { drive: Drive(site_with([tap_at(-13.0, 3.5)])) }
   expect listener.drive_for(10, -60, :reverse).count(topic => topic == :bump(:tap)) == 1
