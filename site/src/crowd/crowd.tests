@@ -1,5 +1,6 @@
 import ../game/alarm { Alarm }
 import ../rules/field { bounds }
+import ../rules/geometry { Rectangle }
 import ../rules/rig { Rig }
 
 // The crowd gets ten frames a second, which is the least that the page gives it.
@@ -16,6 +17,10 @@ fn count_near(crowd: Crowd, rig: Rig, meters: F64) -> Int {
     at = person.at.to_f64()
     min(car.distance_to(at), caravan.distance_to(at)) <= meters
   })
+}
+
+fn count_on(crowd: Crowd, ground: Rectangle) -> Int {
+  crowd.people.items().count(person => ground.distance_to(person.at.to_f64()) == 0.0)
 }
 
 test "thirty thousand people stand inside the hedge, and off the tents" {
@@ -44,6 +49,39 @@ test "the parting opens along the whole curve, and closes again when the wheel s
   expect crowd.people.items().count(person => person.hurry > 0.7) > 50
   play(edit game, edit crowd, 15)
   expect count_near(crowd, curve.rigs[curve.rigs.size - 50], 0.0) > 5
+}
+
+test "the parting opens ahead while Forward is held, and behind again when it's let go" {
+  var game = Game(0), crowd = Crowd(game)
+  play(edit game, edit crowd, 15)
+  behind = game.drive.curve.rigs[300].caravan()
+  car = game.drive.rig.car()
+  ahead = Rectangle { ..car, center: car.place(6.0, 0.0) }
+  expect count_on(crowd, ahead) > 5 and count_on(crowd, behind) == 0
+
+  game.driver.hold(:forward)
+  play(edit game, edit crowd, 10)
+  expect count_on(crowd, ahead) == 0 and count_on(crowd, behind) > 5
+  game.driver.release(:forward)
+  play(edit game, edit crowd, 10)
+  expect count_on(crowd, ahead) > 5 and count_on(crowd, behind) == 0
+}
+
+test "however quickly the pedals change, everyone steps clear in time" {
+  set_time_limit(4m)
+  var rng = random.new(each(0..4))
+  var game = Game(rng.below(6)), crowd = Crowd(game)
+  for _ in 0..150 {
+    game.driver.turn_by(F64(rng.between(-100, 100)))
+    game.driver.release_all()
+    game.driver.hold(if rng.chance(0.6) { :forward } else { :reverse })
+    ticks = rng.between(1, 6)
+    for _ in 0..ticks { game.tick() }
+    crowd.watch(game, F32(ticks) / 60)
+    expect count_near(crowd, game.drive.rig, 0.4) == 0
+  }
+
+  expect game.drive.pulls > 10
 }
 
 test "however wildly the rig is driven, everyone steps clear in time" {
