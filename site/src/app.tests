@@ -88,6 +88,77 @@ test "faces turn pink round the thing that the curve would hit, and only while i
   expect visit.percent(hazard.at, 1.5, is_pink) == 0
 }
 
+test "holding Forward moves the parting ahead and calms the wince behind, until it's let go" {
+  set_time_limit(30m)
+  var visit = Visit()
+  visit.pass(3s)
+  (rig, barbecue) = (visit.game.drive.rig, visit.middle_of_wince())
+  (ahead, behind) = (rig.car().place(6.0, 0.0), rig.caravan().place(-7.0, 0.0))
+
+  // The barbecue is only in view at first.
+  visit.hold(:forward, 300ms)
+  expect visit.percent(barbecue, 1.0, is_pink) == 0
+  visit.hold(:forward, 700ms)
+  expect visit.percent(ahead, 0.7, is_grass) > 90 and visit.percent(behind, 0.7, is_grass) < 10
+
+  visit.pass(1500ms)
+  expect visit.percent(ahead, 0.7, is_grass) < 10 and visit.percent(behind, 0.7, is_grass) > 90
+  expect visit.percent(barbecue, 1.5, is_pink) > 30
+}
+
+test "faces turn pink round a barbecue ahead, and stay so until Forward is let go" {
+  set_time_limit(30m)
+  var visit = Visit()
+  visit.skip_to(1)
+  visit.hold(:right, 2s)
+  visit.hold(:forward, 3s)
+  barbecue = visit.middle_of_wince()
+  expect visit.percent(barbecue, 1.5, is_pink) > 30
+  expect visit.tab.texts(css(".sign dd")) == ["30,400", "1", "0"]
+
+  // They've stood back from it by now.
+  visit.hold(:forward, 3s)
+  expect visit.percent(barbecue, 2.7, is_pink) > 15
+  expect visit.tab.texts(css(".sign dd")) == ["30,400", "1", "1"]
+  visit.pass(300ms)
+  expect visit.percent(barbecue, 2.7, is_pink) == 0
+}
+
+test "the pointer on the Forward pedal brings a wince at once" {
+  set_time_limit(30m)
+  var visit = Visit()
+  visit.skip_to(5)
+  visit.hold(:left, 2s)
+  visit.hold(:reverse, 4s)
+  visit.hold(:right, 3s)
+  visit.tab.point_at("Forward", 50.0, 30.0)
+  visit.tab.pointer_down()
+  visit.game.driver.hold(:forward)
+  visit.pass(200ms)
+  gnome = visit.middle_of_wince()
+  expect visit.percent(gnome, 1.5, is_pink) > 30
+
+  visit.pass(800ms)
+  visit.tab.pointer_up()
+  visit.game.driver.release(:forward)
+  visit.pass(300ms)
+  expect visit.percent(gnome, 1.5, is_pink) == 0
+  expect visit.tab.texts(css(".sign dd")) == ["30,400", "1", "0"]
+}
+
+test "a phone shows the wince where the car would meet the hedge" {
+  set_time_limit(30m)
+  var visit = Visit(width: 390, height: 780)
+  visit.skip_to(1)
+  visit.hold(:forward, 18700ms)
+  hedge = visit.middle_of_wince()
+  expect visit.percent(hedge, 1.5, is_pink) > 15
+
+  // That's in the middle of the window, away from the signs and the controls.
+  expect (visit.pixel_of(hedge) - visit.window / 2.0).length() < 130.0
+  expect visit.tab.texts(css(".sign dd")) == ["30,400", "1", "0"]
+}
+
 test "the barbecue that's hit comes into view, in a clearing, and smokes" {
   set_time_limit(30m)
   var visit = Visit()

@@ -6,18 +6,15 @@ import ./game/game { Game }
 import ./rules/field { Thing }
 import ./rules/geometry { Point, direction, point }
 
-const width = 800
-const height = 600
+pub data Visit { tab: BrowserTab, game: Game, window: Point }
 
-pub data Visit { tab: BrowserTab, game: Game }
-
-pub fn Visit.new() -> Visit {
+pub fn Visit.new(width: Int = 800, height: Int = 600) -> Visit {
   tab = open_blank_tab()
   tab.add_gpu()
   tab.resize(width, height)
   tab.visit("/")
   tab.set_frame_rate(10)
-  Visit { tab, game: Game(0) }
+  Visit { tab, game: Game(0), window: point(F64(width), F64(height)) }
 }
 
 // Only the last frame is drawn, since a test's GPU is slow.
@@ -58,6 +55,10 @@ pub fn Visit.drag(self, target: Str, sideways: F64, time: Duration) {
   @tab.pointer_up()
 }
 
+pub fn Visit.middle_of_wince(self) -> Point {
+  (@game.alarm else panic("nobody is wincing")).at.to_f64()
+}
+
 // Where the one of these is that's nearest the caravan.
 pub fn Visit.nearest(self, thing: Thing) -> Point {
   caravan = @game.drive.rig.caravan()
@@ -67,8 +68,7 @@ pub fn Visit.nearest(self, thing: Thing) -> Point {
 }
 
 pub fn Visit.pixel_of(self, place: Point) -> Point {
-  size = point(F64(width), F64(height))
-  @game.camera.in_window(place, size.x / size.y) * size
+  @game.camera.in_window(place, @window.x / @window.y) * @window
 }
 
 pub fn Visit.color_at(self, place: Point) -> TestColor {
