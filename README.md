@@ -1,6 +1,6 @@
 # Left Hand Down a Bit
 
-Reverse a caravan to the flag through thirty thousand helpful campers. They pick up their chairs wherever they reckon you're heading, so a parting opens behind you and swings with the wheel. Taps, tent pegs, barbecues and gnomes are hidden among them. Aim at one, and the faces round it turn pink and the wince spreads in rings. Every pull forward fetches more people out of their tents. Park, and they all sit down to look at your tyre tracks.
+Reverse a caravan to the flag through thirty thousand helpful campers. They pick up their chairs wherever they reckon you're heading, so a parting opens behind you, or ahead while you pull forward, and swings with the wheel. Taps, tent pegs, barbecues and gnomes are hidden among them. Aim at one, and the faces round it turn pink and the wince spreads in rings. Every pull forward fetches more people out of their tents. Park, and they all sit down to look at your tyre tracks.
 
 There are six campsites, from a sunny meadow to an arrival after dark, each harder than the last. After those, they come round again with new layouts. If you touch nothing, the warden drives the tour for you.
 
@@ -29,7 +29,7 @@ There are six campsites, from a sunny meadow to an arrival after dark, each hard
 
 [promises.stet](site/src/rules/promises.stet) states the first three as a player would check them.
 
-**The crowd never lies.** It's proved, for every site and state of play, that if you hold the wheel and reverse for 15 meters, you bump just the thing that they're wincing at, or nothing if they aren't. It's also proved that the game hands the crowd an alarm exactly then. That the faces show it, in the right place and within a fifth of a second, is only tested. So is the geometry that says whether two things touch, which all the proofs rely on.
+**The crowd never lies.** It's proved, for every site and state of play, that if you hold the wheel and carry on, for 15 meters in reverse or 6 forward, you bump just the thing that they're wincing at, or nothing if they aren't. It's also proved that they look the way the pedals say after every tick of the game until you park, that no bump is charged for something they aren't wincing at, and that the game hands the crowd an alarm exactly when they should wince. It's only tested that keys and the pointer work the pedals, that the faces show the alarm in the right place within a fifth of a second, and that a wince ahead is in view within a second of pressing Forward. The geometry that says whether two things touch, which all the proofs rely on, is only tested too.
 
 **Every pitch can be reached in one perfect reverse.** This is checked each time a site is made: the planner proposes a reverse, and the site is refused unless that parks. It's proved that no site exists without passing that check, and that driving its reverse in the game parks with no bump and no pull forward. It's only tested that the planner always finds a site, and that someone at the keyboard who asked for the crowd's advice four times a second would park in one, on each of the first twelve.
 
@@ -37,7 +37,7 @@ There are six campsites, from a sunny meadow to an arrival after dark, each hard
 
 **The rig is never inside anything.** It's proved that the car and the caravan never overlap a hazard or the hedge, or fold past 80 degrees, and that once parked they stay put.
 
-**Everyone steps clear in time.** This is only tested. The last thing that each person does in a frame is to step outside a margin round the rig. Tests try that from a grid of places round random rigs, and watch the whole crowd through wild drives, on the CPU. Nobody's center comes within 0.4 meters of the bodywork.
+**Everyone steps clear in time.** This is only tested. The last thing that each person does in a frame is to step outside a margin round the rig. Tests try that from a grid of places round random rigs, and watch the whole crowd through wild drives and quick changes of pedal, on the CPU. Nobody's center comes within 0.4 meters of the bodywork.
 
 **The caravan swings and jackknifes like a real trailer.** This is only tested, against the known curves for a trailer on a straight and on a circle, and by checking that its tyres don't slide sideways.
 
