@@ -18,6 +18,8 @@ pub type Drive {
 }
   // The rig is never in a hazard or the hedge, or folded past its limit.
   claim has_room_for(@site.field, @rig) and not @rig.is_jackknifed()
+  // It's only ever parked on the pitch.
+  claim if @latest == :parked { @site.field.is_parked(@rig) }
   // The curve is never out of date.
   claim @curve.outcome
     == outcome_of_holding(@site.field, @rig, @wheel, @curve.gear, foresight(@curve.gear))
@@ -61,6 +63,15 @@ pub fn Drive.advance(edit self, wheel: Wheel, pedal: Gear?, is_step_due: Bool = 
   } else {
     identical(@rig, old @rig)
   }
+
+  // Only the field decides what comes of a step, and nothing else changes `latest`.
+  claim identical(@site, old @site) and (old @is_parked() or @wheel == wheel)
+  claim @latest
+    == if pedal is some(engaged) and may_step {
+      @site.field.step(old @rig, wheel, engaged).outcome
+    } else {
+      old @latest
+    }
 
   gear = pedal else :reverse
   tries_step = pedal is not none and is_step_due

@@ -42,12 +42,18 @@ pub spec fn has_room_for(field: Field, rig: Rig) -> Bool {
     and every hazard in field.hazards { hazard.gap(rig.car(), rig.caravan()) > 0.0 }
 }
 
+pub spec fn touches(field: Field, rig: Rig, obstacle: Obstacle) -> Bool {
+  match obstacle {
+    :hazard(index) =>
+      index < field.hazards.size and not (field.hazards[index].gap(rig.car(), rig.caravan()) > 0.0)
+    :hedge => not (bounds.contains(rig.car()) and bounds.contains(rig.caravan()))
+  }
+}
+
 // What the rig would be touching, if it stood there.
 pub fn Field.obstacle_to(self, rig: Rig) -> Obstacle? {
   claim (result is none) == has_room_for(self, rig)
-  claim if result is some(:hazard(index)) {
-    index < @hazards.size and not (@hazards[index].gap(rig.car(), rig.caravan()) > 0.0)
-  }
+  claim if result is some(obstacle) { touches(self, rig, obstacle) }
 
   (car, caravan) = (rig.car(), rig.caravan())
   for index, hazard in @hazards {
@@ -65,7 +71,16 @@ pub fn Field.is_parked(self, rig: Rig) -> Bool {
 
 // Tries one step. If that would hit something or fold too far, the rig stays where it is.
 pub fn Field.step(self, rig: Rig, wheel: Wheel, gear: Gear) -> Step {
-  claim (result.outcome is :bump(_)) == not has_room_for(self, rig.rolled(wheel, gear))
+  spec tried = rig.rolled(wheel, gear)
+  claim (result.outcome is :bump(_)) == not has_room_for(self, tried)
+  claim match result.outcome {
+    :bump(obstacle) => touches(self, tried, obstacle)
+    :jackknife => tried.is_jackknifed()
+    :parked => gear == :reverse and @is_parked(tried)
+    :rolling => gear == :forward or not @is_parked(tried)
+  }
+
+  claim identical(result.rig, if result.outcome is :rolling | :parked { tried } else { rig })
 
   next = rig.rolled(wheel, gear)
   if @obstacle_to(next) is some(obstacle) { return Step { rig, outcome: :bump(obstacle) } }
