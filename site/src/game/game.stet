@@ -1,6 +1,6 @@
 // A visit to one site. None of it is on the GPU, so it carries on if the browser takes that away.
 import ../rules/curve { outcome_of_holding }
-import ../rules/drive { Drive }
+import ../rules/drive { Drive, is_faultless, is_fresh, keeps_score }
 import ../rules/planner
 import ./alarm { Alarm }
 import ./camera { Camera }
@@ -40,6 +40,8 @@ pub type Game {
   claim (@alarm is none) == (@drive.wince() is none)
 
 pub fn Game.new(number: Size) -> Game {
+  claim is_fresh(result.drive)
+
   drive = Drive(planner.plan(number))
   Game {
     number,
@@ -53,6 +55,12 @@ pub fn Game.new(number: Size) -> Game {
 pub fn Game.campsite(self) -> Campsite { campsite_for(@number) }
 
 pub fn Game.verdict(self) -> Verdict? {
+  claim (result is none) == not @drive.is_parked()
+  claim if result is some(verdict) {
+    (verdict.title == "One perfect reverse")
+      == (is_faultless(@drive) and @warden is none and not @was_helped)
+  }
+
   if not @drive.is_parked() { return none }
   verdict_on(@drivers(), @drive.pulls + @drive.bumps.size)
 }
@@ -93,8 +101,14 @@ pub fn Game.tick(edit self) {
         outcome_of_holding(@drive.site.field, @drive.rig, @drive.wheel, :reverse, 500)
       }
 
-  // Nobody is charged for bumping something that the crowd isn't wincing at.
+  claim keeps_score(old @drive, @drive)
+  claim identical(@drive.site, old @drive.site)
+  claim if old @drive.is_parked() { identical(@drive, old @drive) }
+
+  // Nobody is charged for bumping something that the crowd isn't wincing at, or that didn't stop
+  // the rig.
   claim @drive.bumps == old @drive.bumps or @drive.bumps.last() == @drive.wince()
+  claim @drive.bumps == old @drive.bumps or identical(@drive.rig, old @drive.rig)
 
   @time += tick_seconds
   if @drive.is_parked() { @seconds_parked += tick_seconds }

@@ -184,3 +184,39 @@ test "no speech bubble hides the middle of a wince ahead" {
 
   expect game.chatter.remarks.any(remark => remark.topic == :bump(:barbecue))
 }
+
+// Feeds the wheel in step with the perfect reverse, from a place on its route.
+fn park_by_hand(edit game: Game) {
+  site = copy game.drive.site
+  var taken = site.route().find_where(rig => (rig.axle - game.drive.rig.axle).length() < 0.001)
+    else panic("the rig is off the route")
+  game.driver.hold(:reverse)
+  while not game.drive.is_parked() {
+    expect game.verdict() is none
+    before = game.drive.rig
+    game.driver.turn_to(F64(site.perfect_reverse[taken]))
+    game.tick()
+    if game.drive.rig != before { taken += 1 }
+  }
+}
+
+test "a player can earn the verdict for a perfect reverse" {
+  set_time_limit(2m)
+  var game = Game(buttercup_meadow)
+  park_by_hand(edit game)
+  expect game.verdict()?.title == "One perfect reverse"
+}
+
+test "the verdict adds bumps to pulls" {
+  set_time_limit(2m)
+  var game = Game(buttercup_meadow)
+  hold(edit game, :reverse, 8)
+  hold(edit game, :forward, 1)
+  hold(edit game, :reverse, 2)
+  press(edit game, :forward)
+  _ = meters_until(edit game, drive => (drive.rig.axle - drive.site.start.axle).length() < 1.0)
+  let_go(edit game)
+  park_by_hand(edit game)
+  expect (game.drive.pulls, game.drive.bumps.size) == (2, 2)
+  expect game.verdict()?.title == "Well, it's in"
+}

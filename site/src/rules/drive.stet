@@ -20,11 +20,37 @@ pub type Drive {
   claim has_room_for(@site.field, @rig) and not @rig.is_jackknifed()
   // It's only ever parked on the pitch.
   claim if @latest == :parked { @site.field.is_parked(@rig) }
+  // Whatever has stopped it has been charged for.
+  claim if @latest is :bump(obstacle) { @bumps.last() == obstacle }
   // The curve is never out of date.
   claim @curve.outcome
     == outcome_of_holding(@site.field, @rig, @wheel, @curve.gear, foresight(@curve.gear))
 
+// Whether a drive is still as it began, apart from the wheel.
+pub spec fn is_fresh(drive: Drive) -> Bool {
+  identical(drive.rig, drive.site.start)
+    and drive.latest == :rolling
+    and drive.gear == :reverse
+    and is_faultless(drive)
+}
+
+pub spec fn is_faultless(drive: Drive) -> Bool { drive.pulls == 0 and drive.bumps.is_empty() }
+
+// A pull is counted whenever the rig moves forward, unless that's how it last moved. A bump is
+// charged whenever something stops a step, unless the same thing stopped the step before.
+pub spec fn keeps_score(before: Drive, after: Drive) -> Bool {
+  is_new_pull = before.gear == :reverse and after.gear == :forward
+  after.pulls == before.pulls + (if is_new_pull { 1 } else { 0 })
+    and if after.latest is :bump(obstacle) and after.latest != before.latest {
+      after.bumps == before.bumps + [obstacle]
+    } else {
+      after.bumps == before.bumps
+    }
+}
+
 pub fn Drive.new(take site: Site) -> Drive {
+  claim identical(result.site, site) and is_fresh(result)
+
   Drive { rig: site.start, curve: Curve(site.field, site.start, 0, :reverse), site }
 }
 
@@ -51,9 +77,8 @@ pub fn Drive.advance(edit self, wheel: Wheel, pedal: Gear?, is_step_due: Bool = 
   // The curve follows the pedal, even between steps. With no pedal, it's there to aim a reverse by.
   claim old @is_parked() or @curve.gear == (pedal else :reverse)
 
-  // A pull is counted whenever the rig moves forward, unless that's how it last moved.
   claim @gear == if is_step_due and @latest == :rolling { pedal else old @gear } else { old @gear }
-  claim @pulls == old @pulls + (if old @gear == :reverse and @gear == :forward { 1 } else { 0 })
+  claim keeps_score(old self, self)
   claim if old @is_parked() { identical(self, old self) }
 
   // The rig takes the step that was asked for, unless a bump or a jackknife stops it.

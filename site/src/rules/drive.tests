@@ -1,4 +1,4 @@
-import ./fixtures { site_with }
+import ./fixtures { site_with, tap_at }
 import ./planner
 
 fn hold(edit drive: Drive, wheel: Wheel, gear: Gear, steps: Int) {
@@ -17,6 +17,18 @@ test "reversing blindly brings a wince, and 15 meters later a single bump" {
   expect drive.bumps.is_empty()
   hold(edit drive, 0, :reverse, 20)
   expect drive.bumps == [feared] and drive.wince() == feared
+}
+
+test "pressing on against a tap costs nothing more, but coming back to hit it again does" {
+  var drive = Drive(site_with([tap_at(4.5, 0.0)]))
+  hold(edit drive, 0, :forward, 30)
+  drive.advance(0, none)
+  hold(edit drive, 0, :forward, 30)
+  expect drive.bumps == [:hazard(0)]
+
+  hold(edit drive, 0, :reverse, 1)
+  hold(edit drive, 0, :forward, 30)
+  expect drive.bumps == [:hazard(0), :hazard(0)] and drive.knocked() == [tap_at(4.5, 0.0)]
 }
 
 test "a pull forward counts once, however long it is" {

@@ -4,6 +4,7 @@ import ./curve { foresight, outcome_of_holding }
 import ./drive { Drive }
 import ./field { Obstacle }
 import ./onlookers
+import ./rig { Gear, Wheel }
 import ./site { Site, is_perfect }
 
 // The crowd never lies. Carry on in either direction with the wheel held still, for as far as they
@@ -24,6 +25,23 @@ pub fn hit_by_carrying_on(drive: Drive) -> Obstacle? {
   }
 
   none
+}
+
+// One mistake costs one bump, however long the pedal is held against it.
+pub fn after_leaning(drive: Drive, wheel: Wheel, gear: Gear, steps: Size) -> Drive {
+  claim drive.bumps.size <= result.bumps.size <= drive.bumps.size + 1
+
+  var trial = copy drive
+  for _ in 0..steps {
+    invariant trial.bumps == drive.bumps
+      or (trial.bumps.size == drive.bumps.size + 1
+        and trial.latest is :bump(_)
+        and trial.latest == trial.site.field.step(trial.rig, wheel, gear).outcome)
+
+    trial.advance(wheel, gear)
+  }
+
+  trial
 }
 
 // Every pitch can be reached in one perfect reverse.
