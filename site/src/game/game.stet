@@ -9,7 +9,7 @@ import ./chatter { Chatter }
 import ./driver { Driver, tick_seconds }
 import ./trail { Trail }
 import ./verdict { Drivers, Verdict, verdict_on }
-import ./warden { Warden }
+import ./warden { Warden, is_on_course }
 
 // A visit opens on the whole crowd for this many seconds.
 const opening_seconds = 1.2
@@ -38,6 +38,7 @@ pub type Game {
 }
   // The alarm is what the faces show, and there's one exactly when the curve would hit something.
   claim (@alarm is none) == (@drive.wince() is none)
+  claim if @warden is some(warden) { is_on_course(warden, @drive) }
 
 pub fn Game.new(number: Size) -> Game {
   claim is_fresh(result.drive)
@@ -79,10 +80,23 @@ pub fn Game.hint(self) -> Hint? {
   }
 }
 
-// The warden only knows the way from the start, so call this before the rig has moved.
-pub fn Game.hand_to_warden(edit self) { @warden = Warden() }
+pub fn Game.hand_to_warden(edit self) {
+  // He only knows the way from the start.
+  proved require is_fresh(@drive)
+
+  @warden = Warden()
+}
 
 pub fn Game.dismiss_warden(edit self) {
+  // Nobody gets the credit for his driving, by taking over partway or once he has parked.
+  claim if old @warden is none or @drive.is_parked() {
+    identical(self, old self)
+  } else {
+    @warden is none and @was_helped == (@drive.rig != @drive.site.start)
+  }
+
+  claim identical(@drive, old @drive)
+
   if @warden is none or @drive.is_parked() { return }
   @warden = none
   @was_helped = @drive.rig != @drive.site.start
@@ -100,6 +114,13 @@ pub fn Game.tick(edit self) {
       } else {
         outcome_of_holding(@drive.site.field, @drive.rig, @drive.wheel, :reverse, 500)
       }
+
+  // Whoever has the wheel keeps it, and the warden never dawdles.
+  claim if old @warden is some(before) {
+    @warden is some(after) and after.ticks == before.ticks + 1
+  } else {
+    @warden is none and @was_helped == old @was_helped
+  }
 
   claim keeps_score(old @drive, @drive)
   claim identical(@drive.site, old @drive.site)

@@ -1,4 +1,5 @@
 // The tour goes from site to site. Until somebody touches the controls, the warden drives it.
+import ../rules/drive { is_faultless, is_fresh }
 import ./driver { Control }
 import ./game { Game }
 
@@ -7,6 +8,12 @@ const seconds_to_admire = 11.0
 
 // `visits` counts the games that have been started.
 pub type Tour { pub readonly game: Game, pub readonly visits: Int = 1, has_player: Bool = false }
+  // Until somebody drives, the rig waits at the start, where the warden can take it over.
+  claim @has_player
+    or @game.warden is not none
+    or (is_fresh(@game.drive)
+      and not @game.driver.is_holding(:reverse)
+      and not @game.driver.is_holding(:forward))
 
 pub fn Tour.new() -> Tour { Tour { game: Game(0) } }
 
@@ -55,4 +62,21 @@ pub fn Tour.release_all(edit self) { @game.driver.release_all() }
 fn Tour.take_wheel(edit self) {
   @has_player = true
   @game.dismiss_warden()
+}
+
+// A promise, like those in rules/promises.stet: ask the warden at any time, and he parks without a
+// slip, in three seconds and then one tick for each step. These are the calls that the page makes.
+pub fn after_asking_warden(take tour: Tour) -> Tour {
+  claim result.game.drive.is_parked() and is_faultless(result.game.drive)
+
+  tour.ask_warden()
+  steps = tour.game.drive.site.perfect_reverse.size
+  for ticks in 0..180 + steps {
+    invariant tour.has_player and tour.game.drive.site.perfect_reverse.size == steps
+    invariant tour.game.warden is some(warden) and warden.ticks == ticks
+
+    tour.tick()
+  }
+
+  tour
 }
