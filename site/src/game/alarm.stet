@@ -31,8 +31,9 @@ pub fn place_of(obstacle: Obstacle, drive: Drive) -> Point {
   match obstacle {
     :hazard(index) => drive.site.field.hazards[index].at
     :hedge => {
-      end = drive.curve.end()
-      corners = [end.car(), end.caravan()].flat_map(body => body.corners())
+      // A step earlier, the closest corner may be one that's only sliding along the hedge.
+      rig = drive.beyond_curve()
+      corners = [rig.car(), rig.caravan()].flat_map(body => body.corners())
       corners.min_by(distance_to_hedge) else panic("a rig has corners")
     }
   }

@@ -1,6 +1,6 @@
 import shading { vec2 }
-import ../rules/fixtures { site_with, tap_at }
-import ../rules/rig { Gear, Wheel }
+import ../rules/fixtures { site_along_hedge, site_with, tap_at }
+import ../rules/rig { Gear, Rig, Wheel }
 import ../rules/steering
 
 test "the alarm is at the thing that would be hit, and starts afresh for another" {
@@ -35,6 +35,27 @@ test "an alarm for the hedge is where the car or the caravan would meet it" {
   }
 
   expect raised_by(drive, none) is some(alarm) and alarm.at.y.is_near(-44, 0.05)
+}
+
+test "beside the hedge, the alarm is at the corner that would hit, though another is closer now" {
+  var drive = Drive(site_along_hedge(each(0.002, 0.02, 0.05, 0.5))), winces = 0
+  gear = each(Gear.forward, Gear.reverse)
+  for wheel in -540..=540 by 20 {
+    drive.advance(wheel, gear, is_step_due: false)
+    alarm = raised_by(drive, none) else continue
+    var rig = drive.rig
+    while corners_in_hedge(rig).is_empty() { rig = rig.rolled(wheel, gear) }
+    expect corners_in_hedge(rig).any(corner => (corner - alarm.at.to_f64()).length() < 0.1)
+    winces += 1
+  }
+
+  expect winces > 20
+}
+
+fn corners_in_hedge(rig: Rig) -> List<Point> {
+  [rig.car(), rig.caravan()]
+    .flat_map(body => body.corners())
+    .filter(corner => corner.x.abs() > 68.0 or corner.y.abs() > 44.0)
 }
 
 test "the nearest wince at once, and rings then travel outward with calm between them" {

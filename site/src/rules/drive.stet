@@ -61,6 +61,9 @@ pub fn Drive.wince(self) -> Obstacle? {
   if @curve.outcome is :bump(obstacle) and not @is_parked() { obstacle } else { none }
 }
 
+// Where one more step would take the rig from the curve's end. In a wince, that's into the obstacle.
+pub fn Drive.beyond_curve(self) -> Rig { @curve.end().rolled(@wheel, @curve.gear) }
+
 // The hazards that have been hit.
 pub fn Drive.knocked(self) -> List<Hazard> {
   var knocked = List<Hazard>()

@@ -18,3 +18,11 @@ pub fn site_with(take hazards: List<Hazard>) -> Site {
   Site.checked(field_with(hazards), straight_rig, List.filled(967, 0))
     else panic("the way is blocked")
 }
+
+// The same straight reverse, with this much room between the caravan's right side and the hedge.
+pub fn site_along_hedge(room: F64) -> Site {
+  start = Rig { axle: point(0.0, 44.0 - 1.15 - room), heading: 0.0 }
+  var field = field_with([])
+  field.pitch.center += start.axle
+  Site.checked(field, start, List.filled(967, 0)) else panic("the way is blocked")
+}
