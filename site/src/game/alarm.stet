@@ -3,7 +3,7 @@ import math { tau }
 import shading { Vec2, cos, smoothstep }
 import ../rules/curve { foresight }
 import ../rules/drive { Drive }
-import ../rules/field { Obstacle, bounds }
+import ../rules/field { Obstacle, bounds, touches }
 import ../rules/geometry { Point, point }
 import ./driver { tick_seconds }
 
@@ -13,9 +13,25 @@ const ring_spacing: F32 = 5.2
 // `age` is in seconds. `urgency` goes from 0 to 1 as the bump draws near.
 pub data Alarm { at: Vec2, age: F32, urgency: F32 }
 
+// There's an alarm exactly when the curve would hit something, and it's at that thing. For the
+// hedge, it's at the corner of the rig that would go deepest into it.
+pub spec fn is_truthful(alarm: Alarm?, drive: Drive) -> Bool {
+  obstacle = drive.wince() else return alarm is none
+  raised = alarm else return false
+  rig = drive.beyond_curve()
+  if not touches(drive.site.field, rig, obstacle) { return false }
+  match obstacle {
+    :hazard(index) => identical(raised.at, drive.site.field.hazards[index].at.to_f32())
+    :hedge => any corner in rig.corners() {
+      identical(raised.at, corner.to_f32())
+        and not any other in rig.corners() { distance_to_hedge(other) < distance_to_hedge(corner) }
+    }
+  }
+}
+
 // The alarm one tick later. Its rings start afresh if there's something new to hit.
 pub fn raised_by(drive: Drive, before: Alarm?) -> Alarm? {
-  claim (result is none) == (drive.wince() is none)
+  claim is_truthful(result, drive)
 
   at = place_of(try drive.wince(), drive).to_f32()
   age: F32 = if before is some(alarm) and (alarm.at - at).length() < 1 {
@@ -30,12 +46,9 @@ pub fn raised_by(drive: Drive, before: Alarm?) -> Alarm? {
 pub fn place_of(obstacle: Obstacle, drive: Drive) -> Point {
   match obstacle {
     :hazard(index) => drive.site.field.hazards[index].at
-    :hedge => {
-      // A step earlier, the closest corner may be one that's only sliding along the hedge.
-      rig = drive.beyond_curve()
-      corners = [rig.car(), rig.caravan()].flat_map(body => body.corners())
-      corners.min_by(distance_to_hedge) else panic("a rig has corners")
-    }
+    // A step earlier, the closest corner may be one that's only sliding along the hedge.
+    :hedge =>
+      drive.beyond_curve().corners().min_by(distance_to_hedge) else panic("a rig has corners")
   }
 }
 

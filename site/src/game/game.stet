@@ -2,7 +2,7 @@
 import ../rules/curve { outcome_of_holding }
 import ../rules/drive { Drive, is_faultless, is_fresh, keeps_score }
 import ../rules/planner
-import ./alarm { Alarm }
+import ./alarm { Alarm, is_truthful }
 import ./camera { Camera }
 import ./campsites { Campsite, campsite_for }
 import ./chatter { Chatter }
@@ -36,8 +36,8 @@ pub type Game {
   pub driver: Driver = Driver(),
   pub is_looking_around: Bool = false,
 }
-  // The alarm is what the faces show, and there's one exactly when the curve would hit something.
-  claim (@alarm is none) == (@drive.wince() is none)
+  // The alarm is what the faces show.
+  claim is_truthful(@alarm, @drive)
   claim if @warden is some(warden) { is_on_course(warden, @drive) }
 
 pub fn Game.new(number: Size) -> Game {

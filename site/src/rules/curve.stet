@@ -1,5 +1,5 @@
 // The present curve is where the rig would go in one gear, with the wheel held still.
-import ./field { Field, Outcome }
+import ./field { Field, Outcome, touches }
 import ./rig { Gear, Rig, Wheel }
 
 // The crowd looks this many steps along the curve, which is 15 meters in reverse and 6 forward.
@@ -26,8 +26,23 @@ pub spec fn outcome_of_holding(
 // `rigs` begins with where the rig is now, and has one more for each step that was tried.
 pub data Curve { gear: Gear, rigs: List<Rig>, outcome: Outcome } where rigs.size >= 1
 
+// Whether a curve's rigs are the ones that holding the wheel would pass through, all the way to
+// its outcome. The parting is laid along them.
+pub spec fn traces(curve: Curve, field: Field, start: Rig, wheel: Wheel) -> Bool {
+  identical(curve.rigs[0], start)
+    and (every index in 1..curve.rigs.size {
+      identical(curve.rigs[index], field.step(curve.rigs[index - 1], wheel, curve.gear).rig)
+    })
+    and match curve.outcome {
+      :rolling => curve.rigs.size == foresight(curve.gear) + 1
+      :bump(obstacle) => touches(field, curve.end().rolled(wheel, curve.gear), obstacle)
+      :jackknife => curve.end().rolled(wheel, curve.gear).is_jackknifed()
+      :parked => field.is_parked(curve.end())
+    }
+}
+
 pub fn Curve.new(field: Field, start: Rig, wheel: Wheel, gear: Gear) -> Curve {
-  claim result.gear == gear
+  claim result.gear == gear and traces(result, field, start, wheel)
   claim result.outcome == outcome_of_holding(field, start, wheel, gear, foresight(gear))
 
   var rigs: List<Rig> = [start], rig = start

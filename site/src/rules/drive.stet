@@ -1,6 +1,6 @@
 // One attempt to park. Other modules can only change a Drive by `advance`, so its rules hold
 // whatever they do.
-import ./curve { Curve, foresight, outcome_of_holding }
+import ./curve { Curve, foresight, outcome_of_holding, traces }
 import ./field { Hazard, Obstacle, Outcome, has_room_for }
 import ./rig { Gear, Rig, Wheel }
 import ./site { Site }
@@ -25,6 +25,7 @@ pub type Drive {
   // The curve is never out of date.
   claim @curve.outcome
     == outcome_of_holding(@site.field, @rig, @wheel, @curve.gear, foresight(@curve.gear))
+  claim traces(@curve, @site.field, @rig, @wheel)
 
 // Whether a drive is still as it began, apart from the wheel.
 pub spec fn is_fresh(drive: Drive) -> Bool {
@@ -61,7 +62,8 @@ pub fn Drive.wince(self) -> Obstacle? {
   if @curve.outcome is :bump(obstacle) and not @is_parked() { obstacle } else { none }
 }
 
-// Where one more step would take the rig from the curve's end. In a wince, that's into the obstacle.
+// Where one more step would take the rig from the curve's end. In a wince, that's into the
+// obstacle.
 pub fn Drive.beyond_curve(self) -> Rig { @curve.end().rolled(@wheel, @curve.gear) }
 
 // The hazards that have been hit.

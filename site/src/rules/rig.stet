@@ -71,6 +71,8 @@ pub fn Rig.caravan(self) -> Rectangle {
   Rectangle { center, forward, length: caravan_length, width: caravan_width }
 }
 
+pub fn Rig.corners(self) -> List<Point> { @car().corners()[..] + @caravan().corners() }
+
 // The cars and the caravans of rigs that are `spacing` apart in the list, and of the last one.
 pub fn footprints(rigs: [Rig], spacing: Size) -> List<Rectangle> {
   var bodies = List<Rectangle>()
