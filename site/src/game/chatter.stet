@@ -34,6 +34,8 @@ pub fn Chatter.new(seed: Int) -> Chatter { Chatter { rng: random.new(seed) } }
 
 // Speakers are chosen from around `middle`, where the view is centered.
 pub fn Chatter.tick(edit self, drive: Drive, campsite: Campsite, middle: Point, time: F64) {
+  claim every remark in @remarks { is_honest(remark.topic, drive) }
+
   @remarks.retain(remark => remark.until > time and is_honest(remark.topic, drive))
   @remarks.retain(remark => not covers_wince_ahead(remark.at, drive))
   if @news(drive) is some(topic) {

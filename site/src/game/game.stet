@@ -131,6 +131,11 @@ pub fn Game.tick(edit self) {
   claim @drive.bumps == old @drive.bumps or @drive.bumps.last() == @drive.wince()
   claim @drive.bumps == old @drive.bumps or identical(@drive.rig, old @drive.rig)
 
+  // Nobody gasps at nothing, or waves the rig on into something.
+  claim every remark in @chatter.remarks {
+    if @alarm is none { remark.topic != :wince } else { remark.topic != :advice(:keep_coming) }
+  }
+
   @time += tick_seconds
   if @drive.is_parked() { @seconds_parked += tick_seconds }
 
