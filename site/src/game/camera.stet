@@ -11,14 +11,15 @@ pub fn Camera.whole_field() -> Camera {
   Camera { center: bounds.center, size: point(bounds.length + 8.0, bounds.width + 8.0) }
 }
 
-// Shows the rig, and as far as the crowd can foresee in this gear.
+// Shows the rig, and as far as the crowd can foresee in this gear. In reverse that only just fits,
+// from a tent beside the car's nose to one at the curve's end, with the view trailing by a meter.
 pub fn Camera.following(rig: Rig, gear: Gear) -> Camera {
   center = match gear {
-    :reverse => rig.caravan().place(-4.5, 0.0)
+    :reverse => rig.caravan().place(-5.4, 0.0)
     :forward => rig.car().place(car_length / 2.0, 0.0)
   }
 
-  Camera { center, size: point(30.0, 29.0) }
+  Camera { center, size: point(32.0, 32.0) }
 }
 
 // Shows everywhere that the rig has stood, with room below for the verdict.

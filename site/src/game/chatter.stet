@@ -37,7 +37,7 @@ pub fn Chatter.tick(edit self, drive: Drive, campsite: Campsite, middle: Point, 
   claim every remark in @remarks { is_honest(remark.topic, drive) }
 
   @remarks.retain(remark => remark.until > time and is_honest(remark.topic, drive))
-  @remarks.retain(remark => not covers_wince_ahead(remark.at, drive))
+  @remarks.retain(remark => not covers_wince(remark.at, drive))
   if @news(drive) is some(topic) {
     @say(topic, drive, middle, time)
   } else if time >= @quiet_until {
@@ -89,12 +89,12 @@ fn Chatter.say(edit self, topic: Topic, drive: Drive, middle: Point, time: F64) 
   @count += 1
 }
 
-// Looks for someone in view whose words won't cover a wince ahead, the parting, or anyone else's.
+// Looks for someone in view whose words won't cover a wince, the parting, or anyone else's.
 fn Chatter.find_speaker(edit self, drive: Drive, middle: Point) -> Point? {
   parting = footprints(drive.curve.rigs, 50)
   for _ in 0..40 {
     at = middle + (point(@rng.float(), @rng.float()) - 0.5) * 17.0
-    if covers_wince_ahead(at, drive) { continue }
+    if covers_wince(at, drive) { continue }
     covers_parting = parting.any(body => body.distance_to(at - point(0.0, 1.0)) < 4.0)
     covers_remark =
       @remarks.any(other => (other.at.x - at.x).abs() < 11.0 and (other.at.y - at.y).abs() < 3.5)
@@ -104,9 +104,9 @@ fn Chatter.find_speaker(edit self, drive: Drive, middle: Point) -> Point? {
   none
 }
 
-// The forward curve is so short that a wince can start among the speakers, under a bubble.
-fn covers_wince_ahead(speaker: Point, drive: Drive) -> Bool {
+// A wince that's near the rig can start among the speakers, under a bubble.
+fn covers_wince(speaker: Point, drive: Drive) -> Bool {
   obstacle = drive.wince() else return false
   from_wince = speaker - alarm.place_of(obstacle, drive)
-  drive.curve.gear == :forward and from_wince.x.abs() < 9.0 and -1.0 < from_wince.y < 5.5
+  from_wince.x.abs() < 9.0 and -1.0 < from_wince.y < 5.5
 }

@@ -2,6 +2,7 @@
 import ../rules/curve { outcome_of_holding }
 import ../rules/drive { Drive, is_faultless, is_fresh, keeps_score }
 import ../rules/planner
+import ../rules/site { Site }
 import ./alarm { Alarm, is_truthful }
 import ./camera { Camera }
 import ./campsites { Campsite, campsite_for }
@@ -40,10 +41,12 @@ pub type Game {
   claim is_truthful(@alarm, @drive)
   claim if @warden is some(warden) { is_on_course(warden, @drive) }
 
-pub fn Game.new(number: Size) -> Game {
+pub fn Game.new(number: Size) -> Game { Game.at(planner.plan(number), number) }
+
+pub fn Game.at(take site: Site, number: Size = 0) -> Game {
   claim is_fresh(result.drive)
 
-  drive = Drive(planner.plan(number))
+  drive = Drive(site)
   Game {
     number,
     alarm: alarm.raised_by(drive, none),

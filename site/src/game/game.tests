@@ -1,5 +1,7 @@
-import ../rules/field { Obstacle, Thing }
-import ../rules/rig { Wheel }
+import ../rules/field { Hazard, Obstacle, Thing }
+import ../rules/fixtures { site_from }
+import ../rules/geometry { Point }
+import ../rules/rig { Rig, Wheel }
 import ./driver { Control }
 
 const buttercup_meadow = 0
@@ -164,6 +166,84 @@ test "a wince ahead is in view within a second of pressing Forward, and until th
   expect game.drive.latest == :bump(feared(game))
 }
 
+// How far the middle of the wince is inside the window, in meters, whichever shape that is.
+fn room_round_wince(game: Game) -> F64 {
+  middle = (game.alarm else panic("there's no alarm")).at.to_f64()
+  from_center = (middle - game.camera.center).abs()
+  (tall, wide) = (game.camera.visible_size(0.5), game.camera.visible_size(2.0))
+  min(tall.x / 2.0 - from_center.x, wide.y / 2.0 - from_center.y)
+}
+
+// The thing is straight behind, and too far off for a wince yet. Without one, there's the hedge.
+fn backing_toward(thing: Thing?, degrees: Int) -> Game {
+  start = Rig { axle: Point.zero(), heading: F64(degrees).to_radians() }
+  var hazards = List<Hazard>()
+  if thing is some(found) {
+    hazards.push(Hazard { thing: found, at: start.caravan().place(-28.0, 0.0) })
+  }
+
+  var game = Game.at(site_from(start, hazards))
+  press(edit game, :reverse)
+  game
+}
+
+test "a wince behind is in view from the moment that you reverse into range, and after the bump" {
+  // A tent's middle is the farthest from where it's hit.
+  var game =
+    backing_toward(each(some(Thing.tent), some(Thing.peg), none), each(0, 45, 90, 180, 270))
+  _ = meters_until(edit game, drive => drive.wince() is not none)
+  for _ in 0..10 * 60 {
+    expect room_round_wince(game) > 0.5
+    game.tick()
+  }
+
+  expect game.drive.bumps == [feared(game)]
+}
+
+test "the farthest wince behind is back in view within a second and a half of letting Forward go" {
+  var game =
+    backing_toward(each(some(Thing.tent), some(Thing.peg), none), each(0, 45, 90, 180, 270))
+  _ = meters_until(edit game, drive => drive.wince() is not none)
+  expect meters_until(edit game, drive => drive.latest != :rolling).is_near(15.0, 0.05)
+  stopped_at = game.drive.rig.axle
+  let_go(edit game)
+  press(edit game, :forward)
+  _ = meters_until(edit game, drive => (drive.rig.axle - stopped_at).length() > 14.9)
+
+  let_go(edit game)
+  if each(false, true) { game.driver.hold(:reverse) }
+  for _ in 1..90 { game.tick() }
+  for _ in 0..3 * 60 {
+    expect room_round_wince(game) > 0.5
+    game.tick()
+  }
+}
+
+test "on each campsite's route, a wince behind is in view at any turn of the wheel" {
+  set_time_limit(4m)
+  var game = Game(each(0..6)), winces = 0
+  game.hand_to_warden()
+  pass(edit game, 7)
+  game.dismiss_warden()
+  for degrees in -540..=540 by 3 {
+    game.driver.turn_to(F64(degrees))
+    game.tick()
+    if game.alarm is none { continue }
+    expect room_round_wince(game) > 0.5
+    winces += 1
+  }
+
+  expect winces > 0
+}
+
+// On a phone, a bubble is about 15 meters wide, and reaches 5 above its speaker.
+fn is_wince_under_a_bubble(game: Game) -> Bool {
+  middle = (game.alarm else panic("there's no alarm")).at.to_f64()
+  game.chatter.remarks.any(
+    remark => (middle.x - remark.at.x).abs() < 7.5 and remark.at.y - 5.0 < middle.y < remark.at.y
+  )
+}
+
 test "no speech bubble hides the middle of a wince ahead" {
   set_time_limit(4m)
   var game = Game(sandy_bottom)
@@ -171,18 +251,31 @@ test "no speech bubble hides the middle of a wince ahead" {
   press(edit game, :forward)
   while game.alarm is none { game.tick() }
 
-  // On a phone, a bubble is about 15 meters wide, and reaches 5 above its speaker.
   for _ in 0..5 * 60 {
-    middle = (game.alarm else panic("there's no alarm")).at.to_f64()
-    for remark in game.chatter.remarks {
-      expect not ((middle.x - remark.at.x).abs() < 7.5
-        and remark.at.y - 5.0 < middle.y < remark.at.y)
-    }
-
+    expect not is_wince_under_a_bubble(game)
     game.tick()
   }
 
   expect game.chatter.remarks.any(remark => remark.topic == :bump(:barbecue))
+}
+
+test "no speech bubble hides the middle of a wince behind, as the wheel swings it about" {
+  set_time_limit(4m)
+  var game = Game(each(sandy_bottom, late_arrivals, 10, 11)), talkative_winces = 0
+  game.hand_to_warden()
+  pass(edit game, 9)
+  game.dismiss_warden()
+  for degrees in -540..=540 by 10 {
+    game.driver.turn_to(F64(if degrees % 20 == 0 { degrees } else { -degrees }))
+    for _ in 0..60 {
+      game.tick()
+      if game.alarm is none or game.chatter.remarks.is_empty() { continue }
+      expect not is_wince_under_a_bubble(game)
+      talkative_winces += 1
+    }
+  }
+
+  expect talkative_winces > 60
 }
 
 // Feeds the wheel in step with the perfect reverse, from a place on its route.

@@ -26,3 +26,12 @@ pub fn site_along_hedge(room: F64) -> Site {
   field.pitch.center += start.axle
   Site.checked(field, start, List.filled(967, 0)) else panic("the way is blocked")
 }
+
+// The pitch is round a short bend, which leaves the ground straight behind free for hazards.
+pub fn site_from(start: Rig, take hazards: List<Hazard>) -> Site {
+  var rigs: List<Rig> = [start]
+  for index in 0..200 { rigs.push(rigs[index].rolled(150, :reverse)) }
+  field = Field { hazards, pitch: Rectangle { ..rigs[200].caravan(), length: 7.4, width: 4.0 } }
+  steps = rigs.find_where(rig => field.is_parked(rig)) else panic("the last one is parked")
+  Site.checked(field, start, List.filled(steps, 150)) else panic("the way is blocked")
+}
