@@ -1,6 +1,8 @@
 import ../game/alarm { Alarm }
-import ../rules/field { bounds }
-import ../rules/geometry { Rectangle }
+import ../game/driver { Control }
+import ../rules/field { Hazard, bounds }
+import ../rules/fixtures { site_along_hedge, site_from, site_with, tent_at }
+import ../rules/geometry { Rectangle, point }
 import ../rules/rig { Rig }
 
 // The crowd gets ten frames a second, which is the least that the page gives it.
@@ -84,19 +86,77 @@ test "however quickly the pedals change, everyone steps clear in time" {
   expect game.drive.pulls > 10
 }
 
+// After each frame, everyone has to be clear of the rig. Once a wince is a fifth of a second old,
+// it has to show on some faces near its middle.
+fn drive_watchfully(edit game: Game, edit crowd: Crowd, pedal: Control, degrees: F64, frames: Int) {
+  game.driver.release_all()
+  game.driver.hold(pedal)
+  game.driver.turn_to(degrees)
+  for _ in 0..frames {
+    play(edit game, edit crowd, 1)
+    expect count_near(crowd, game.drive.rig, 0.4) == 0
+    if game.alarm is some(alarm) and alarm.age >= 0.2 {
+      expect crowd.people.items()
+          .count(person => person.wince == 1 and (person.at - alarm.at).length() < 3.5)
+        >= 3
+    }
+  }
+}
+
 test "however wildly the rig is driven, everyone steps clear in time" {
   set_time_limit(2m)
   var rng = random.new(each(0..4))
   var game = Game(rng.below(6)), crowd = Crowd(game)
   for turn in 0..8 {
-    game.driver.release_all()
-    game.driver.hold(if turn % 2 == 0 { :reverse } else { :forward })
-    game.driver.turn_to(F64(rng.between(-540, 540)))
-    for _ in 0..30 {
-      play(edit game, edit crowd, 1)
-      expect count_near(crowd, game.drive.rig, 0.4) == 0
-    }
+    pedal: Control = if turn % 2 == 0 { :reverse } else { :forward }
+    drive_watchfully(edit game, edit crowd, pedal, F64(rng.between(-540, 540)), 30)
   }
+}
+
+test "everyone steps clear, and someone still winces, as the rig is driven into the hedge" {
+  set_time_limit(4m)
+
+  // The first meets it squarely, the second at a slant, and the third in a corner of the field.
+  (target, degrees) =
+    each((point(68.0, 0.0), 0.0), (point(0.0, 44.0), 50.0), (point(-68.0, -44.0), 225.0))
+  (pedal, turn) = each((Control.forward, 0.0), (Control.reverse, 180.0))
+  start = Rig {
+    axle: target - geometry.direction(degrees.to_radians()) * 16.0,
+    heading: (degrees + turn).to_radians(),
+  }
+
+  var game = Game.at(site_from(start, [tent_at(0.0, 0.0)])), crowd = Crowd(game)
+  drive_watchfully(edit game, edit crowd, pedal, 0.0, 100)
+  expect game.drive.bumps == [:hedge]
+}
+
+test "nobody is caught between the caravan and the hedge as it scrapes along" {
+  set_time_limit(4m)
+  var game = Game.at(site_along_hedge(each(0.02, 0.6))), crowd = Crowd(game)
+  drive_watchfully(edit game, edit crowd, :reverse, 0.0, 50)
+  drive_watchfully(edit game, edit crowd, :reverse, each(-300.0, 300.0), 50)
+  expect game.drive.bumps == [:hedge]
+}
+
+test "everyone steps clear between tents, even those who are running out of them" {
+  set_time_limit(4m)
+
+  // The planner leaves 5 meters between tents, and the caravan only just fits in the narrower lane.
+  aside = each(2.4, 5.0) / 2.0 + 1.9
+  tents = [-2.0, -6.0, -10.0, -14.0].flat_map(x => [tent_at(x, aside), tent_at(x, -aside)])
+  var game = Game.at(site_with(tents)), crowd = Crowd(game)
+  drive_watchfully(edit game, edit crowd, :reverse, 0.0, 50)
+  drive_watchfully(edit game, edit crowd, :forward, 0.0, 20)
+  drive_watchfully(edit game, edit crowd, :reverse, 300.0, 60)
+  expect crowd.people.size == 30_400 and game.drive.bumps is [:hazard(_)]
+}
+
+test "everyone steps clear of a jackknife that closes on a tent" {
+  set_time_limit(4m)
+  var game = Game.at(site_with([tent_at(-5.5, 3.8)])), crowd = Crowd(game)
+  drive_watchfully(edit game, edit crowd, :forward, 0.0, 2)
+  drive_watchfully(edit game, edit crowd, :reverse, -540.0, 50)
+  expect game.drive.latest == :jackknife
 }
 
 test "at any turn of the wheel, people are wincing exactly if the curve would hit something" {
@@ -150,6 +210,7 @@ test "nobody sits until the caravan is parked, and then they all do, clear of it
   while not game.drive.is_parked() {
     expect crowd.people.items().all(person => person.ease == 0)
     play(edit game, edit crowd, 1)
+    expect count_near(crowd, game.drive.rig, 0.4) == 0
   }
 
   play(edit game, edit crowd, 70)

@@ -14,6 +14,8 @@ pub fn field_with(take hazards: List<Hazard>) -> Field {
 
 pub fn tap_at(x: F64, y: F64) -> Hazard { Hazard { thing: :tap, at: point(x, y) } }
 
+pub fn tent_at(x: F64, y: F64) -> Hazard { Hazard { thing: :tent, at: point(x, y) } }
+
 pub fn site_with(take hazards: List<Hazard>) -> Site {
   Site.checked(field_with(hazards), straight_rig, List.filled(967, 0))
     else panic("the way is blocked")
