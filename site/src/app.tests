@@ -159,6 +159,66 @@ test "a phone shows the wince where the car would meet the hedge" {
   expect visit.tab.texts(css(".sign dd")) == ["30,400", "1", "0"]
 }
 
+test "a phone shows a wince that's as far behind as the crowd looks" {
+  set_time_limit(30m)
+  var visit = Visit(width: 390, height: 780)
+  visit.hold(:forward, 1400ms)
+  visit.pass(1500ms)
+  expect visit.game.drive.curve.rigs.size > 480
+  expect visit.percent(visit.middle_of_wince(), 1.5, is_pink) > 30
+}
+
+// The rig is drawn over the crowd, so this looks at the ground beside the car and the drawbar.
+fn expect_room_round_rig(visit: Visit) {
+  rig = visit.game.drive.rig
+  expect visit.hats_beside(rig.car(), 0.25) == 0
+  for side in [-0.7, 0.7] {
+    expect visit.percent(rig.caravan().place(3.7, side), 0.2, is_straw) == 0
+  }
+}
+
+// A new crowd starts out all over the field, under the rig too. In its first frame nobody has had
+// time to walk, so all the room is made by the GPU's last step for each person.
+fn expect_new_crowd_to_step_clear(visit: Visit) {
+  caravan = visit.game.drive.rig.caravan()
+  expect visit.hats_beside(caravan, 0.5) < 5
+  visit.tab.lose_gpu(missing_for: 1s)
+  wait(2s)
+  expect_room_round_rig(visit)
+
+  // That it is the first frame shows in how closely they're still standing. Even a solid row
+  // is only half straw, since the rest is faces, hatbands and shadow.
+  expect visit.hats_beside(caravan, 0.5) > 5
+}
+
+test "on the GPU, everyone steps clear of a jackknife, and out of its fold" {
+  set_time_limit(30m)
+  var visit = Visit()
+  visit.hold(:left, 2s)
+  visit.hold(:reverse, 2s)
+  expect_room_round_rig(visit)
+
+  visit.hold(:reverse, 3s)
+  expect visit.game.drive.latest == :jackknife
+  expect_new_crowd_to_step_clear(visit)
+  rig = visit.game.drive.rig
+  fold = rig.car().place(2.2, 0.0).mix(rig.caravan().center, 0.5)
+  expect visit.percent(fold, 0.7, is_straw) == 0
+}
+
+test "on the GPU, everyone steps clear as the car is driven into the hedge" {
+  set_time_limit(30m)
+  var visit = Visit()
+  visit.hold(:right, 300ms)
+  visit.hold(:forward, 27s)
+  expect_room_round_rig(visit)
+
+  visit.hold(:forward, 1s)
+  visit.pass(3s)
+  expect visit.game.drive.bumps == [:hedge]
+  expect_new_crowd_to_step_clear(visit)
+}
+
 test "the barbecue that's hit comes into view, in a clearing, and smokes" {
   set_time_limit(30m)
   var visit = Visit()

@@ -4,7 +4,7 @@ import test_tabs { BrowserTab, TestColor, css, open_blank_tab, wait }
 import ./game/driver { Control }
 import ./game/game { Game }
 import ./rules/field { Thing }
-import ./rules/geometry { Point, direction, point }
+import ./rules/geometry { Point, Rectangle, direction, point }
 
 pub data Visit { tab: BrowserTab, game: Game, window: Point }
 
@@ -85,6 +85,18 @@ pub fn Visit.percent(self, center: Point, radius: F64, passes: fn(TestColor) -> 
   }
 
   percent
+}
+
+// How many of 20 places along a body's two sides, `gap` meters out from them, show a straw hat.
+pub fn Visit.hats_beside(self, body: Rectangle, gap: F64) -> Int {
+  var hats = 0
+  for index in 0..20 {
+    ahead = (F64(index) / 19.0 - 0.5) * body.length * 0.8
+    side = if index % 2 == 0 { 1.0 } else { -1.0 }
+    if is_straw(@color_at(body.place(ahead, side * (body.width / 2.0 + gap)))) { hats += 1 }
+  }
+
+  hats
 }
 
 pub fn is_straw(color: TestColor) -> Bool {

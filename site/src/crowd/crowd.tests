@@ -1,6 +1,6 @@
 import ../game/alarm { Alarm }
 import ../game/driver { Control }
-import ../rules/field { Hazard, bounds }
+import ../rules/field { bounds }
 import ../rules/fixtures { site_along_hedge, site_from, site_with, tent_at }
 import ../rules/geometry { Rectangle, point }
 import ../rules/rig { Rig }
