@@ -47,6 +47,7 @@ test "full lock jackknifes the rig, and pulling forward frees it" {
   var drive = Drive(site_with([]))
   hold(edit drive, 540, :reverse, 300)
   expect drive.latest == :jackknife and drive.wince() is none
+  expect drive.rig.fold.abs().to_degrees().is_near(80.0, 1.0)
   hold(edit drive, 0, :forward, 300)
   expect drive.latest == :rolling and drive.rig.fold.abs() < 0.2
 }
