@@ -320,6 +320,27 @@ test "dragging the wheel only steers, and a press on the crowd or a pedal drives
   expect visit.tab.count(css(".pedal.held")) == 0
 }
 
+test "the letter keys drive as the arrows do, and leaving the window lets go of them" {
+  set_time_limit(30m)
+  tab = Visit().tab
+  tab.set_gpu_drawing(false)
+  for (key, degrees) in [("a", "-540"), ("d", "540")] {
+    tab.key_down(key)
+    wait(3s)
+    tab.key_up(key)
+    expect tab.attribute("Steering wheel", "aria-valuenow") == degrees
+  }
+
+  tab.key_down("w")
+  expect tab.texts(css(".pedal.held")) == ["↑ Forward"]
+  tab.key_up("w")
+  tab.key_down("s")
+  expect tab.texts(css(".pedal.held")) == ["↓ Reverse"]
+  tab.hide()
+  tab.show()
+  expect tab.count(css(".pedal.held")) == 0
+}
+
 test "it rains at the third site, and at the sixth the lamps shine in the dark" {
   set_time_limit(30m)
   var visit = Visit()

@@ -194,6 +194,18 @@ test "each pull forward brings 400 more people out of the tents" {
   }
 }
 
+test "after the fiftieth pull, each one still brings a straggler" {
+  set_time_limit(2m)
+  var game = Game.at(site_with([tent_at(0.0, 20.0)])), crowd = Crowd(game), sizes = List<Int>()
+  for _ in 0..52 {
+    drive_watchfully(edit game, edit crowd, :forward, 0.0, 2)
+    drive_watchfully(edit game, edit crowd, :reverse, 0.0, 1)
+    sizes.push(crowd.people.size)
+  }
+
+  expect sizes[48..] == [49_600, 50_000, 50_001, 50_002]
+}
+
 test "nobody is left running on the spot against the caravan" {
   var game = Game(0), crowd = Crowd(game)
   game.driver.hold(:forward)
