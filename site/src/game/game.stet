@@ -125,6 +125,9 @@ pub fn Game.tick(edit self) {
     @warden is none and @was_helped == old @was_helped
   }
 
+  // The rig takes at most one step, and only the way that they're looking.
+  claim identical(@drive.rig, old @drive.rig)
+    or identical(@drive.rig, (old @drive.rig).rolled(@drive.wheel, @drive.curve.gear))
   claim keeps_score(old @drive, @drive)
   claim identical(@drive.site, old @drive.site)
   claim if old @drive.is_parked() { identical(@drive, old @drive) }
