@@ -6,7 +6,7 @@ There are six campsites, from a sunny meadow to an arrival after dark, each hard
 
     stet run     # serves it at http://127.0.0.1:8080, for a browser that has WebGPU
     stet prove   # proves the claims
-    stet test    # takes a few minutes, since the page's tests draw on a software GPU
+    stet test    # takes a quarter of an hour, since the page's tests draw on a software GPU
 
 | To | Press | Or |
 |-|-|-|
@@ -18,26 +18,41 @@ There are six campsites, from a sunny meadow to an arrival after dark, each hard
 ## What the words mean
 
 - **Your present curve** is where you'd go with the wheel held still. The parting, the wince, its rings and the gasps all follow it.
-  - While Forward is held and Reverse isn't, it's the next 6 meters forward. That starts before the rig moves, and lasts even against something that you've hit. It ends sooner at a bump, but not on the pitch, since going forward doesn't park. The view glides to the car's nose to show it, and speech bubbles keep off the middle of its wince.
+  - While Forward is held and Reverse isn't, it's the next 6 meters forward. That starts before the rig moves, and lasts even against something that you've hit. It ends sooner at a bump, but not on the pitch, since going forward doesn't park. The view glides to the car's nose to show it.
   - At all other times it's the next 15 meters in reverse, so that you can aim first. It ends sooner at a bump, at a jackknife or on the pitch.
-- **A bump** is the body of the car or the caravan touching a hazard, a tent, the flagpole or the hedge. It stops you dead. The drawbar passes over things.
+- **The middle of a wince** is the hazard that you'd hit, or for the hedge, the corner of the rig that would go into it. Speech bubbles keep off it.
+- **A bump** is the body of the car or the caravan touching a hazard, a tent, the flagpole or the hedge. It stops you dead. The drawbar passes over things. It's counted once, however long or often you press on, and again only if you've moved or been stopped by something else in between.
 - **A jackknife** is a fold of 80 degrees. It stops you too, but it isn't a bump, so people mutter and don't wince. Almost any curve ends in one if it's held, and a wince at that would tell you nothing.
 - **You're parked** when you reverse the whole caravan inside the bunting, with its tail toward the flag.
 - **A pull forward** lasts until you next reverse. Each of the first 50 brings 400 people, and each later one brings a straggler.
 
 ## The rules
 
-[promises.stet](site/src/rules/promises.stet) states the first three as a player would check them.
+[promises.stet](site/src/rules/promises.stet) states the main ones as a player would check them, and the end of [tour.stet](site/src/game/tour.stet) does that for the warden.
 
-**The crowd never lies.** It's proved, for every site and state of play, that if you hold the wheel and carry on, for 15 meters in reverse or 6 forward, you bump just the thing that they're wincing at, or nothing if they aren't. It's also proved that they look the way the pedals say after every tick of the game until you park, that no bump is charged for something they aren't wincing at, and that the game hands the crowd an alarm exactly when they should wince. It's only tested that keys and the pointer work the pedals, that the faces show the alarm in the right place within a fifth of a second, and that a wince ahead is in view within a second of pressing Forward. The geometry that says whether two things touch, which all the proofs rely on, is only tested too.
+The proofs stop at the `Tour`, which is all that the page knows of the game. That keys and the pointer work its controls, and that the page ticks it and shows it, is only tested. So is the geometry that they all rely on, which says where the bodywork is and what it touches. It's compared with a plain model, at random headings and folds.
 
-**Every pitch can be reached in one perfect reverse.** This is checked each time a site is made: the planner proposes a reverse, and the site is refused unless that parks. It's proved that no site exists without passing that check, and that driving its reverse in the game parks with no bump and no pull forward. It's only tested that the planner always finds a site, and that someone at the keyboard who asked for the crowd's advice four times a second would park in one, on each of the first twelve.
+**The crowd never lies.** These are proved, for every site and state of play:
+
+- If you hold the wheel and carry on, for 15 meters in reverse or 6 forward, you bump just the thing that they're wincing at, or nothing if they aren't.
+- They look the way the pedals say, after every tick until you park, and the rig only moves that way.
+- The game has an alarm for the crowd exactly when they should wince. It's at a hazard that the rig would touch, or at the corner that would go deepest into the hedge.
+- After every tick, nobody is gasping without an alarm, or saying "Keep coming" during one.
+
+These are only tested:
+
+- The faces round the alarm show it within a fifth of a second, and the parting follows the curve.
+- While the view is following the rig, the middle of a wince is in the window, and not under a speech bubble. The view may take a second to get there after you press Forward, and a second and a half after you let it go. In a small window, the sign, the controls or the flag's pointer can still cover the middle, and nothing checks for that.
+
+**Every pitch can be reached in one perfect reverse.** This is checked each time a site is made: the planner proposes a reverse, and the site is refused unless that parks. It's proved that no site exists without passing that check. It's also proved that the warden only takes over at the start, that he never bumps or pulls forward, and that if you ask him and leave him to it, he parks. It's only tested that the planner always finds a site, that he starts and moves on by himself when nobody is playing, and that someone at the keyboard who asked for the crowd's advice four times a second would park in one, on each of the first twelve.
+
+**The verdict is fair.** It's proved that each tick charges a bump exactly when something new stops the rig, that it's for the thing they're wincing at, and that no bump or pull is ever taken off. Holding one pedal with the wheel still costs one bump at most. It's also proved that there's a verdict just when you've parked, and that it's "One perfect reverse" just when there was no bump, no pull and no help from the warden. The lesser verdicts are only tested, in a few cases.
 
 **Every pull forward brings more onlookers.** It's proved that each pull is counted once, and that more pulls always mean a larger number watching. That they then come out of the tents is only tested.
 
-**The rig is never inside anything.** It's proved that the car and the caravan never overlap a hazard or the hedge, or fold past 80 degrees, and that once parked they stay put.
+**The rig is never inside anything.** It's proved that the car and the caravan never overlap a hazard or the hedge, or fold past 80 degrees, that they're only ever parked on the pitch, and that they then stay put.
 
-**Everyone steps clear in time.** This is only tested. The last thing that each person does in a frame is to step outside a margin round the rig. Tests try that from a grid of places round random rigs, and watch the whole crowd through wild drives and quick changes of pedal, on the CPU. Nobody's center comes within 0.4 meters of the bodywork.
+**Everyone steps clear in time.** This is only tested. The last thing that each person does in a frame is to step outside a margin round the rig. Tests try that from a grid of places round random rigs, and watch the whole crowd on the CPU: through wild drives, quick changes of pedal and a whole route, into and along the hedge, between tents, and in a jackknife beside one. Nobody's center comes within 0.4 meters of the bodywork. Someone who has nowhere else to go steps into the hedge or a tent. On the GPU it's only judged from the picture, at a jackknife and at the hedge, by looking for hats beside the car and the drawbar.
 
 **The caravan swings and jackknifes like a real trailer.** This is only tested, against the known curves for a trailer on a straight and on a circle, and by checking that its tyres don't slide sideways.
 
