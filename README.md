@@ -46,7 +46,7 @@ These are only tested:
 
 **Every pitch can be reached in one perfect reverse.** This is checked each time a site is made: the planner proposes a reverse, and the site is refused unless that parks. It's proved that no site exists without passing that check. It's also proved that the warden only takes over at the start, that he never bumps or pulls forward, and that if you ask him and leave him to it, he parks. It's only tested that the planner always finds a site, that he starts and moves on by himself when nobody is playing, and that someone at the keyboard who asked for the crowd's advice four times a second would park in one, on each of the first twelve.
 
-**The verdict is fair.** It's proved that each tick charges a bump exactly when something new stops the rig, that it's for the thing they're wincing at, and that no bump or pull is ever taken off. Holding one pedal with the wheel still costs one bump at most. It's also proved that there's a verdict just when you've parked, and that it's "One perfect reverse" just when there was no bump, no pull and no help from the warden. The lesser verdicts are only tested, in a few cases.
+**The verdict is fair.** It's proved that each tick charges a bump exactly when something new stops the rig, that it's for the thing they're wincing at, and that no tick takes a bump or a pull off. Holding one pedal with the wheel still costs one bump at most. It's also proved that there's a verdict just when you've parked, and that it's "One perfect reverse" just when there was no bump, no pull and no help from the warden. The lesser verdicts are only tested, in a few cases.
 
 **Every pull forward brings more onlookers.** It's proved that each pull is counted once, and that more pulls always mean a larger number watching. That they then come out of the tents is only tested.
 
