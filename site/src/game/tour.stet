@@ -2,6 +2,7 @@
 import ../rules/drive { is_faultless, is_fresh }
 import ./driver { Control }
 import ./game { Game }
+import ./warden { is_on_course }
 
 const seconds_before_warden_offers = 14.0
 const seconds_to_admire = 11.0
@@ -18,6 +19,13 @@ pub type Tour { pub readonly game: Game, pub readonly visits: Int = 1, has_playe
 pub fn Tour.new() -> Tour { Tour { game: Game(0) } }
 
 pub fn Tour.tick(edit self) {
+  // Once somebody has played, the tour never moves on, or hands the warden the wheel, by itself.
+  claim if old @has_player {
+    @has_player
+      and identical(@game.drive.site, old @game.drive.site)
+      and (@game.warden is none) == (old @game.warden is none)
+  }
+
   @game.tick()
   if @has_player { return }
   if @game.seconds_parked > seconds_to_admire {
@@ -39,6 +47,8 @@ pub fn Tour.go_to(edit self, number: Size) {
 }
 
 pub fn Tour.ask_warden(edit self) {
+  claim @has_player and @game.warden is some(warden) and warden.ticks == 0
+
   @go_to(@game.number)
   @game.hand_to_warden()
 }
@@ -78,5 +88,7 @@ pub fn after_asking_warden(take tour: Tour) -> Tour {
     tour.tick()
   }
 
+  // He's still on course, with no steps left, so he has parked.
+  prove tour.game.warden is some(warden) and is_on_course(warden, tour.game.drive)
   tour
 }
