@@ -341,6 +341,17 @@ test "the letter keys drive as the arrows do, and leaving the window lets go of 
   expect tab.count(css(".pedal.held")) == 0
 }
 
+test "a thumb on Reverse keeps it held after the other has steered on the crowd" {
+  tab = open_tab("/")
+  tab.finger_down("Reverse", 50.0, 30.0, finger: 1)
+  tab.finger_down(css("canvas"), 400.0, 300.0, finger: 2)
+  tab.finger_move(css("canvas"), 450.0, 300.0, finger: 2)
+  tab.finger_up(finger: 2)
+  expect tab.texts(css(".pedal.held")) == ["↓ Reverse"]
+  tab.finger_up(finger: 1)
+  expect tab.count(css(".pedal.held")) == 0
+}
+
 test "it rains at the third site, and at the sixth the lamps shine in the dark" {
   set_time_limit(30m)
   var visit = Visit()
