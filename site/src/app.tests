@@ -1,4 +1,5 @@
 // These tests have long time limits, since they compete for a GPU that is drawn in software.
+import random
 import test_tabs { css, open_tab, wait }
 import ./game/game { Game }
 import ./picture/paint { Pose }
@@ -350,6 +351,44 @@ test "a thumb on Reverse keeps it held after the other has steered on the crowd"
   expect tab.texts(css(".pedal.held")) == ["↓ Reverse"]
   tab.finger_up(finger: 1)
   expect tab.count(css(".pedal.held")) == 0
+}
+
+// The ways to hold a pedal. `target` is a key, or else what a finger is put on.
+table Press  | target: Str | is_key: Bool | pedal: Str {
+  up         | "up"        | true         | "↑ Forward"
+  w          | "w"         | true         | "↑ Forward"
+  on_forward | "Forward"   | false        | "↑ Forward"
+  down       | "down"      | true         | "↓ Reverse"
+  s          | "s"         | true         | "↓ Reverse"
+  on_reverse | "Reverse"   | false        | "↓ Reverse"
+  on_crowd   | "canvas"    | false        | "↓ Reverse"
+}
+
+test "in any order of keys and fingers, a pedal is down just while one of them is on it" {
+  set_time_limit(10m)
+  tab = open_tab("/")
+  var rng = random.new(each(0..3)), pressed = Set<Press>()
+  for _ in 0..60 {
+    press = Press.all[rng.below(Press.all.size)]
+    finger = Int(press) + 1
+    if pressed.has(press) {
+      pressed.swap_remove(press)
+      if press.is_key { tab.key_up(press.target) } else { tab.finger_up(finger: finger) }
+    } else {
+      pressed.add(press)
+      if press.is_key {
+        tab.key_down(press.target)
+      } else if press == :on_crowd {
+        tab.finger_down(css(press.target), 400.0, 300.0, finger: finger)
+      } else {
+        tab.finger_down(press.target, 50.0, 30.0, finger: finger)
+      }
+    }
+
+    for pedal in ["↑ Forward", "↓ Reverse"] {
+      expect tab.texts(css(".pedal.held")).has(pedal) == pressed.any(other => other.pedal == pedal)
+    }
+  }
 }
 
 test "it rains at the third site, and at the sixth the lamps shine in the dark" {
