@@ -7,8 +7,17 @@ import ./warden { is_on_course }
 const seconds_before_warden_offers = 14.0
 const seconds_to_admire = 11.0
 
+// What a player holds a control with. A key goes by its place on the keyboard, since its letter can
+// change while it's down.
+pub type Holder = key(Text) | pointer(Int)
+
 // `visits` counts the games that have been started.
-pub type Tour { pub readonly game: Game, pub readonly visits: Int = 1, has_player: Bool = false }
+pub type Tour {
+  pub readonly game: Game,
+  pub readonly visits: Int = 1,
+  has_player: Bool = false,
+  holds: Map<Holder, Control> = Map(),
+}
   // Until somebody drives, the rig waits at the start, where the warden can take it over.
   claim @has_player
     or @game.warden is not none
@@ -38,6 +47,7 @@ pub fn Tour.tick(edit self) {
 
 fn Tour.visit(edit self, number: Size) {
   @game = Game(number)
+  @holds.clear()
   @visits += 1
 }
 
@@ -55,8 +65,10 @@ pub fn Tour.ask_warden(edit self) {
 
 pub fn Tour.look_around(edit self) { @game.is_looking_around = not @game.is_looking_around }
 
-pub fn Tour.hold(edit self, control: Control) {
+pub fn Tour.hold(edit self, holder: Holder, control: Control) {
   @take_wheel()
+  @release(holder)
+  @holds[holder] = control
   @game.driver.hold(control)
 }
 
@@ -65,9 +77,16 @@ pub fn Tour.turn_by(edit self, degrees: F64) {
   @game.driver.turn_by(degrees)
 }
 
-pub fn Tour.release(edit self, control: Control) { @game.driver.release(control) }
+// A control stays held until the last of its holders lets go.
+pub fn Tour.release(edit self, holder: Holder) {
+  control = @holds.swap_remove(holder) else return
+  if not @holds.any((_, other) => other == control) { @game.driver.release(control) }
+}
 
-pub fn Tour.release_all(edit self) { @game.driver.release_all() }
+pub fn Tour.release_all(edit self) {
+  @holds.clear()
+  @game.driver.release_all()
+}
 
 fn Tour.take_wheel(edit self) {
   @has_player = true

@@ -16,8 +16,8 @@ test "left alone, the warden parks perfectly at one campsite after another" {
 
 test "the warden never takes over from a player" {
   var tour = Tour()
-  tour.hold(:left)
-  tour.release(:left)
+  tour.hold(:key("ArrowLeft"), :left)
+  tour.release(:key("ArrowLeft"))
   pass(edit tour, 60)
   expect tour.game.drive.rig == tour.game.drive.site.start
 }
@@ -27,8 +27,18 @@ test "a player takes over from the warden with the wheel where he left it" {
   tour.ask_warden()
   pass(edit tour, 9)
   before = copy tour.game.drive
-  tour.hold(:reverse)
-  tour.release(:reverse)
+  tour.hold(:pointer(1), :reverse)
+  tour.release(:pointer(1))
   pass(edit tour, 5)
   expect tour.game.drive == before and before.wheel != 0
+}
+
+test "a key that was down before a fresh start or a visit to another window holds nothing after it" {
+  var tour = Tour()
+  tour.hold(:key("KeyS"), :reverse)
+  if each(false, true) { tour.go_to(0) } else { tour.release_all() }
+  tour.hold(:pointer(1), :reverse)
+  expect tour.game.driver.pedal() == :reverse
+  tour.release(:pointer(1))
+  expect tour.game.driver.pedal() is none
 }

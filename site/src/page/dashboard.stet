@@ -5,13 +5,12 @@ import ./play
 
 const degrees_per_pixel = 1.4
 
-// Each pointer that's down, and the pedal that it holds, if any.
-var pointers_down = Map<Int, Control?>()
+var pointers_down = Set<Int>()
 
 pub fn press(event: PointerEvent, pedal: Control?) {
   if event.button != 0 { return }
-  @pointers_down[event.id] = pedal
-  if pedal is some(control) { play.hold(control) }
+  @pointers_down.add(event.id)
+  if pedal is some(control) { play.hold(:pointer(event.id), control) }
 }
 
 pub fn drag(event: PointerEvent) {
@@ -20,7 +19,8 @@ pub fn drag(event: PointerEvent) {
 
 // The whole page listens for this, since the verdict may have replaced the pedal that was pressed.
 pub fn lift(event: PointerEvent) {
-  if @pointers_down.swap_remove(event.id) is some(some(control)) { play.release(control) }
+  @pointers_down.swap_remove(event.id)
+  play.release(:pointer(event.id))
 }
 
 pub view Dashboard() {

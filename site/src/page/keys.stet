@@ -16,9 +16,7 @@ pub fn press(event: KeyEvent) {
   if event.ctrl or event.meta or event.alt { return }
   control = control_for(event.key.lower_ascii()) else return
   event.prevent_default()
-  play.hold(control)
+  play.hold(:key(event.code), control)
 }
 
-pub fn lift(event: KeyEvent) {
-  if control_for(event.key.lower_ascii()) is some(control) { play.release(control) }
-}
+pub fn lift(event: KeyEvent) { play.release(:key(event.code)) }

@@ -3,7 +3,7 @@ import browser
 import graphics
 import ../crowd/crowd { Crowd }
 import ../game/driver { Control, tick_seconds }
-import ../game/tour { Tour }
+import ../game/tour { Holder, Tour }
 import ../world
 
 pub var tour = Tour()
@@ -13,9 +13,9 @@ pub var aspect = 1.6
 
 pub fn turn_by(degrees: F64) { @tour.turn_by(degrees) }
 
-pub fn hold(control: Control) { @tour.hold(control) }
+pub fn hold(holder: Holder, control: Control) { @tour.hold(holder, control) }
 
-pub fn release(control: Control) { @tour.release(control) }
+pub fn release(holder: Holder) { @tour.release(holder) }
 
 pub fn start_again() { @tour.go_to(@tour.game.number) }
 
