@@ -275,6 +275,16 @@ test "the sign names the site, and the toolbar and its keys move on and open the
   expect tab.count(css("dialog")) == 0
 }
 
+test "the warden doesn't drive off while a new player reads the help" {
+  set_time_limit(30m)
+  tab = Visit().tab
+  tab.set_gpu_drawing(false)
+  tab.click("How to play")
+  wait(15s)
+  tab.click("Right you are")
+  expect tab.has_text(css(".hint"), "Reverse to the flag")
+}
+
 test "once the caravan is parked, everyone sits down and the tracks and the hazards show" {
   set_time_limit(30m)
   var visit = Visit()
