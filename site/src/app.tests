@@ -285,6 +285,38 @@ test "the warden doesn't drive off while a new player reads the help" {
   expect tab.has_text(css(".hint"), "Reverse to the flag")
 }
 
+test "whichever control is touched, the warden doesn't start unless he's asked to" {
+  set_time_limit(30m)
+  tab = Visit(width: 400, height: 400).tab
+  tab.set_gpu_drawing(false)
+
+  // A control that's added has to be tried here too. The eighth is the one that asks him.
+  expect tab.count(css("button, [role=slider]")) == 8
+  tab.click(
+    each(
+      "Look around",
+      "Start again",
+      "Skip to the next site",
+      "How to play",
+      "Forward",
+      "Steering wheel",
+      "Reverse",
+    )
+  )
+  wait(15s)
+  expect not tab.texts(css(".hint")).any(hint => hint.contains("warden"))
+}
+
+test "if nothing is touched, the warden starts by himself, and a tap on the wheel stops him" {
+  set_time_limit(30m)
+  tab = Visit(width: 400, height: 400).tab
+  tab.set_gpu_drawing(false)
+  wait(15s)
+  expect tab.has_text(css(".hint"), "warden")
+  tab.click("Steering wheel")
+  expect tab.has_text(css(".hint"), "Reverse to the flag")
+}
+
 test "once the caravan is parked, everyone sits down and the tracks and the hazards show" {
   set_time_limit(30m)
   var visit = Visit()

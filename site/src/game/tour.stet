@@ -52,6 +52,8 @@ fn Tour.visit(edit self, number: Size) {
 }
 
 pub fn Tour.go_to(edit self, number: Size) {
+  claim @has_player
+
   @has_player = true
   @visit(number)
 }
@@ -63,9 +65,15 @@ pub fn Tour.ask_warden(edit self) {
   @game.hand_to_warden()
 }
 
-pub fn Tour.look_around(edit self) { @game.is_looking_around = not @game.is_looking_around }
+pub fn Tour.look_around(edit self) {
+  claim @has_player
+
+  @game.is_looking_around = not @game.is_looking_around
+}
 
 pub fn Tour.hold(edit self, holder: Holder, control: Control) {
+  claim @has_player
+
   @take_wheel()
   @release(holder)
   @holds[holder] = control
@@ -73,6 +81,8 @@ pub fn Tour.hold(edit self, holder: Holder, control: Control) {
 }
 
 pub fn Tour.turn_by(edit self, degrees: F64) {
+  claim @has_player
+
   @take_wheel()
   @game.driver.turn_by(degrees)
 }
