@@ -51,10 +51,13 @@ fn Tour.visit(edit self, number: Size) {
   @visits += 1
 }
 
+// The warden finishes any site that he has begun, but starts no other.
+pub fn Tour.notice_player(edit self) { @has_player = true }
+
 pub fn Tour.go_to(edit self, number: Size) {
   claim @has_player
 
-  @has_player = true
+  @notice_player()
   @visit(number)
 }
 
@@ -68,6 +71,7 @@ pub fn Tour.ask_warden(edit self) {
 pub fn Tour.look_around(edit self) {
   claim @has_player
 
+  @notice_player()
   @game.is_looking_around = not @game.is_looking_around
 }
 
@@ -98,8 +102,10 @@ pub fn Tour.release_all(edit self) {
   @game.driver.release_all()
 }
 
-fn Tour.take_wheel(edit self) {
-  @has_player = true
+pub fn Tour.take_wheel(edit self) {
+  claim @has_player
+
+  @notice_player()
   @game.dismiss_warden()
 }
 

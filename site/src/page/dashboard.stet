@@ -10,6 +10,7 @@ var pointers_down = Set<Int>()
 pub fn press(event: PointerEvent, pedal: Control?) {
   if event.button != 0 { return }
   @pointers_down.add(event.id)
+  play.take_wheel()
   if pedal is some(control) { play.hold(:pointer(event.id), control) }
 }
 

@@ -11,6 +11,10 @@ pub var tour = Tour()
 // The window's width over its height.
 pub var aspect = 1.6
 
+pub fn notice_player() { @tour.notice_player() }
+
+pub fn take_wheel() { @tour.take_wheel() }
+
 pub fn turn_by(degrees: F64) { @tour.turn_by(degrees) }
 
 pub fn hold(holder: Holder, control: Control) { @tour.hold(holder, control) }

@@ -23,6 +23,7 @@ pub fn press(event: KeyEvent) {
 }
 
 fn perform(chosen: Action) {
+  play.notice_player()
   match chosen {
     :look_around => play.look_around()
     :start_again => play.start_again()
