@@ -6,6 +6,7 @@ import ./driver { Control }
 
 const buttercup_meadow = 0
 const sandy_bottom = 1
+const sunset_view = 4
 const late_arrivals = 5
 
 fn pass(edit game: Game, seconds: Int) {
@@ -312,4 +313,15 @@ test "the verdict adds bumps to pulls" {
   park_by_hand(edit game)
   expect (game.drive.pulls, game.drive.bumps.size) == (2, 2)
   expect game.verdict()?.title == "Well, it's in"
+}
+
+test "steering off something with the pedal still down costs no more bumps" {
+  var game = Game(sunset_view)
+  game.driver.turn_to(80.0)
+  press(edit game, :forward)
+  _ = meters_until(edit game, drive => drive.latest != :rolling)
+  (obstacle, stopped_at) = (feared(game), game.drive.rig.axle)
+  hold(edit game, :right, 2)
+  expect (game.drive.rig.axle - stopped_at).length() > 0.2
+  expect game.drive.bumps == [obstacle]
 }

@@ -31,6 +31,23 @@ test "pressing on against a tap costs nothing more, but coming back to hit it ag
   expect drive.bumps == [:hazard(0), :hazard(0)] and drive.knocked() == [tap_at(4.5, 0.0)]
 }
 
+test "a rig that's stuck between a tap and a jackknife is only charged for the tap once" {
+  var trial = Drive(site_with([]))
+  hold(edit trial, 540, :reverse, 300)
+  beside_nose = trial.rig.car().place(2.0, -1.27)
+
+  var drive = Drive(site_with([tap_at(beside_nose.x, beside_nose.y)]))
+  hold(edit drive, 540, :reverse, 300)
+  for _ in 0..3 {
+    drive.advance(480, :reverse)
+    expect drive.latest == :jackknife
+    drive.advance(540, :reverse)
+    expect drive.latest == :bump(:hazard(0))
+  }
+
+  expect drive.rig == trial.rig and drive.bumps == [:hazard(0)]
+}
+
 test "a pull forward counts once, however long it is" {
   var drive = Drive(planner.plan(0))
   hold(edit drive, 0, :forward, 30)
