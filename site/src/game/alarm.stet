@@ -3,7 +3,7 @@ import math { tau }
 import shading { Vec2, cos, smoothstep }
 import ../rules/curve { foresight }
 import ../rules/drive { Drive }
-import ../rules/field { Obstacle, bounds, touches }
+import ../rules/field { Obstacle, distance_to_hedge, touches }
 import ../rules/geometry { Point, point }
 import ./driver { tick_seconds }
 
@@ -50,10 +50,6 @@ pub fn place_of(obstacle: Obstacle, drive: Drive) -> Point {
     :hedge =>
       drive.beyond_curve().corners().min_by(distance_to_hedge) else panic("a rig has corners")
   }
-}
-
-fn distance_to_hedge(place: Point) -> F64 {
-  min(bounds.length / 2.0 - place.x.abs(), bounds.width / 2.0 - place.y.abs())
 }
 
 // How hard someone at this place winces, from 0 to 1. The nearest never stop.

@@ -64,6 +64,21 @@ pub fn Field.obstacle_to(self, rig: Rig) -> Obstacle? {
   if bounds.contains(car) and bounds.contains(caravan) { none } else { :hedge }
 }
 
+// The rig has got clear of something once there's this much room between them.
+const clearance = 0.5
+
+pub fn Field.is_clear_of(self, rig: Rig, obstacle: Obstacle) -> Bool {
+  match obstacle {
+    :hazard(index) => @hazards[index].gap(rig.car(), rig.caravan()) > clearance
+    :hedge => rig.corners().all(corner => distance_to_hedge(corner) > clearance)
+  }
+}
+
+// It's negative for a place that's in the hedge, or beyond it.
+pub fn distance_to_hedge(place: Point) -> F64 {
+  min(bounds.length / 2.0 - place.x.abs(), bounds.width / 2.0 - place.y.abs())
+}
+
 // The whole caravan has to be on the pitch, with its tail toward the flag.
 pub fn Field.is_parked(self, rig: Rig) -> Bool {
   @pitch.contains(rig.caravan()) and @pitch.forward.dot(rig.caravan().forward) > 0.0

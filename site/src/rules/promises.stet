@@ -44,6 +44,36 @@ pub fn after_leaning(drive: Drive, wheel: Wheel, gear: Gear, steps: Size) -> Dri
   trial
 }
 
+// Nor does steering make it cost more, until you've got clear of the thing.
+pub fn after_scraping(drive: Drive, obstacle: Obstacle, gear: Gear, wheels: [Wheel]) -> Drive {
+  claim charges_for(obstacle, result) <= charges_for(obstacle, drive) + 1
+
+  var trial = copy drive
+  for wheel in wheels {
+    trial.advance(wheel, gear)
+    if trial.site.field.is_clear_of(trial.rig, obstacle) { break }
+  }
+
+  trial
+}
+
+// Whatever you try with the wheel and the pedals, nothing is charged twice before the rig moves.
+pub fn after_struggling(drive: Drive, obstacle: Obstacle, tries: [(Wheel, Gear)]) -> Drive {
+  claim charges_for(obstacle, result) <= charges_for(obstacle, drive) + 1
+
+  var trial = copy drive
+  for (wheel, gear) in tries {
+    trial.advance(wheel, gear)
+    if trial.latest is :rolling | :parked { break }
+  }
+
+  trial
+}
+
+spec fn charges_for(obstacle: Obstacle, drive: Drive) -> Int {
+  drive.bumps.count(bump => bump == obstacle)
+}
+
 // Every pitch can be reached in one perfect reverse.
 pub fn driven_perfectly(site: Site) -> Drive {
   claim result.is_parked() and result.pulls == 0 and result.bumps.is_empty()
