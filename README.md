@@ -21,7 +21,7 @@ There are six campsites, from a sunny meadow to an arrival after dark, each hard
   - While Forward is held and Reverse isn't, it's the next 6 meters forward. That starts before the rig moves, and lasts even against something that you've hit. It ends sooner at a bump, but not on the pitch, since going forward doesn't park. The view glides to the car's nose to show it.
   - At all other times it's the next 15 meters in reverse, so that you can aim first. It ends sooner at a bump, at a jackknife or on the pitch.
 - **The middle of a wince** is the hazard that you'd hit, or for the hedge, the corner of the rig that would go into it. Speech bubbles keep off it.
-- **A bump** is the body of the car or the caravan touching a hazard, a tent, the flagpole or the hedge. It stops you dead. The drawbar passes over things. It's counted once, however long or often you press on, and again only if you've moved or been stopped by something else in between.
+- **A bump** is the body of the car or the caravan touching a hazard, a tent, the flagpole or the hedge. It stops you dead. The drawbar passes over things. It's counted once, however you press on or scrape along, and again only after you've backed off, or got half a meter clear of the thing.
 - **A jackknife** is a fold of 80 degrees. It stops you too, but it isn't a bump, so people mutter and don't wince. Almost any curve ends in one if it's held, and a wince at that would tell you nothing.
 - **You're parked** when you reverse the whole caravan inside the bunting, with its tail toward the flag.
 - **A pull forward** lasts until you next reverse. Each of the first 50 brings 400 people, and each later one brings a straggler.
@@ -46,7 +46,7 @@ These are only tested:
 
 **Every pitch can be reached in one perfect reverse.** This is checked each time a site is made: the planner proposes a reverse, and the site is refused unless that parks. It's proved that no site exists without passing that check. It's also proved that the warden only takes over at the start, that he never bumps or pulls forward, and that if you ask him and leave him to it, he parks. It's only tested that the planner always finds a site, that he starts and moves on by himself when nobody is playing, and that someone at the keyboard who asked for the crowd's advice four times a second would park in one, on each of the first twelve.
 
-**The verdict is fair.** It's proved that each tick charges a bump exactly when something new stops the rig, that it's for the thing they're wincing at, and that no tick takes a bump or a pull off. Holding one pedal with the wheel still costs one bump at most. It's also proved that there's a verdict just when you've parked, and that it's "One perfect reverse" just when there was no bump, no pull and no help from the warden. The lesser verdicts are only tested, in a few cases.
+**The verdict is fair.** It's proved that each tick charges a bump exactly when the rig is stopped by something that it wasn't already against, that it's for the thing they're wincing at, and that no tick takes a bump or a pull off. Holding one pedal with the wheel still costs one bump at most. However you steer, nothing is charged twice while you scrape along it in one gear, or while you're stuck. It's also proved that there's a verdict just when you've parked, and that it's "One perfect reverse" just when there was no bump, no pull and no help from the warden. The lesser verdicts are only tested, in a few cases.
 
 **Every pull forward brings more onlookers.** It's proved that each pull is counted once, and that more pulls always mean a larger number watching. That they then come out of the tents is only tested.
 

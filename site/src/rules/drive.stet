@@ -1,11 +1,20 @@
 // One attempt to park. Other modules can only change a Drive by `advance`, so its rules hold
 // whatever they do.
 import ./curve { Curve, foresight, outcome_of_holding, traces }
-import ./field { Hazard, Obstacle, Outcome, has_room_for }
+import ./field { Field, Hazard, Obstacle, Outcome, has_room_for }
 import ./rig { Gear, Rig, Wheel }
 import ./site { Site }
 
+// Something that the rig has run into, in this gear.
+pub data Contact { obstacle: Obstacle, gear: Gear }
+
+// `rig` is where the step has ended.
+fn Contact.outlasts_step(self, field: Field, rig: Rig, gear: Gear) -> Bool {
+  gear == @gear and not field.is_clear_of(rig, @obstacle)
+}
+
 // `latest` is what came of the last step that was tried, and `gear` is the way the rig last moved.
+// `contacts` are the things that it has hit, and has neither backed off from nor got clear of.
 pub type Drive {
   pub readonly site: Site,
   pub readonly rig: Rig,
@@ -15,13 +24,15 @@ pub type Drive {
   pub readonly gear: Gear = :reverse,
   pub readonly pulls: Size = 0,
   pub readonly bumps: List<Obstacle> = [],
+  pub readonly contacts: List<Contact> = [],
 }
   // The rig is never in a hazard or the hedge, or folded past its limit.
   claim has_room_for(@site.field, @rig) and not @rig.is_jackknifed()
   // It's only ever parked on the pitch.
   claim if @latest == :parked { @site.field.is_parked(@rig) }
   // Whatever has stopped it has been charged for.
-  claim if @latest is :bump(obstacle) { @bumps.last() == obstacle }
+  claim if @latest is :bump(obstacle) { is_against(@contacts, obstacle) }
+  claim every contact in @contacts { @bumps.has(contact.obstacle) }
   // The curve is never out of date.
   claim @curve.outcome
     == outcome_of_holding(@site.field, @rig, @wheel, @curve.gear, foresight(@curve.gear))
@@ -37,12 +48,16 @@ pub spec fn is_fresh(drive: Drive) -> Bool {
 
 pub spec fn is_faultless(drive: Drive) -> Bool { drive.pulls == 0 and drive.bumps.is_empty() }
 
+pub fn is_against(contacts: [Contact], obstacle: Obstacle) -> Bool {
+  contacts.any(contact => contact.obstacle == obstacle)
+}
+
 // A pull is counted whenever the rig moves forward, unless that's how it last moved. A bump is
-// charged whenever something stops a step, unless the same thing stopped the step before.
+// charged whenever something stops a step, unless the rig is still against it from an earlier one.
 pub spec fn keeps_score(before: Drive, after: Drive) -> Bool {
   is_new_pull = before.gear == :reverse and after.gear == :forward
   after.pulls == before.pulls + (if is_new_pull { 1 } else { 0 })
-    and if after.latest is :bump(obstacle) and after.latest != before.latest {
+    and if after.latest is :bump(obstacle) and not is_against(before.contacts, obstacle) {
       after.bumps == before.bumps + [obstacle]
     } else {
       after.bumps == before.bumps
@@ -94,6 +109,16 @@ pub fn Drive.advance(edit self, wheel: Wheel, pedal: Gear?, is_step_due: Bool = 
     identical(@rig, old @rig)
   }
 
+  // A bump makes a contact, which lasts until the rig backs off or gets clear.
+  claim @contacts
+    == if pedal is some(engaged) and may_step and @latest == :rolling {
+      (old @contacts).filter(contact => contact.outlasts_step(@site.field, @rig, engaged))
+    } else if @latest is :bump(obstacle) and not is_against(old @contacts, obstacle) {
+      old @contacts + [Contact { obstacle, gear: @curve.gear }]
+    } else {
+      old @contacts
+    }
+
   // Only the field decides what comes of a step, and nothing else changes `latest`.
   claim identical(@site, old @site) and (old @is_parked() or @wheel == wheel)
   claim @latest
@@ -108,10 +133,15 @@ pub fn Drive.advance(edit self, wheel: Wheel, pedal: Gear?, is_step_due: Bool = 
   if @is_parked() or (not tries_step and wheel == @wheel and gear == @curve.gear) { return }
   if tries_step {
     step = @site.field.step(@rig, wheel, gear)
-    if step.outcome is :bump(obstacle) and step.outcome != @latest { @bumps.push(obstacle) }
+    if step.outcome is :bump(obstacle) and not is_against(@contacts, obstacle) {
+      @bumps.push(obstacle)
+      @contacts.push(Contact { obstacle, gear })
+    }
+
     if step.outcome == :rolling {
       if gear == :forward and @gear == :reverse { @pulls += 1 }
       @gear = gear
+      @contacts.retain(contact => contact.outlasts_step(@site.field, step.rig, gear))
     }
 
     (@rig, @latest) = (step.rig, step.outcome)

@@ -1,4 +1,5 @@
-import ./fixtures { site_with, tap_at }
+import ./fixtures { site_from, site_with, tap_at }
+import ./geometry { point }
 import ./planner
 
 fn hold(edit drive: Drive, wheel: Wheel, gear: Gear, steps: Int) {
@@ -46,6 +47,19 @@ test "a rig that's stuck between a tap and a jackknife is only charged for the t
   }
 
   expect drive.rig == trial.rig and drive.bumps == [:hazard(0)]
+}
+
+test "the hedge is charged again only if the rig got half a meter clear of it in between" {
+  (room, bumps) = each((0.45, 1), (0.55, 2))
+  var drive = Drive(site_from(Rig { axle: point(0.0, 40.0), heading: 0.3 }, []))
+  while drive.latest == :rolling { drive.advance(0, :forward) }
+  while drive.rig.corners().any(corner => corner.y > 44.0 - room) {
+    drive.advance(-540, :forward)
+    expect drive.latest == :rolling
+  }
+
+  while drive.latest == :rolling { drive.advance(540, :forward) }
+  expect drive.bumps == List.filled(bumps, Obstacle.hedge)
 }
 
 test "a pull forward counts once, however long it is" {

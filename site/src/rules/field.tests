@@ -12,6 +12,11 @@ test "a tap is hit when its edge reaches the car or the caravan" {
   expect is_hit(-8.04, 0.0) and not is_hit(-8.06, 0.0)
 }
 
+test "the rig is clear of a tap once there's half a meter between them" {
+  (room, is_clear) = each((0.49, false), (0.51, true))
+  expect field_with([tap_at(3.95 + room, 0.0)]).is_clear_of(straight_rig, :hazard(0)) == is_clear
+}
+
 test "the hedge stops either end" {
   (inside, outside) = each((64.3, 64.5), (-60.2, -60.4))
   expect field_with([]).obstacle_to(Rig { axle: point(inside, 0.0), heading: 0.0 }) is none

@@ -1,7 +1,7 @@
 // The game's promises, put as a player would check them. Each claim is proved for every site and
 // every state of play. The page never calls these functions.
 import ./curve { foresight, outcome_of_holding }
-import ./drive { Drive }
+import ./drive { Contact, Drive, is_against }
 import ./field { Obstacle }
 import ./onlookers
 import ./rig { Gear, Wheel }
@@ -50,6 +50,10 @@ pub fn after_scraping(drive: Drive, obstacle: Obstacle, gear: Gear, wheels: [Whe
 
   var trial = copy drive
   for wheel in wheels {
+    invariant charges_for(obstacle, trial) == charges_for(obstacle, drive)
+      or (charges_for(obstacle, trial) == charges_for(obstacle, drive) + 1
+        and trial.contacts.has(Contact { obstacle, gear }))
+
     trial.advance(wheel, gear)
     if trial.site.field.is_clear_of(trial.rig, obstacle) { break }
   }
@@ -63,6 +67,10 @@ pub fn after_struggling(drive: Drive, obstacle: Obstacle, tries: [(Wheel, Gear)]
 
   var trial = copy drive
   for (wheel, gear) in tries {
+    invariant charges_for(obstacle, trial) == charges_for(obstacle, drive)
+      or (charges_for(obstacle, trial) == charges_for(obstacle, drive) + 1
+        and is_against(trial.contacts, obstacle))
+
     trial.advance(wheel, gear)
     if trial.latest is :rolling | :parked { break }
   }
