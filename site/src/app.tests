@@ -169,6 +169,16 @@ test "a phone shows a wince that's as far behind as the crowd looks" {
   expect visit.percent(visit.middle_of_wince(), 1.5, is_pink) > 30
 }
 
+test "on a phone that's held sideways, the hint doesn't hide a wince" {
+  set_time_limit(30m)
+  var visit = Visit(width: 740, height: 340)
+  visit.skip_to(1)
+  visit.ask_warden()
+  visit.pass(4s)
+  expect visit.count_over_wince(".hint") == 1
+  expect visit.count_over_wince(".hint:not([data-see-through])") == 0
+}
+
 // The rig is drawn over the crowd, so this looks at the ground beside the car and the drawbar.
 fn expect_room_round_rig(visit: Visit) {
   rig = visit.game.drive.rig
@@ -320,8 +330,7 @@ test "if nothing is touched, the warden starts by himself, and a tap on the whee
 test "once the caravan is parked, everyone sits down and the tracks and the hazards show" {
   set_time_limit(30m)
   var visit = Visit()
-  visit.tab.press("p")
-  visit.game.hand_to_warden()
+  visit.ask_warden()
   visit.pass(30s)
   expect visit.tab.is_visible("That's how it's done")
 

@@ -41,6 +41,12 @@ pub fn Visit.hold(edit self, control: Control, time: Duration) {
   @game.driver.release(control)
 }
 
+pub fn Visit.ask_warden(edit self) {
+  @tab.press("p")
+  @game = Game(@game.number)
+  @game.hand_to_warden()
+}
+
 pub fn Visit.skip_to(edit self, number: Size) {
   for _ in @game.number..number { @tab.press("n") }
   @game = Game(number)
@@ -57,6 +63,15 @@ pub fn Visit.drag(self, target: Str, sideways: F64, time: Duration) {
 
 pub fn Visit.middle_of_wince(self) -> Point {
   (@game.alarm else panic("nobody is wincing")).at.to_f64()
+}
+
+// How many of the elements that match are in front of the middle of the wince.
+pub fn Visit.count_over_wince(self, selector: Str) -> Int {
+  if @tab.count(css(selector)) == 0 { return 0 }
+  middle = @pixel_of(@middle_of_wince())
+  @tab.bounding_boxes(css(selector)).count(
+    box => 0.0 <= middle.x - box.x <= box.width and 0.0 <= middle.y - box.y <= box.height
+  )
 }
 
 // Where the one of these is that's nearest the caravan.
