@@ -179,6 +179,36 @@ test "on a phone that's held sideways, the hint doesn't hide a wince" {
   expect visit.count_over_wince(".hint:not([data-see-through])") == 0
 }
 
+// Everything that's laid over the canvas, apart from the dashboard's own box, which is clear.
+const overlay = ":is(main > :not(canvas, .dashboard), .dashboard > :not(.controls), .controls > *)"
+
+test "in any window, whatever is in front of a wince is see-through, and only during one" {
+  set_time_limit(30m)
+  (site, is_looking_around) = each((0, false), (1, false), (3, true))
+  var visit = Visit(), rng = random.new(site), overlaps = 0, calm_moments = 0
+  visit.skip_to(site)
+  visit.ask_warden()
+  if is_looking_around { visit.tab.press("m") }
+  visit.game.is_looking_around = is_looking_around
+  for _ in 0..50 {
+    visit.resize(rng.between(320, 800), rng.between(300, 600))
+    visit.pass(200ms, is_drawn: false)
+    was_calm = visit.game.alarm is none
+    visit.pass(100ms, is_drawn: false)
+
+    // The page is a frame behind.
+    if visit.game.alarm is some(alarm) and alarm.age > 0.1 {
+      overlaps += visit.count_over_wince(overlay)
+      expect visit.count_over_wince("{overlay}:not([data-see-through])") == 0
+    } else if was_calm and visit.game.alarm is none {
+      expect visit.tab.count(css("[data-see-through]")) == 0
+      calm_moments += 1
+    }
+  }
+
+  expect overlaps > 0 and calm_moments > 0
+}
+
 // The rig is drawn over the crowd, so this looks at the ground beside the car and the drawbar.
 fn expect_room_round_rig(visit: Visit) {
   rig = visit.game.drive.rig

@@ -18,10 +18,10 @@ pub fn Visit.new(width: Int = 800, height: Int = 600) -> Visit {
 }
 
 // Only the last frame is drawn, since a test's GPU is slow.
-pub fn Visit.pass(edit self, time: Duration) {
+pub fn Visit.pass(edit self, time: Duration, is_drawn: Bool = true) {
   @tab.set_gpu_drawing(false)
   wait(time - 100ms)
-  @tab.set_gpu_drawing(true)
+  @tab.set_gpu_drawing(is_drawn)
   wait(100ms)
   for _ in 0..time.ms() * 60 / 1000 { @game.tick() }
 }
@@ -39,6 +39,11 @@ pub fn Visit.hold(edit self, control: Control, time: Duration) {
   @pass(time)
   @tab.key_up(key_for(control))
   @game.driver.release(control)
+}
+
+pub fn Visit.resize(edit self, width: Int, height: Int) {
+  @tab.resize(width, height)
+  @window = point(F64(width), F64(height))
 }
 
 pub fn Visit.ask_warden(edit self) {
