@@ -127,6 +127,9 @@ canvas { position: fixed; inset: 0; width: 100%; height: 100%; touch-action: non
 .bubble.pained { background: #ffe0ec; font-style: italic; }
 @keyframes pipe-up { from { scale: 0.3; opacity: 0; } }
 
+/* Whatever is in front of a wince */
+[data-see-through] { opacity: 0.25; transition: opacity 0.1s; }
+
 /* The verdict */
 .verdict {
   bottom: 14px;
@@ -147,7 +150,7 @@ canvas { position: fixed; inset: 0; width: 100%; height: 100%; touch-action: non
 .verdict .next { background: var(--butter); font-weight: 700; }
 @keyframes rise { from { translate: -50% 130%; } }
 
-/* A wide window has room for the dashboard in a corner, where it can't hide a wince. */
+/* A wide window has room for the dashboard in a corner, where it's less often over a wince. */
 @media (min-aspect-ratio: 1) {
   .dashboard { inset: auto 14px 14px auto; width: 340px; }
 }

@@ -5,6 +5,7 @@ import ../crowd/crowd { Crowd }
 import ../game/driver { Control, tick_seconds }
 import ../game/tour { Holder, Tour }
 import ../world
+import ./overlays
 
 pub var tour = Tour()
 
@@ -35,6 +36,9 @@ pub fn run(canvas: HTMLCanvasElement) {
   var last_frame = await Window.next_frame(), unspent = tick_seconds / 4.0
   loop {
     now = await Window.next_frame()
+
+    // This comes before the ticks, while the page is still laid out for this moment of the game.
+    overlays.fade_over_wince(@tour.game, canvas)
 
     // Ticks are all the same length. A hidden tab gets no frames, so the gap is limited.
     seconds = min((now - last_frame) / 1000.0, 0.1)
