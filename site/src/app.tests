@@ -548,3 +548,16 @@ test "the signs and controls fit a phone, without overlapping" {
     expect not parts[..index].any(other => other.overlaps(part))
   }
 }
+
+test "in any window, the help opens at its beginning, and the keyboard can close it" {
+  tab = open_tab("/")
+  (width, height) = each((740, 340), (360, 640), (800, 600), (1280, 800))
+  tab.resize(width, height)
+  tab.press("?")
+  heading = tab.bounding_box(css("dialog h2"))
+  expect tab.bounding_box(css("dialog")).y <= heading.y
+
+  if not tab.is_focused("Right you are") { tab.press("tab") }
+  tab.press("enter")
+  expect tab.count(css("dialog")) == 0
+}
