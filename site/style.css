@@ -15,6 +15,7 @@
 html, body { height: 100%; margin: 0; overflow: hidden; background: var(--pine); }
 main { user-select: none; -webkit-user-select: none; }
 h1, h2 { font-family: var(--font-heading); }
+dialog h2:focus { outline: none; }
 .verdict p, .verdict small { margin: 0; }
 canvas { position: fixed; inset: 0; width: 100%; height: 100%; touch-action: none; }
 

@@ -557,7 +557,7 @@ test "in any window, the help opens at its beginning, and the keyboard can close
   heading = tab.bounding_box(css("dialog h2"))
   expect tab.bounding_box(css("dialog")).y <= heading.y
 
-  if not tab.is_focused("Right you are") { tab.press("tab") }
+  tab.press("tab")
   tab.press("enter")
   expect tab.count(css("dialog")) == 0
 }

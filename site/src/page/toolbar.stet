@@ -65,7 +65,8 @@ view Tool(does: Action, children: view(), ...button) {
 view Help() {
   <dialog.Dialog aria-label="How to play" on.close={@shows_help = false}>
     <div class="stack">
-      <h2>"How to play"</h2>
+      // If the button had the focus, a short window would scroll down to it.
+      <h2 tabindex="-1" autofocus>"How to play"</h2>
       <p>
         "Reverse until the whole caravan is inside the bunting by the flag. ← and → turn the wheel, ↓ reverses, and ↑ pulls forward. Or press anywhere on the crowd to reverse, and drag sideways to steer."
       </p>
