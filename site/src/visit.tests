@@ -74,9 +74,8 @@ pub fn Visit.middle_of_wince(self) -> Point {
 pub fn Visit.count_over_wince(self, selector: Str) -> Int {
   if @tab.count(css(selector)) == 0 { return 0 }
   middle = @pixel_of(@middle_of_wince())
-  @tab.bounding_boxes(css(selector)).count(
-    box => 0.0 <= middle.x - box.x <= box.width and 0.0 <= middle.y - box.y <= box.height
-  )
+  @tab.bounding_boxes(css(selector))
+    .count(box => 0.0 <= middle.x - box.x <= box.width and 0.0 <= middle.y - box.y <= box.height)
 }
 
 // Where the one of these is that's nearest the caravan.

@@ -1,4 +1,4 @@
-// The tour goes from site to site. Until somebody touches the controls, the warden drives it.
+// The tour goes from site to site. Until somebody touches something, the warden drives it.
 import ../rules/drive { is_faultless, is_fresh }
 import ./driver { Control }
 import ./game { Game }
@@ -52,7 +52,11 @@ fn Tour.visit(edit self, number: Size) {
 }
 
 // The warden finishes any site that he has begun, but starts no other.
-pub fn Tour.notice_player(edit self) { @has_player = true }
+pub fn Tour.notice_player(edit self) {
+  claim @has_player
+
+  @has_player = true
+}
 
 pub fn Tour.go_to(edit self, number: Size) {
   claim @has_player
@@ -93,11 +97,15 @@ pub fn Tour.turn_by(edit self, degrees: F64) {
 
 // A control stays held until the last of its holders lets go.
 pub fn Tour.release(edit self, holder: Holder) {
+  claim @has_player == old @has_player
+
   control = @holds.swap_remove(holder) else return
   if not @holds.any((_, other) => other == control) { @game.driver.release(control) }
 }
 
 pub fn Tour.release_all(edit self) {
+  claim @has_player == old @has_player
+
   @holds.clear()
   @game.driver.release_all()
 }
