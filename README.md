@@ -2,11 +2,11 @@
 
 Reverse a caravan to the flag through thirty thousand helpful campers. They pick up their chairs wherever they reckon you're heading, so a parting opens behind you, or ahead while you pull forward, and swings with the wheel. Taps, tent pegs, barbecues and gnomes are hidden among them. Aim at one, and the faces round it turn pink and the wince spreads in rings. Every pull forward fetches more people out of their tents. Park, and they all sit down to look at your tyre tracks.
 
-There are six campsites, from a sunny meadow to an arrival after dark, each harder than the last. After those, they come round again with new layouts. If you touch nothing, the warden drives the tour for you.
+There are six campsites, from a sunny meadow to an arrival after dark, each harder than the last. After those, they come round again with new layouts. If you touch nothing, the warden drives the tour for you. Steering or a pedal takes over from him. After you've looked around or opened the help, he only finishes a site that he has begun.
 
     stet run     # serves it at http://127.0.0.1:8080, for a browser that has WebGPU
     stet prove   # proves the claims
-    stet test    # takes a quarter of an hour, since the page's tests draw on a software GPU
+    stet test    # takes about twenty minutes, since the page's tests draw on a software GPU
 
 | To | Press | Or |
 |-|-|-|
@@ -15,12 +15,26 @@ There are six campsites, from a sunny meadow to an arrival after dark, each hard
 | Pull forward | ↑ or W | hold Forward |
 | Look around, start again, watch the warden, skip a site, get help | M, R, P, N, ? | use the toolbar |
 
+A control stays held until the last key or finger on it lets go. Both pedals at once do nothing.
+
+## Open questions for the owner
+
+Each of these has been tried, and left as it is, since the spec doesn't settle it.
+
+1. **Should they wince at a jackknife, or at a bump that's over 15 meters behind or 6 ahead?** They don't. So a calm crowd doesn't mean that you're safe from a jackknife, and a "Keep coming" can still be showing 2 meters before one.
+2. **Should a drag on the crowd only steer while Forward is held?** It presses Reverse too, so the rig stops and the crowd looks behind. A drag on the wheel or on Forward does just steer.
+3. **Should a short window have a smaller layout?** On a sideways phone, the hint and the controls can cover the parting or the flag's pointer, and the verdict part of the caravan. The hint can't be read while it's faded over a wince.
+4. **Should speech bubbles keep off the tyre tracks, and off each other, once you've parked?** On a phone they can overlap, and hide much of the tracks for a few seconds at a time.
+5. **Should the view snap back when Forward is let go?** It glides, so a far wince behind can be out of sight for a second and a half, or nearly 3 meters of reversing.
+6. **May people stand in the hedge or a tent?** Those with no other room do, and in one wild drive 58 were in the hedge at once.
+7. **Should anything be saved?** A reload goes back to the first site, there's no other way back to an earlier one, and R, P and N end an attempt without asking.
+
 ## What the words mean
 
 - **Your present curve** is where you'd go with the wheel held still. The parting, the wince, its rings and the gasps all follow it.
   - While Forward is held and Reverse isn't, it's the next 6 meters forward. That starts before the rig moves, and lasts even against something that you've hit. It ends sooner at a bump, but not on the pitch, since going forward doesn't park. The view glides to the car's nose to show it.
   - At all other times it's the next 15 meters in reverse, so that you can aim first. It ends sooner at a bump, at a jackknife or on the pitch.
-- **The middle of a wince** is the hazard that you'd hit, or for the hedge, the corner of the rig that would go into it. Speech bubbles keep off it.
+- **The middle of a wince** is the hazard that you'd hit, or for the hedge, the corner of the rig that would go into it. Speech bubbles try to keep off it, and any bubble, sign or control that's in front of it fades.
 - **A bump** is the body of the car or the caravan touching a hazard, a tent, the flagpole or the hedge. It stops you dead. The drawbar passes over things. It's counted once, however you press on or scrape along, and again only after you've backed off, or got half a meter clear of the thing.
 - **A jackknife** is a fold of 80 degrees. It stops you too, but it isn't a bump, so people mutter and don't wince. Almost any curve ends in one if it's held, and a wince at that would tell you nothing.
 - **You're parked** when you reverse the whole caravan inside the bunting, with its tail toward the flag.
@@ -30,7 +44,7 @@ There are six campsites, from a sunny meadow to an arrival after dark, each hard
 
 [promises.stet](site/src/rules/promises.stet) states the main ones as a player would check them, and the end of [tour.stet](site/src/game/tour.stet) does that for the warden.
 
-The proofs stop at the `Tour`, which is all that the page knows of the game. That keys and the pointer work its controls, and that the page ticks it and shows it, is only tested. So is the geometry that they all rely on, which says where the bodywork is and what it touches. It's compared with a plain model, at random headings and folds.
+The proofs stop at the `Tour`, which is all that the page knows of the game. That keys and the pointer work its controls, that those move the wheel and the rig, and that the page ticks it and shows it, is only tested. So is the geometry that they all rely on, which says where the bodywork is and what it touches. It's compared with a plain model, at random headings and folds.
 
 **The crowd never lies.** These are proved, for every site and state of play:
 
@@ -42,9 +56,10 @@ The proofs stop at the `Tour`, which is all that the page knows of the game. Tha
 These are only tested:
 
 - The faces round the alarm show it within a fifth of a second, and the parting follows the curve.
-- While the view is following the rig, the middle of a wince is in the window, and not under a speech bubble. The view may take a second to get there after you press Forward, and a second and a half after you let it go. In a small window, the sign, the controls or the flag's pointer can still cover the middle, and nothing checks for that.
+- While the view is following the rig, the middle of a wince is in the window. The view may take a second to get there after you press Forward, and a second and a half after you let it go.
+- In windows of many shapes, whatever is in front of that middle is marked to fade. How faint it then looks has only been checked by eye.
 
-**Every pitch can be reached in one perfect reverse.** This is checked each time a site is made: the planner proposes a reverse, and the site is refused unless that parks. It's proved that no site exists without passing that check. It's also proved that the warden only takes over at the start, that he never bumps or pulls forward, and that if you ask him and leave him to it, he parks. It's only tested that the planner always finds a site, that he starts and moves on by himself when nobody is playing, and that someone at the keyboard who asked for the crowd's advice four times a second would park in one, on each of the first twelve.
+**Every pitch can be reached in one perfect reverse.** This is checked each time a site is made: the planner proposes a reverse, and the site is refused unless that parks. It's proved that no site exists without passing that check. It's also proved that the warden only takes over at the start, and never unasked once the tour has noticed a player, that he never bumps or pulls forward, and that if you ask him and leave him to it, he parks. It's only tested that the planner always finds a site, that each control on the page gets a player noticed, that he starts and moves on by himself when nobody is playing, and that someone at the keyboard who asked for the crowd's advice four times a second would park in one, on each of the first twelve.
 
 **The verdict is fair.** It's proved that each tick charges a bump exactly when the rig is stopped by something that it wasn't already against, that it's for the thing they're wincing at, and that no tick takes a bump or a pull off. Holding one pedal with the wheel still costs one bump at most. However you steer, nothing is charged twice while you scrape along it in one gear, or while you're stuck. It's also proved that there's a verdict just when you've parked, and that it's "One perfect reverse" just when there was no bump, no pull and no help from the warden. The lesser verdicts are only tested, in a few cases.
 
