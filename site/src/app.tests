@@ -1,6 +1,6 @@
 // These tests have long time limits, since they compete for a GPU that is drawn in software.
 import random
-import test_tabs { css, open_tab, wait }
+import test_tabs { BrowserTab, css, open_tab, wait }
 import ./game/game { Game }
 import ./picture/paint { Pose }
 import ./picture/sky
@@ -432,6 +432,61 @@ test "a thumb on Reverse keeps it held after the other has steered on the crowd"
   expect tab.texts(css(".pedal.held")) == ["↓ Reverse"]
   tab.finger_up(finger: 1)
   expect tab.count(css(".pedal.held")) == 0
+}
+
+fn lit_pedals(tab: BrowserTab) -> List<Text> { tab.texts(css(".pedal.held")) }
+
+// How much farther off the flag is after two seconds, by its pointer.
+fn meters_pulled_away(tab: BrowserTab) -> Int {
+  before = meters_to_flag(tab)
+  wait(2s)
+  meters_to_flag(tab) - before
+}
+
+fn meters_to_flag(tab: BrowserTab) -> Int {
+  tab.texts(css(".flag-pointer"))[0].words().list()[1].to_int() else panic("it has no number")
+}
+
+test "with a thumb on Forward, the other only steers on the crowd, until it's lifted" {
+  set_time_limit(30m)
+  var visit = Visit()
+  visit.pass(3s, is_drawn: false)
+  tab = visit.tab
+  tab.finger_down("Forward", 50.0, 30.0, finger: 1)
+  tab.finger_down(css("canvas"), 400.0, 300.0, finger: 2)
+  tab.finger_move(css("canvas"), 450.0, 300.0, finger: 2)
+  expect lit_pedals(tab) == ["↑ Forward"]
+  expect meters_pulled_away(tab) >= 2
+  expect tab.attribute("Steering wheel", "aria-valuenow") == "70"
+
+  tab.finger_up(finger: 1)
+  tab.finger_move(css("canvas"), 500.0, 300.0, finger: 2)
+  expect lit_pedals(tab).is_empty() and meters_pulled_away(tab) == 0
+  expect tab.attribute("Steering wheel", "aria-valuenow") == "140"
+
+  tab.finger_up(finger: 2)
+  tab.finger_down(css("canvas"), 400.0, 300.0, finger: 2)
+  expect lit_pedals(tab) == ["↓ Reverse"]
+  expect tab.texts(css(".sign dd")) == ["30,400", "1", "0"]
+}
+
+test "Forward takes over from a finger on the crowd, but not from the key for Reverse" {
+  set_time_limit(30m)
+  var visit = Visit()
+  visit.pass(3s, is_drawn: false)
+  visit.tab.finger_down(css("canvas"), 400.0, 300.0)
+  expect meters_pulled_away(visit.tab) <= -2
+  visit.tab.key_down("up")
+  expect lit_pedals(visit.tab) == ["↑ Forward"]
+  expect meters_pulled_away(visit.tab) >= 2
+
+  visit.tab.key_down("down")
+  expect lit_pedals(visit.tab) == ["↑ Forward", "↓ Reverse"]
+  expect meters_pulled_away(visit.tab) == 0
+
+  // The rig is back at the start, where the twin is, and they're wincing at what's behind it.
+  visit.pass(2s)
+  expect visit.percent(visit.middle_of_wince(), 1.5, is_pink) > 30
 }
 
 // The ways to hold a pedal. `target` is a key, or else what a finger is put on.
