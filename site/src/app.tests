@@ -490,22 +490,35 @@ test "Forward takes over from a finger on the crowd, but not from the key for Re
 }
 
 // The ways to hold a pedal. `target` is a key, or else what a finger is put on.
-table Press  | target: Str | is_key: Bool | pedal: Str {
-  up         | "up"        | true         | "↑ Forward"
-  w          | "w"         | true         | "↑ Forward"
-  on_forward | "Forward"   | false        | "↑ Forward"
-  down       | "down"      | true         | "↓ Reverse"
-  s          | "s"         | true         | "↓ Reverse"
-  on_reverse | "Reverse"   | false        | "↓ Reverse"
-  on_crowd   | "canvas"    | false        | "↓ Reverse"
+table Press     | target: Str | is_key: Bool | pedal: Str {
+  up            | "up"        | true         | "↑ Forward"
+  w             | "w"         | true         | "↑ Forward"
+  on_forward    | "Forward"   | false        | "↑ Forward"
+  down          | "down"      | true         | "↓ Reverse"
+  s             | "s"         | true         | "↓ Reverse"
+  on_reverse    | "Reverse"   | false        | "↓ Reverse"
+  on_crowd      | "canvas"    | false        | "↓ Reverse"
+  also_on_crowd | "canvas"    | false        | "↓ Reverse"
+}
+
+// `history` has what was down after each step. A press on the crowd doesn't count if Forward has
+// been down at any time since it began.
+fn is_on_pedal(press: Press, history: [Set<Press>]) -> Bool {
+  if press.target != "canvas" { return true }
+  began = history.find_last_where(pressed => not pressed.has(press)) else panic("it starts empty")
+  not history[began + 1..].any(pressed => pressed.any(other => other.pedal == "↑ Forward"))
 }
 
 test "in any order of keys and fingers, a pedal is down just while one of them is on it" {
   set_time_limit(10m)
   tab = open_tab("/")
   var rng = random.new(each(0..3)), pressed = Set<Press>()
-  for _ in 0..60 {
-    press = Press.all[rng.below(Press.all.size)]
+  var history: List<Set<Press>> = [pressed]
+  for _ in 0..80 {
+    // Letting go is the likelier step, or else Forward would nearly always be down.
+    choices = Press.all[..]
+      + Press.all.filter(press => pressed.has(press)).flat_map(press => [press, press])
+    press = choices[rng.below(choices.size)]
     finger = Int(press) + 1
     if pressed.has(press) {
       pressed.swap_remove(press)
@@ -514,15 +527,17 @@ test "in any order of keys and fingers, a pedal is down just while one of them i
       pressed.add(press)
       if press.is_key {
         tab.key_down(press.target)
-      } else if press == :on_crowd {
+      } else if press.target == "canvas" {
         tab.finger_down(css(press.target), 400.0, 300.0, finger: finger)
       } else {
         tab.finger_down(press.target, 50.0, 30.0, finger: finger)
       }
     }
 
+    history.push(pressed)
     for pedal in ["↑ Forward", "↓ Reverse"] {
-      expect tab.texts(css(".pedal.held")).has(pedal) == pressed.any(other => other.pedal == pedal)
+      is_down = pressed.any(other => other.pedal == pedal and is_on_pedal(other, history))
+      expect lit_pedals(tab).has(pedal) == is_down
     }
   }
 }
