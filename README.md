@@ -15,14 +15,13 @@ There are six campsites, from a sunny meadow to an arrival after dark, each hard
 | Pull forward | ↑ or W | hold Forward |
 | Look around, start again, watch the warden, skip a site, get help | M, R, P, N, ? | use the toolbar |
 
-A control stays held until the last key or finger on it lets go. Both pedals at once do nothing.
+A control stays held until the last key or finger on it lets go. Both pedals at once do nothing. As soon as Forward is held, any press on the crowd only steers, whichever came first, and goes on that way until it's lifted.
 
 ## Open questions for the owner
 
 Each of these has been tried, and left as it is, since the spec doesn't settle it.
 
 1. **Should they wince at a jackknife, or at a bump that's over 15 meters behind or 6 ahead?** They don't. So a calm crowd doesn't mean that you're safe from a jackknife, and a "Keep coming" can still be showing 2 meters before one.
-2. **Should a drag on the crowd only steer while Forward is held?** It presses Reverse too, so the rig stops and the crowd looks behind. A drag on the wheel or on Forward does just steer.
 3. **Should a short window have a smaller layout?** On a sideways phone, the hint and the controls can cover the parting or the flag's pointer, and the verdict part of the caravan. The hint can't be read while it's faded over a wince.
 4. **Should speech bubbles keep off the tyre tracks, and off each other, once you've parked?** On a phone they can overlap, and hide much of the tracks for a few seconds at a time.
 5. **Should the view snap back when Forward is let go?** It glides, so a far wince behind can be out of sight for a second and a half, or nearly 3 meters of reversing.
@@ -49,7 +48,7 @@ The proofs stop at the `Tour`, which is all that the page knows of the game. Tha
 **The crowd never lies.** These are proved, for every site and state of play:
 
 - If you hold the wheel and carry on, for 15 meters in reverse or 6 forward, you bump just the thing that they're wincing at, or nothing if they aren't.
-- They look the way the pedals say, after every tick until you park, and the rig only moves that way.
+- They look the way the pedals say, after every tick until you park, and the rig only moves that way. A pedal is down just while the tour has a key or a pointer on it, which is never so while the warden is driving. No press on the crowd holds one while Forward is down.
 - The game has an alarm for the crowd exactly when they should wince. It's at a hazard that the rig would touch, or at the corner that would go deepest into the hedge.
 - After every tick, nobody is gasping without an alarm, or saying "Keep coming" during one.
 

@@ -44,7 +44,7 @@ view Page() {
       role="img"
       aria-label="A car and caravan, seen from overhead in a field that's packed with campers in sun hats."
       on.mount={@screen = element}
-      on.pointerdown={dashboard.press(event, :reverse)}
+      on.pointerdown={dashboard.press_crowd(event)}
       on.pointermove={dashboard.drag(event)}
     ></canvas>
     <Remarks/>

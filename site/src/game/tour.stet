@@ -1,6 +1,6 @@
 // The tour goes from site to site. Until somebody touches something, the warden drives it.
 import ../rules/drive { is_faultless, is_fresh }
-import ./driver { Control }
+import ./driver { Control, Driver }
 import ./game { Game }
 import ./warden { is_on_course }
 
@@ -8,8 +8,8 @@ const seconds_before_warden_offers = 14.0
 const seconds_to_admire = 11.0
 
 // What a player holds a control with. A key goes by its place on the keyboard, since its letter can
-// change while it's down.
-pub type Holder = key(Text) | pointer(Int)
+// change while it's down. A pointer may be on a pedal or on the crowd.
+pub type Holder = key(Text) | pointer(Int) | crowd(Int)
 
 // `visits` counts the games that have been started.
 pub type Tour {
@@ -24,6 +24,18 @@ pub type Tour {
     or (is_fresh(@game.drive)
       and not @game.driver.is_holding(:reverse)
       and not @game.driver.is_holding(:forward))
+  // A control is held, and its pedal lit, just while a key or a pointer holds it.
+  claim every control: Control {
+    @game.driver.is_holding(control) == any _, held in @holds { held == control }
+  }
+  // No pedal is lit while the warden is driving, so he can't be going against one.
+  claim if not @has_player or (@game.warden is not none and not @game.drive.is_parked()) {
+    @holds.is_empty()
+  }
+  // A press on the crowd never works against Forward.
+  claim if @game.driver.is_holding(:forward) {
+    every holder, _ in @holds { holder is not :crowd(_) }
+  }
 
 pub fn Tour.new() -> Tour { Tour { game: Game(0) } }
 
@@ -79,13 +91,19 @@ pub fn Tour.look_around(edit self) {
   @game.is_looking_around = not @game.is_looking_around
 }
 
+// Forward takes the pedal away from every press on the crowd, whichever came first, so that those
+// only steer until they're lifted.
 pub fn Tour.hold(edit self, holder: Holder, control: Control) {
   claim @has_player
+  claim if holder is not :crowd(_) { @game.driver.is_holding(control) }
 
   @take_wheel()
-  @release(holder)
   @holds[holder] = control
-  @game.driver.hold(control)
+  if @holds.any((_, held) => held == :forward) {
+    @holds.retain((other, _) => other is not :crowd(_))
+  }
+
+  work_controls(edit @game.driver, @holds)
 }
 
 pub fn Tour.turn_by(edit self, degrees: F64) {
@@ -99,8 +117,22 @@ pub fn Tour.turn_by(edit self, degrees: F64) {
 pub fn Tour.release(edit self, holder: Holder) {
   claim @has_player == old @has_player
 
-  control = @holds.swap_remove(holder) else return
-  if not @holds.any((_, other) => other == control) { @game.driver.release(control) }
+  @holds.swap_remove(holder)
+  work_controls(edit @game.driver, @holds)
+}
+
+fn work_controls(edit driver: Driver, holds: Map<Holder, Control>) {
+  claim every control: Control {
+    driver.is_holding(control) == any _, held in holds { held == control }
+  }
+
+  for control in Control.all {
+    if holds.any((_, held) => held == control) {
+      driver.hold(control)
+    } else {
+      driver.release(control)
+    }
+  }
 }
 
 pub fn Tour.release_all(edit self) {

@@ -7,11 +7,16 @@ const degrees_per_pixel = 1.4
 
 var pointers_down = Set<Int>()
 
-pub fn press(event: PointerEvent, pedal: Control?) {
+fn press(event: PointerEvent, pedal: Control?) {
   if event.button != 0 { return }
   @pointers_down.add(event.id)
   play.take_wheel()
   if pedal is some(control) { play.hold(:pointer(event.id), control) }
+}
+
+pub fn press_crowd(event: PointerEvent) {
+  press(event, none)
+  if event.button == 0 { play.hold(:crowd(event.id), :reverse) }
 }
 
 pub fn drag(event: PointerEvent) {
@@ -22,6 +27,7 @@ pub fn drag(event: PointerEvent) {
 pub fn lift(event: PointerEvent) {
   @pointers_down.swap_remove(event.id)
   play.release(:pointer(event.id))
+  play.release(:crowd(event.id))
 }
 
 pub view Dashboard() {

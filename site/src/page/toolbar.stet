@@ -68,7 +68,7 @@ view Help() {
       // If the button had the focus, a short window would scroll down to it.
       <h2 tabindex="-1" autofocus>"How to play"</h2>
       <p>
-        "Reverse until the whole caravan is inside the bunting by the flag. ← and → turn the wheel, ↓ reverses, and ↑ pulls forward. Or press anywhere on the crowd to reverse, and drag sideways to steer."
+        "Reverse until the whole caravan is inside the bunting by the flag. ← and → turn the wheel, ↓ reverses, and ↑ pulls forward. Or press anywhere on the crowd to reverse, and drag sideways to steer. While you hold Forward, a press on the crowd only steers."
       </p>
       <p>
         "The parting shows where you'd go if you held the wheel still. If anyone is wincing, that way hits something, at the middle of the rings."
