@@ -3,6 +3,7 @@ import ../rules/fixtures { site_from }
 import ../rules/geometry { Point }
 import ../rules/rig { Rig, Wheel }
 import ./driver { Control }
+import ./sayings { sayings_on }
 
 const buttercup_meadow = 0
 const sandy_bottom = 1
@@ -324,4 +325,32 @@ test "steering off something with the pedal still down costs no more bumps" {
   hold(edit game, :right, 2)
   expect (game.drive.rig.axle - stopped_at).length() > 0.2
   expect game.drive.bumps == [obstacle]
+}
+
+fn is_waved_on(game: Game) -> Bool {
+  game.chatter.remarks.any(remark => sayings_on(:advice(:keep_coming)).has(remark.words))
+}
+
+test "nobody waves the rig on in the last 3 meters before a jackknife" {
+  var game = Game(buttercup_meadow), meters = 0.0, last_waved_on: F64? = none
+  for tick in 0..8 * 60 {
+    match tick {
+      0 => game.driver.hold(:left)
+      30 => {
+        game.driver.release(:left)
+        game.driver.hold(:reverse)
+      }
+      150 => game.driver.hold(:right)
+      270 => game.driver.release(:right)
+      else => {}
+    }
+
+    before = game.drive.rig.axle
+    game.tick()
+    meters += (game.drive.rig.axle - before).length()
+    if is_waved_on(game) { last_waved_on = meters }
+  }
+
+  expect game.drive.latest == :jackknife and game.drive.bumps.is_empty()
+  expect meters - (last_waved_on else panic("nobody said it at all")) > 3.0
 }
