@@ -142,6 +142,12 @@ pub fn Game.tick(edit self) {
     if @alarm is none { remark.topic != :wince } else { remark.topic != :advice(:keep_coming) }
   }
 
+  // Nor into a jackknife that's within 3 meters, which is 100 steps and then the one that fails.
+  claim if @chatter.remarks.any(remark => remark.topic == :advice(:keep_coming)) {
+    outcome_of_holding(@drive.site.field, @drive.rig, @drive.wheel, @drive.curve.gear, 101)
+      != :jackknife
+  }
+
   @time += tick_seconds
   if @drive.is_parked() { @seconds_parked += tick_seconds }
 
