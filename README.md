@@ -21,7 +21,7 @@ A control stays held until the last key or finger on it lets go. Both pedals at 
 
 Each of these has been tried, and left as it is, since the spec doesn't settle it.
 
-1. **Should they wince at a jackknife, or at a bump that's over 15 meters behind or 6 ahead?** They don't. So a calm crowd doesn't mean that you're safe from a jackknife, and a "Keep coming" can still be showing 2 meters before one.
+1. **Should they wince at a jackknife, or at a bump that's over 15 meters behind or 6 ahead?** They don't. So a calm crowd doesn't mean that you're safe from a jackknife.
 3. **Should a short window have a smaller layout?** On a sideways phone, the hint and the controls can cover the parting or the flag's pointer, and the verdict part of the caravan. The hint can't be read while it's faded over a wince.
 4. **Should speech bubbles keep off the tyre tracks, and off each other, once you've parked?** On a phone they can overlap, and hide much of the tracks for a few seconds at a time.
 5. **Should the view snap back when Forward is let go?** It glides, so a far wince behind can be out of sight for a second and a half, or nearly 3 meters of reversing.
@@ -50,7 +50,7 @@ The proofs stop at the `Tour`, which is all that the page knows of the game. Tha
 - If you hold the wheel and carry on, for 15 meters in reverse or 6 forward, you bump just the thing that they're wincing at, or nothing if they aren't.
 - They look the way the pedals say, after every tick until you park, and the rig only moves that way. A pedal is down just while the tour has a key or a pointer on it, which is never so while the warden is driving. No press on the crowd holds one while Forward is down.
 - The game has an alarm for the crowd exactly when they should wince. It's at a hazard that the rig would touch, or at the corner that would go deepest into the hedge.
-- After every tick, nobody is gasping without an alarm, or saying "Keep coming" during one.
+- After every tick, nobody is gasping without an alarm, or giving the advice to keep coming during one, or within 3 meters of a jackknife.
 
 These are only tested:
 

@@ -15,6 +15,9 @@ const seconds_between = 1.7
 // Advice and gasps soon go out of date.
 const seconds_shown_briefly = 1.6
 
+// Nobody says to keep coming when a jackknife is this close, which is 3 meters.
+const steps_of_warning = 100
+
 // `until` is when it goes, in the game's time.
 pub data Remark { key id: Int, topic: Topic, words: Text, at: Point, until: F64 }
 
@@ -48,11 +51,11 @@ pub fn Chatter.tick(edit self, drive: Drive, campsite: Campsite, middle: Point, 
   (@latest, @pulls) = (drive.latest, drive.pulls)
 }
 
-// Nobody gasps at nothing, or waves the rig on into something.
+// Nobody gasps at nothing, or waves the rig on into something or into a jackknife.
 fn is_honest(topic: Topic, drive: Drive) -> Bool {
   match topic {
     :wince => drive.wince() is not none
-    :advice(:keep_coming) => drive.wince() is none
+    :advice(:keep_coming) => drive.wince() is none and not drive.jackknifes_within(steps_of_warning)
     :advice(:pull_forward) => drive.wince() is none or drive.curve.gear == :reverse
     else => true
   }

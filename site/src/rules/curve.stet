@@ -33,6 +33,11 @@ pub spec fn traces(curve: Curve, field: Field, start: Rig, wheel: Wheel) -> Bool
     and (every index in 1..curve.rigs.size {
       identical(curve.rigs[index], field.step(curve.rigs[index - 1], wheel, curve.gear).rig)
     })
+    and (every index in 1..curve.rigs.size {
+      field.step(curve.rigs[index - 1], wheel, curve.gear).outcome
+        == if index == curve.rigs.size - 1 { curve.outcome } else { :rolling }
+    })
+    and 2 <= curve.rigs.size <= foresight(curve.gear) + 1
     and match curve.outcome {
       :rolling => curve.rigs.size == foresight(curve.gear) + 1
       :bump(obstacle) => touches(field, curve.end().rolled(wheel, curve.gear), obstacle)
@@ -57,3 +62,23 @@ pub fn Curve.new(field: Field, start: Rig, wheel: Wheel, gear: Gear) -> Curve {
 }
 
 pub fn Curve.end(self) -> Rig { @rigs[@rigs.size - 1] }
+
+// Nothing comes of driving only part of a curve, from any of its rigs.
+pub proof fn ends_at_last_step(
+  curve: Curve,
+  field: Field,
+  start: Rig,
+  wheel: Wheel,
+  from: Int,
+  steps: Int,
+) {
+  require traces(curve, field, start, wheel)
+  require 0 <= from < curve.rigs.size - 1 and from + steps <= foresight(curve.gear)
+
+  claim outcome_of_holding(field, curve.rigs[from], wheel, curve.gear, steps)
+    == if from + steps < curve.rigs.size - 1 { :rolling } else { curve.outcome }
+
+  if steps > 0 and from + 2 < curve.rigs.size {
+    ends_at_last_step(curve, field, start, wheel, from + 1, steps - 1)
+  }
+}

@@ -1,6 +1,6 @@
 // One attempt to park. Other modules can only change a Drive by `advance`, so its rules hold
 // whatever they do.
-import ./curve { Curve, foresight, outcome_of_holding, traces }
+import ./curve { Curve, ends_at_last_step, foresight, outcome_of_holding, traces }
 import ./field { Field, Hazard, Obstacle, Outcome, has_room_for }
 import ./rig { Gear, Rig, Wheel }
 import ./site { Site }
@@ -75,6 +75,17 @@ pub fn Drive.is_parked(self) -> Bool { @latest == :parked }
 // What the crowd is wincing at, if anything.
 pub fn Drive.wince(self) -> Obstacle? {
   if @curve.outcome is :bump(obstacle) and not @is_parked() { obstacle } else { none }
+}
+
+// Whether the present curve ends in a jackknife, after the rig has taken at most this many steps.
+pub fn Drive.jackknifes_within(self, steps: Size) -> Bool {
+  proved require steps < foresight(@curve.gear)
+
+  claim result
+    == (outcome_of_holding(@site.field, @rig, @wheel, @curve.gear, steps + 1) == :jackknife)
+
+  proof ends_at_last_step(@curve, @site.field, @rig, @wheel, 0, steps + 1)
+  @curve.outcome == :jackknife and @curve.rigs.size - 2 <= steps
 }
 
 // Where one more step would take the rig from the curve's end. In a wince, that's into the
