@@ -1,0 +1,42 @@
+// Tests of what can be seen in windows of different shapes, and of what's in front of it.
+import test_tabs { BoundingBox, BrowserTab, css, open_tab }
+import ./visit { Visit }
+
+with test_tabs
+
+const panels = ".sign, .toolbar, .hint, .pedal, .wheel, .verdict"
+
+fn boxes(tab: BrowserTab, selector: Str) -> List<BoundingBox> {
+  if tab.count(css(selector)) == 0 { [] } else { tab.bounding_boxes(css(selector)) }
+}
+
+fn is_in_window(box: BoundingBox, width: Int, height: Int) -> Bool {
+  0.0 <= box.x <= F64(width) - box.width and 0.0 <= box.y <= F64(height) - box.height
+}
+
+fn expect_panels_to_fit(tab: BrowserTab, width: Int, height: Int) {
+  parts = boxes(tab, panels)
+  expect parts.size == 6
+  for index, part in parts {
+    expect is_in_window(part, width, height)
+    expect not parts[..index].any(other => other.overlaps(part))
+  }
+
+  expect not tab.overflows_horizontally(css(".sign, .hint, .pedal"))
+  expect boxes(tab, ".pedal, .wheel").all(box => min(box.width, box.height) >= 44.0)
+  if width > height and height <= 480 {
+    (across, down) = (F64(width) / 4.0, F64(height) / 4.0)
+    middle = BoundingBox { x: across, y: down, width: across * 2.0, height: down * 2.0 }
+    expect parts.filter(part => part.overlaps(middle)) == []
+  }
+}
+
+test "a sideways phone keeps its middle clear, and the hint can be read during a wince" {
+  set_time_limit(30m)
+  var visit = Visit(width: 740, height: 340)
+  visit.skip_to(1)
+  visit.ask_warden()
+  visit.pass(4s, is_drawn: false)
+  expect_panels_to_fit(visit.tab, 740, 340)
+  expect visit.game.alarm is not none and visit.tab.count(css(".hint:not([data-see-through])")) == 1
+}
