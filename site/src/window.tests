@@ -1,4 +1,5 @@
 // Tests of what can be seen in windows of different shapes, and of what's in front of it.
+import random { Rng }
 import test_tabs { BoundingBox, BrowserTab, css, open_tab }
 import ./visit { Visit }
 
@@ -39,4 +40,36 @@ test "a sideways phone keeps its middle clear, and the hint can be read during a
   visit.pass(4s, is_drawn: false)
   expect_panels_to_fit(visit.tab, 740, 340)
   expect visit.game.alarm is not none and visit.tab.count(css(".hint:not([data-see-through])")) == 1
+}
+
+// The smallest windows that the rules cover, and those on each side of a change of layout.
+const edge_windows: List<(Int, Int)> = [
+  (360, 640), (540, 640), (541, 640), (640, 640), (641, 640), (641, 641), (640, 320), (640, 480),
+  (640, 481), (641, 481), (1400, 320),
+]
+
+fn any_window(edit rng: Rng) -> (Int, Int) {
+  match rng.below(4) {
+    0 => edge_windows[rng.below(edge_windows.size)]
+    1 => (rng.between(360, 640), rng.between(640, 900))
+    2 => (rng.between(640, 950), rng.between(320, 480))
+    else => (rng.between(640, 1300), rng.between(480, 800))
+  }
+}
+
+test "in any window, at any campsite, the signs and controls fit without overlapping" {
+  set_time_limit(10m)
+  tab = open_tab("/")
+  var rng = random.new(0)
+  for site in 0..6 {
+    // The first site has the longest hint, and the warden's shows at the others.
+    if site > 0 {
+      for key in ["n", "p"] { tab.press(key) }
+    }
+
+    for (width, height) in edge_windows + List.filled_by(6, _ => any_window(edit rng)) {
+      tab.resize(width, height)
+      expect_panels_to_fit(tab, width, height)
+    }
+  }
 }
