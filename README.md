@@ -22,7 +22,6 @@ A control stays held until the last key or finger on it lets go. Both pedals at 
 Each of these has been tried, and left as it is, since the spec doesn't settle it.
 
 1. **Should they wince at a jackknife, or at a bump that's over 15 meters behind or 6 ahead?** They don't. So a calm crowd doesn't mean that you're safe from a jackknife.
-3. **Should a short window have a smaller layout?** On a sideways phone, the hint and the controls can cover the parting or the flag's pointer, and the verdict part of the caravan. The hint can't be read while it's faded over a wince.
 4. **Should speech bubbles keep off the tyre tracks, and off each other, once you've parked?** On a phone they can overlap, and hide much of the tracks for a few seconds at a time.
 5. **Should the view snap back when Forward is let go?** It glides, so a far wince behind can be out of sight for a second and a half, or nearly 3 meters of reversing.
 6. **May people stand in the hedge or a tent?** Those with no other room do, and in one wild drive 58 were in the hedge at once.
@@ -38,6 +37,13 @@ Each of these has been tried, and left as it is, since the spec doesn't settle i
 - **A jackknife** is a fold of 80 degrees. It stops you too, but it isn't a bump, so people mutter and don't wince. Almost any curve ends in one if it's held, and a wince at that would tell you nothing.
 - **You're parked** when you reverse the whole caravan inside the bunting, with its tail toward the flag.
 - **A pull forward** lasts until you next reverse. Each of the first 50 brings 400 people, and each later one brings a straggler.
+
+## The window
+
+These rules apply from 360 by 640 upright, and from 640 by 320 sideways.
+
+- The sign, toolbar, hint and controls never overlap, and the wheel and pedals are at least 44 pixels each way.
+- In a window that's wider than it's tall, and at most 480 high, they keep out of the middle, which is the box of half its width and half its height.
 
 ## The rules
 

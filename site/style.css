@@ -167,3 +167,17 @@ canvas { position: fixed; inset: 0; width: 100%; height: 100%; touch-action: non
 @media (max-width: 540px) {
   .toolbar { flex-direction: column; }
 }
+
+/* A sideways phone keeps its middle clear. At 320 high, that leaves 80 pixels above it and below. */
+@media (orientation: landscape) and (max-height: 480px) {
+  .sign { display: grid; grid-template-columns: auto auto; align-items: baseline; column-gap: 12px; width: max-content; padding: 3px 12px; }
+  .sign dl { grid-column: span 2; margin: 0; }
+  .sign dl div { display: flex; align-items: baseline; gap: 5px; }
+  .sign dd { font-size: 0.95rem; }
+
+  .dashboard { inset: auto 8px 6px; display: flex; justify-content: end; align-items: end; width: auto; }
+  .hint { max-width: 380px; margin: 0 auto 0 0; font-size: 0.85rem; line-height: 1.3; }
+  .controls { flex: none; gap: 8px; }
+  .pedal { width: 100px; padding: 0; }
+  .wheel { width: 70px; height: 70px; }
+}

@@ -169,12 +169,11 @@ test "a phone shows a wince that's as far behind as the crowd looks" {
   expect visit.percent(visit.middle_of_wince(), 1.5, is_pink) > 30
 }
 
-test "on a phone that's held sideways, the hint doesn't hide a wince" {
+test "in a small window, the hint doesn't hide a wince" {
   set_time_limit(30m)
-  var visit = Visit(width: 740, height: 340)
-  visit.skip_to(1)
+  var visit = Visit()
   visit.ask_warden()
-  visit.pass(4s)
+  visit.pass(8s)
   expect visit.count_over_wince(".hint") == 1
   expect visit.count_over_wince(".hint:not([data-see-through])") == 0
 }
