@@ -1,6 +1,7 @@
 // Tests of what can be seen in windows of different shapes, and of what's in front of it.
 import random { Rng }
 import test_tabs { BoundingBox, BrowserTab, css, open_tab }
+import ./rules/geometry { Point, point }
 import ./visit { Visit }
 
 with test_tabs
@@ -11,15 +12,15 @@ fn boxes(tab: BrowserTab, selector: Str) -> List<BoundingBox> {
   if tab.count(css(selector)) == 0 { [] } else { tab.bounding_boxes(css(selector)) }
 }
 
-fn is_in_window(box: BoundingBox, width: Int, height: Int) -> Bool {
-  0.0 <= box.x <= F64(width) - box.width and 0.0 <= box.y <= F64(height) - box.height
+fn is_in_window(box: BoundingBox, window: Point) -> Bool {
+  0.0 <= box.x <= window.x - box.width and 0.0 <= box.y <= window.y - box.height
 }
 
 fn expect_panels_to_fit(tab: BrowserTab, width: Int, height: Int) {
   parts = boxes(tab, panels)
   expect parts.size == 6
   for index, part in parts {
-    expect is_in_window(part, width, height)
+    expect is_in_window(part, point(F64(width), F64(height)))
     expect not parts[..index].any(other => other.overlaps(part))
   }
 
@@ -32,6 +33,34 @@ fn expect_panels_to_fit(tab: BrowserTab, width: Int, height: Int) {
   }
 }
 
+// Whether a box is all in the window, and touches none of the elements that match.
+fn is_in_sight(visit: Visit, box: BoundingBox, covers: Str) -> Bool {
+  is_in_window(box, visit.window) and not boxes(visit.tab, covers).any(cover => cover.overlaps(box))
+}
+
+fn box_round(visit: Visit, place: Point) -> BoundingBox {
+  pixel = visit.pixel_of(place)
+  BoundingBox { x: pixel.x - 1.0, y: pixel.y - 1.0, width: 2.0, height: 2.0 }
+}
+
+// The pointer's arrow is turned, so its box is the larger.
+fn shows_pointer(visit: Visit) -> Bool {
+  boxes(visit.tab, ".flag-pointer i").any(arrow => is_in_sight(visit, arrow, panels))
+}
+
+fn shows_pitch(visit: Visit) -> Bool {
+  is_in_sight(visit, box_round(visit, visit.game.drive.site.field.pitch.center), panels)
+}
+
+test "when the controls are over the pitch, there's a pointer to it" {
+  set_time_limit(30m)
+  var visit = Visit(width: 1100, height: 700)
+  visit.hold(:reverse, 8s)
+  visit.pass(1s, is_drawn: false)
+  expect visit.game.drive.bumps.size == 1
+  expect shows_pitch(visit) or shows_pointer(visit)
+}
+
 test "a sideways phone keeps its middle clear, and the hint can be read during a wince" {
   set_time_limit(30m)
   var visit = Visit(width: 740, height: 340)
@@ -39,6 +68,7 @@ test "a sideways phone keeps its middle clear, and the hint can be read during a
   visit.ask_warden()
   visit.pass(4s, is_drawn: false)
   expect_panels_to_fit(visit.tab, 740, 340)
+  expect shows_pointer(visit)
   expect visit.game.alarm is not none and visit.tab.count(css(".hint:not([data-see-through])")) == 1
 }
 
