@@ -103,3 +103,30 @@ test "in any window, at any campsite, the signs and controls fit without overlap
     }
   }
 }
+
+// The warden drives while the window keeps changing shape, and `look` is called after each change.
+fn watch_in_any_window(edit visit: Visit, times: Int, look: fn(Visit)) {
+  var rng = random.new(visit.game.number + times)
+  for _ in 0..times {
+    (width, height) = any_window(edit rng)
+    visit.resize(width, height)
+    visit.pass(200ms, is_drawn: false)
+    look(visit)
+  }
+}
+
+test "in any window, all the way to the pitch, it or the whole pointer can be seen" {
+  set_time_limit(30m)
+  var visit = Visit(), pitches = 0, pointers = 0
+  visit.ask_warden()
+  watch_in_any_window(edit visit, 100, now => {
+    if shows_pointer(now) {
+      pointers += 1
+    } else {
+      expect shows_pitch(now) and now.tab.count(css(".flag-pointer")) == 0
+      pitches += 1
+    }
+  })
+
+  expect pitches > 10 and pointers > 10
+}
