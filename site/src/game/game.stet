@@ -1,6 +1,7 @@
 // A visit to one site. None of it is on the GPU, so it carries on if the browser takes that away.
 import ../rules/curve { outcome_of_holding }
 import ../rules/drive { Drive, is_faultless, is_fresh, keeps_score }
+import ../rules/geometry { Point, point }
 import ../rules/planner
 import ../rules/site { Site }
 import ./alarm { Alarm, is_truthful }
@@ -8,6 +9,8 @@ import ./camera { Camera }
 import ./campsites { Campsite, campsite_for }
 import ./chatter { Chatter }
 import ./driver { Driver, tick_seconds }
+import ./layout { Layout }
+import ./pointer { Pointer, pointer_to }
 import ./trail { Trail }
 import ./verdict { Drivers, Verdict, verdict_on }
 import ./warden { Warden, is_on_course }
@@ -23,6 +26,7 @@ pub table Hint | words: Str {
 }
 
 // `time` is the seconds since the visit began. There's a `warden` while he has the wheel.
+// The page keeps `layout` up to date, with its signs and controls as the covers.
 pub type Game {
   pub readonly number: Size,
   pub readonly drive: Drive,
@@ -36,6 +40,7 @@ pub type Game {
   was_helped: Bool = false,
   pub driver: Driver = Driver(),
   pub is_looking_around: Bool = false,
+  pub layout: Layout = Layout(point(1280.0, 800.0)),
 }
   // The alarm is what the faces show.
   claim is_truthful(@alarm, @drive)
@@ -81,6 +86,17 @@ pub fn Game.hint(self) -> Hint? {
     :rolling if @number == 0 and @trail.marks.size < 15 => :start
     :rolling | :parked => none
   }
+}
+
+// Where a place shows in the window.
+pub fn Game.pixel_of(self, place: Point) -> Point {
+  size = @layout.window.size()
+  @camera.in_window(place, size.x / size.y) * size
+}
+
+pub fn Game.pointer(self) -> Pointer? {
+  if @drive.is_parked() { return none }
+  pointer_to(@pixel_of(@drive.site.field.pitch.center), @layout)
 }
 
 pub fn Game.hand_to_warden(edit self) {

@@ -2,6 +2,7 @@
 import ../rules/drive { is_faultless, is_fresh }
 import ./driver { Control, Driver }
 import ./game { Game }
+import ./layout { Layout }
 import ./warden { is_on_course }
 
 const seconds_before_warden_offers = 14.0
@@ -62,6 +63,8 @@ fn Tour.visit(edit self, number: Size) {
   @holds.clear()
   @visits += 1
 }
+
+pub fn Tour.lay_out(edit self, take layout: Layout) { @game.layout = layout }
 
 // The warden finishes any site that he has begun, but starts no other.
 pub fn Tour.notice_player(edit self) {

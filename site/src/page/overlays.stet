@@ -1,26 +1,37 @@
-// The wince is the only warning that a player gets, so whatever is in front of its middle fades.
-// What that is depends on the window and on how the words have wrapped, so it has to be measured.
+// What lies over the canvas. Where each thing is depends on the window and on how its words have
+// wrapped, so it has to be measured.
 import browser
 import ../game/game { Game }
+import ../game/layout { Area, Layout }
 import ../rules/geometry { Point, point }
 
+const panels = ".sign, .toolbar, .hint, .pedal, .wheel, .verdict, [role=tooltip]"
 const overlays = ".sign, .toolbar, .hint, .pedal, .wheel, .flag-pointer, .bubble"
 
-// This many meters round the middle are kept in sight too.
+// This many meters round the middle of a wince are kept in sight too.
 const margin = 1.5
 
-pub fn fade_over_wince(game: Game, canvas: HTMLCanvasElement) {
-  area = canvas.get_bounding_client_rect()
-  (size, aspect) = (point(area.width, area.height), area.width / area.height)
-  middle = game.alarm.map(alarm => game.camera.in_window(alarm.at.to_f64(), aspect) * size)
-  reach = margin * size.y / game.camera.visible_size(aspect).y
+pub fn measure(canvas: HTMLCanvasElement) -> Layout {
+  var covers = List<Area>()
+  for panel in document.query_selector_all(panels) { covers.push(area_of(panel)) }
+  Layout(area_of(canvas).size(), covers)
+}
+
+// The wince is the only warning that a player gets, so whatever is in front of its middle fades.
+pub fn fade_over_wince(game: Game) {
+  middle = game.alarm.map(alarm => game.pixel_of(alarm.at.to_f64()))
+  reach = game.pixel_of(point(margin, 0.0)).x - game.pixel_of(Point.zero()).x
   for overlay in document.query_selector_all(overlays) {
-    is_in_front = middle is some(pixel) and pixels_between(overlay, pixel) < reach
+    is_in_front = middle is some(pixel) and pixels_between(area_of(overlay), pixel) < reach
     _ = overlay.toggle_attribute("data-see-through", force: is_in_front)
   }
 }
 
-fn pixels_between(element: Element, pixel: Point) -> F64 {
+fn area_of(element: Element) -> Area {
   box = element.get_bounding_client_rect()
-  (pixel - pixel.max(point(box.left, box.top)).min(point(box.right, box.bottom))).length()
+  Area { low: point(box.left, box.top), high: point(box.right, box.bottom) }
+}
+
+fn pixels_between(area: Area, pixel: Point) -> F64 {
+  (pixel - pixel.max(area.low).min(area.high)).length()
 }

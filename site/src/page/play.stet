@@ -9,9 +9,6 @@ import ./overlays
 
 pub var tour = Tour()
 
-// The window's width over its height.
-pub var aspect = 1.6
-
 pub fn notice_player() { @tour.notice_player() }
 
 pub fn take_wheel() { @tour.take_wheel() }
@@ -37,9 +34,6 @@ pub fn run(canvas: HTMLCanvasElement) {
   loop {
     now = await Window.next_frame()
 
-    // This comes before the ticks, while the page is still laid out for this moment of the game.
-    overlays.fade_over_wince(@tour.game, canvas)
-
     // Ticks are all the same length. A hidden tab gets no frames, so the gap is limited.
     seconds = min((now - last_frame) / 1000.0, 0.1)
     unspent += seconds
@@ -49,12 +43,20 @@ pub fn run(canvas: HTMLCanvasElement) {
       unspent -= tick_seconds
     }
 
+    await fit_to_window(canvas)
     if visit != @tour.visits { (crowd, visit) = (Crowd(@tour.game), @tour.visits) }
     crowd.watch(@tour.game, F32(seconds))
     graphics.resize_to_display(canvas)
-    @aspect = F64(canvas.width) / F64(canvas.height)
     world.draw(@tour.game, crowd, canvas)
   }
+}
+
+// Each step measures what the one before has changed. None of it shows until the frame ends.
+fn fit_to_window(canvas: HTMLCanvasElement) {
+  await next_draw()
+  @tour.lay_out(overlays.measure(canvas))
+  await next_draw()
+  overlays.fade_over_wince(@tour.game)
 }
 
 // A key that's let go in another window is never reported.
