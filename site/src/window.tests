@@ -2,7 +2,7 @@
 import random { Rng }
 import test_tabs { BoundingBox, BrowserTab, css, open_tab }
 import ./rules/geometry { Point, point }
-import ./visit { Visit }
+import ./visit { Visit, is_mud, is_white }
 
 with test_tabs
 
@@ -70,6 +70,31 @@ test "a sideways phone keeps its middle clear, and the hint can be read during a
   expect_panels_to_fit(visit.tab, 740, 340)
   expect shows_pointer(visit)
   expect visit.game.alarm is not none and visit.tab.count(css(".hint:not([data-see-through])")) == 1
+}
+
+// Whether the rig and all its tracks are in the window, with none of these elements over them.
+fn shows_tracks(visit: Visit, covers: Str) -> Bool {
+  places = visit.game.drive.rig.corners()
+    + visit.game.trail.ruts.flat_map(rut => [rut.from.to_f64(), rut.to.to_f64()])
+  in_front = boxes(visit.tab, covers)
+  places
+    .map(place => box_round(visit, place))
+    .all(box => is_in_window(box, visit.window) and not in_front.any(cover => cover.overlaps(box)))
+}
+
+test "five seconds after parking, a phone shows the rig and its tracks with nothing over them" {
+  set_time_limit(30m)
+  (site, width, height, time) = each((1, 740, 340, 39s), (0, 390, 780, 27s))
+  var visit = Visit(width, height)
+  visit.skip_to(site)
+  visit.ask_warden()
+  visit.pass(time)
+  expect visit.game.drive.is_parked() and visit.tab.is_visible("That's how it's done")
+  expect shows_tracks(visit, panels)
+
+  // They're drawn where the twin has them.
+  expect visit.percent(visit.game.trail.ruts[0].from.to_f64(), 0.3, is_mud) > 0
+  expect visit.percent(visit.game.drive.rig.caravan().center, 1.0, is_white) > 40
 }
 
 // The smallest windows that the rules cover, and those on each side of a change of layout.
