@@ -8,6 +8,9 @@ with test_tabs
 
 const panels = ".sign, .toolbar, .hint, .pedal, .wheel, .verdict"
 
+// Whatever lies over the canvas once you've parked, including anything that's added later.
+const overlay = "main > :not(canvas, .bubble)"
+
 fn boxes(tab: BrowserTab, selector: Str) -> List<BoundingBox> {
   if tab.count(css(selector)) == 0 { [] } else { tab.bounding_boxes(css(selector)) }
 }
@@ -140,7 +143,7 @@ fn watch_in_any_window(edit visit: Visit, times: Int, look: fn(Visit)) {
   }
 }
 
-test "in any window, all the way to the pitch, it or the whole pointer can be seen" {
+test "in any window, the pitch or the whole pointer can be seen, and then the tracks can" {
   set_time_limit(30m)
   var visit = Visit(), pitches = 0, pointers = 0
   visit.ask_warden()
@@ -154,4 +157,11 @@ test "in any window, all the way to the pitch, it or the whole pointer can be se
   })
 
   expect pitches > 10 and pointers > 10
+
+  visit.pass(3s, is_drawn: false)
+  for (width, height) in [(641, 481), (640, 320), (360, 640), (1100, 700)] {
+    visit.resize(width, height)
+    visit.pass(4s, is_drawn: false)
+    expect visit.game.drive.is_parked() and shows_tracks(visit, overlay)
+  }
 }
