@@ -180,4 +180,10 @@ canvas { position: fixed; inset: 0; width: 100%; height: 100%; touch-action: non
   .controls { flex: none; gap: 8px; }
   .pedal { width: 100px; padding: 0; }
   .wheel { width: 70px; height: 70px; }
+
+  .verdict { bottom: 6px; flex-wrap: nowrap; gap: 12px; padding: 4px 12px; }
+  .verdict h2 { margin: 0; font-size: 1.05rem; }
+  .verdict p { font-size: 0.85rem; line-height: 1.3; }
+  .verdict small { display: block; font-size: 0.7rem; line-height: 1.3; }
+  .verdict .row { flex: none; }
 }

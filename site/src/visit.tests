@@ -1,10 +1,13 @@
 // Helpers for tests of the page. A Visit plays a twin of the page's game beside it, so that a test
 // knows where in the picture each thing should be.
-import test_tabs { BrowserTab, TestColor, css, open_blank_tab, wait }
+import test_tabs { BoundingBox, BrowserTab, TestColor, css, open_blank_tab, wait }
 import ./game/driver { Control }
 import ./game/game { Game }
+import ./game/layout { Area, Layout }
 import ./rules/field { Thing }
 import ./rules/geometry { Point, Rectangle, direction, point }
+
+pub const panels = ".sign, .toolbar, .hint, .pedal, .wheel, .verdict"
 
 pub data Visit { tab: BrowserTab, game: Game, window: Point }
 
@@ -23,7 +26,18 @@ pub fn Visit.pass(edit self, time: Duration, is_drawn: Bool = true) {
   wait(time - 100ms)
   @tab.set_gpu_drawing(is_drawn)
   wait(100ms)
+  @game.layout = Layout(@window, @boxes(panels).map(area_of))
   for _ in 0..time.ms() * 60 / 1000 { @game.tick() }
+}
+
+pub fn Visit.boxes(self, selector: Str) -> List<BoundingBox> { boxes_in(@tab, selector) }
+
+pub fn boxes_in(tab: BrowserTab, selector: Str) -> List<BoundingBox> {
+  if tab.count(css(selector)) == 0 { [] } else { tab.bounding_boxes(css(selector)) }
+}
+
+fn area_of(box: BoundingBox) -> Area {
+  Area { low: point(box.x, box.y), high: point(box.x + box.width, box.y + box.height) }
 }
 
 table key_for(control: Control) -> Str {
@@ -72,9 +86,8 @@ pub fn Visit.middle_of_wince(self) -> Point {
 
 // How many of the elements that match are in front of the middle of the wince.
 pub fn Visit.count_over_wince(self, selector: Str) -> Int {
-  if @tab.count(css(selector)) == 0 { return 0 }
   middle = @pixel_of(@middle_of_wince())
-  @tab.bounding_boxes(css(selector))
+  @boxes(selector)
     .count(box => 0.0 <= middle.x - box.x <= box.width and 0.0 <= middle.y - box.y <= box.height)
 }
 

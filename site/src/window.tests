@@ -2,25 +2,19 @@
 import random { Rng }
 import test_tabs { BoundingBox, BrowserTab, css, open_tab }
 import ./rules/geometry { Point, point }
-import ./visit { Visit, is_mud, is_white }
+import ./visit { Visit, boxes_in, is_mud, is_white, panels }
 
 with test_tabs
 
-const panels = ".sign, .toolbar, .hint, .pedal, .wheel, .verdict"
-
 // Whatever lies over the canvas once you've parked, including anything that's added later.
 const overlay = "main > :not(canvas, .bubble)"
-
-fn boxes(tab: BrowserTab, selector: Str) -> List<BoundingBox> {
-  if tab.count(css(selector)) == 0 { [] } else { tab.bounding_boxes(css(selector)) }
-}
 
 fn is_in_window(box: BoundingBox, window: Point) -> Bool {
   0.0 <= box.x <= window.x - box.width and 0.0 <= box.y <= window.y - box.height
 }
 
 fn expect_panels_to_fit(tab: BrowserTab, width: Int, height: Int) {
-  parts = boxes(tab, panels)
+  parts = boxes_in(tab, panels)
   expect parts.size == 6
   for index, part in parts {
     expect is_in_window(part, point(F64(width), F64(height)))
@@ -28,7 +22,7 @@ fn expect_panels_to_fit(tab: BrowserTab, width: Int, height: Int) {
   }
 
   expect not tab.overflows_horizontally(css(".sign, .hint, .pedal"))
-  expect boxes(tab, ".pedal, .wheel").all(box => min(box.width, box.height) >= 44.0)
+  expect boxes_in(tab, ".pedal, .wheel").all(box => min(box.width, box.height) >= 44.0)
   if width > height and height <= 480 {
     (across, down) = (F64(width) / 4.0, F64(height) / 4.0)
     middle = BoundingBox { x: across, y: down, width: across * 2.0, height: down * 2.0 }
@@ -38,7 +32,7 @@ fn expect_panels_to_fit(tab: BrowserTab, width: Int, height: Int) {
 
 // Whether a box is all in the window, and touches none of the elements that match.
 fn is_in_sight(visit: Visit, box: BoundingBox, covers: Str) -> Bool {
-  is_in_window(box, visit.window) and not boxes(visit.tab, covers).any(cover => cover.overlaps(box))
+  is_in_window(box, visit.window) and not visit.boxes(covers).any(cover => cover.overlaps(box))
 }
 
 fn box_round(visit: Visit, place: Point) -> BoundingBox {
@@ -48,7 +42,7 @@ fn box_round(visit: Visit, place: Point) -> BoundingBox {
 
 // The pointer's arrow is turned, so its box is the larger.
 fn shows_pointer(visit: Visit) -> Bool {
-  boxes(visit.tab, ".flag-pointer i").any(arrow => is_in_sight(visit, arrow, panels))
+  visit.boxes(".flag-pointer i").any(arrow => is_in_sight(visit, arrow, panels))
 }
 
 fn shows_pitch(visit: Visit) -> Bool {
@@ -79,7 +73,7 @@ test "a sideways phone keeps its middle clear, and the hint can be read during a
 fn shows_tracks(visit: Visit, covers: Str) -> Bool {
   places = visit.game.drive.rig.corners()
     + visit.game.trail.ruts.flat_map(rut => [rut.from.to_f64(), rut.to.to_f64()])
-  in_front = boxes(visit.tab, covers)
+  in_front = visit.boxes(covers)
   places
     .map(place => box_round(visit, place))
     .all(box => is_in_window(box, visit.window) and not in_front.any(cover => cover.overlaps(box)))

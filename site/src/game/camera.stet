@@ -3,6 +3,10 @@ import ../rules/field { bounds }
 import ../rules/geometry { Point, direction, point }
 import ../rules/rig { Gear, Rig, car_length }
 import ./driver { tick_seconds }
+import ./layout { Area, Layout }
+
+// Nothing could be made out in fewer pixels than this.
+const least_clearing = point(40.0, 40.0)
 
 // A part of the field, all of which shows in a window of any shape. `shake` is in meters.
 pub data Camera { center: Point, size: Point, shake: F64 = 0.0 }
@@ -22,17 +26,30 @@ pub fn Camera.following(rig: Rig, gear: Gear) -> Camera {
   Camera { center, size: point(32.0, 32.0) }
 }
 
-// Shows everywhere that the rig has stood, with room below for the verdict.
-pub fn Camera.surveying(marks: [Rig]) -> Camera {
-  var low = marks[0].axle, high = low
+// Shows the rig and everywhere that it has stood, with 6 meters round its axles for the bodywork
+// and the flag.
+pub fn Camera.surveying(rig: Rig, marks: [Rig]) -> Camera {
+  var low = rig.axle.min(rig.caravan_axle()), high = rig.axle.max(rig.caravan_axle())
   for mark in marks {
     low = low.min(mark.axle).min(mark.caravan_axle())
     high = high.max(mark.axle).max(mark.caravan_axle())
   }
 
-  size = (high - low + 16.0) * point(1.0, 1.25)
-  Camera { center: (low + high) / 2.0 + point(0.0, size.y * 0.08), size }
+  Camera { center: (low + high) / 2.0, size: high - low + 12.0 }
 }
+
+// Shows the same ground in whichever clear part of the window it's largest in, if there is one.
+pub fn Camera.clear_of_covers(self, layout: Layout) -> Camera {
+  clearing =
+    layout.clearings(least_clearing).min_by(area => @meters_per_pixel(area)) else return self
+  scale = @meters_per_pixel(clearing)
+  Camera {
+    center: @center + (layout.window.center() - clearing.center()) * scale,
+    size: layout.window.size() * scale,
+  }
+}
+
+fn Camera.meters_per_pixel(self, area: Area) -> F64 { (@size / area.size()).max_abs_component() }
 
 pub fn Camera.glide_toward(edit self, goal: Camera) {
   @center = @center.mix(goal.center, tick_seconds * 1.6)

@@ -35,7 +35,7 @@ pub type Chatter {
 
 pub fn Chatter.new(seed: Int) -> Chatter { Chatter { rng: random.new(seed) } }
 
-// Speakers are chosen from around `middle`, where the view is centered.
+// Speakers are chosen from around `middle`, the center of what the view is showing.
 pub fn Chatter.tick(edit self, drive: Drive, campsite: Campsite, middle: Point, time: F64) {
   claim every remark in @remarks { is_honest(remark.topic, drive) }
 

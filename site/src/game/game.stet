@@ -180,11 +180,12 @@ pub fn Game.tick(edit self) {
   @trail.follow(@drive.rig)
   goal = @best_view()
   @chatter.tick(@drive, @campsite(), goal.center, @time)
-  @camera.glide_toward(goal)
+  is_surveying = @drive.is_parked() and not @is_looking_around
+  @camera.glide_toward(if is_surveying { goal.clear_of_covers(@layout) } else { goal })
 }
 
 fn Game.best_view(self) -> Camera {
   if @time < opening_seconds or @is_looking_around { return Camera.whole_field() }
-  if @drive.is_parked() { return Camera.surveying(@trail.marks) }
+  if @drive.is_parked() { return Camera.surveying(@drive.rig, @trail.marks) }
   Camera.following(@drive.rig, @drive.curve.gear)
 }

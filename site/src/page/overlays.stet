@@ -5,7 +5,7 @@ import ../game/game { Game }
 import ../game/layout { Area, Layout }
 import ../rules/geometry { Point, point }
 
-const panels = ".sign, .toolbar, .hint, .pedal, .wheel, .verdict, [role=tooltip]"
+const panels = ".sign, .toolbar, .hint, .pedal, .wheel, [role=tooltip]"
 const overlays = ".sign, .toolbar, .hint, .pedal, .wheel, .flag-pointer, .bubble"
 
 // This many meters round the middle of a wince are kept in sight too.
@@ -14,6 +14,13 @@ const margin = 1.5
 pub fn measure(canvas: HTMLCanvasElement) -> Layout {
   var covers = List<Area>()
   for panel in document.query_selector_all(panels) { covers.push(area_of(panel)) }
+
+  // The verdict slides up into its place, which is kept for it from the start.
+  if document.query_selector(".verdict")?.as<HTMLElement>() is some(verdict) {
+    area = area_of(verdict)
+    covers.push(Area { ..area, low: point(area.low.x, F64(verdict.offset_top)) })
+  }
+
   Layout(area_of(canvas).size(), covers)
 }
 
