@@ -79,6 +79,37 @@ fn shows_tracks(visit: Visit, covers: Str) -> Bool {
     .all(box => is_in_window(box, visit.window) and not in_front.any(cover => cover.overlaps(box)))
 }
 
+// Returns how many there are. Each is taken with its tail.
+fn expect_whole_bubbles(visit: Visit) -> Int {
+  bubbles = visit.boxes(".bubble").map(box => BoundingBox { ..box, height: box.height + 9.0 })
+  for index, bubble in bubbles {
+    expect is_in_sight(visit, bubble, "{panels}, .flag-pointer i")
+    expect not bubbles[..index].any(other => other.overlaps(bubble))
+  }
+
+  expect visit.tab.count(css(".bubble[data-see-through]")) == 0
+  bubbles.size
+}
+
+test "the first remarks at a site can all be read whole" {
+  set_time_limit(30m)
+  (site, width, height, words) = each(
+    (0, 740, 340, "Right hand down a bit!"),
+    (3, 1100, 700, "That's never the right nose weight."),
+  )
+  var visit = Visit(width, height), was_said = false
+  visit.skip_to(site)
+  visit.pass(2500ms, is_drawn: false)
+  for _ in 0..25 {
+    visit.pass(100ms, is_drawn: false)
+    if expect_whole_bubbles(visit) > 0 and visit.tab.texts(css(".bubble")).has(words) {
+      was_said = true
+    }
+  }
+
+  expect was_said
+}
+
 test "five seconds after parking, a phone shows the rig and its tracks with nothing over them" {
   set_time_limit(30m)
   (site, width, height, time) = each((1, 740, 340, 39s), (0, 390, 780, 27s))
@@ -92,6 +123,16 @@ test "five seconds after parking, a phone shows the rig and its tracks with noth
   // They're drawn where the twin has them.
   expect visit.percent(visit.game.trail.ruts[0].from.to_f64(), 0.3, is_mud) > 0
   expect visit.percent(visit.game.drive.rig.caravan().center, 1.0, is_white) > 40
+
+  var bubbles = 0
+  for _ in 0..20 {
+    visit.pass(500ms, is_drawn: false)
+    bubbles += expect_whole_bubbles(visit)
+    expect shows_tracks(visit, "{panels}, .bubble")
+  }
+
+  // One speaks every 1.7 seconds, for 3.4.
+  expect bubbles > 30
 }
 
 // The smallest windows that the rules cover, and those on each side of a change of layout.
