@@ -7,7 +7,7 @@ import ./visit { Visit, boxes_in, is_mud, is_white, panels }
 with test_tabs
 
 // Whatever lies over the canvas once you've parked, including anything that's added later.
-const overlay = "main > :not(canvas, .bubble)"
+const overlay = "main > :not(canvas)"
 
 fn is_in_window(box: BoundingBox, window: Point) -> Bool {
   0.0 <= box.x <= window.x - box.width and 0.0 <= box.y <= window.y - box.height
@@ -42,11 +42,15 @@ fn box_round(visit: Visit, place: Point) -> BoundingBox {
 
 // The pointer's arrow is turned, so its box is the larger.
 fn shows_pointer(visit: Visit) -> Bool {
-  visit.boxes(".flag-pointer i").any(arrow => is_in_sight(visit, arrow, panels))
+  visit.boxes(".flag-pointer i").any(arrow => is_in_sight(visit, arrow, "{panels}, .bubble"))
 }
 
 fn shows_pitch(visit: Visit) -> Bool {
-  is_in_sight(visit, box_round(visit, visit.game.drive.site.field.pitch.center), panels)
+  is_in_sight(
+    visit,
+    box_round(visit, visit.game.drive.site.field.pitch.center),
+    "{panels}, .bubble",
+  )
 }
 
 test "when the controls are over the pitch, there's a pointer to it" {
@@ -178,11 +182,13 @@ fn watch_in_any_window(edit visit: Visit, times: Int, look: fn(Visit)) {
   }
 }
 
-test "in any window, the pitch or the whole pointer can be seen, and then the tracks can" {
+test "in any window, the pitch or its pointer can be seen, and then the tracks, and every word" {
   set_time_limit(30m)
-  var visit = Visit(), pitches = 0, pointers = 0
+  var visit = Visit(), pitches = 0, pointers = 0, bubbles = 0, remarks = 0
   visit.ask_warden()
   watch_in_any_window(edit visit, 100, now => {
+    bubbles += expect_whole_bubbles(now)
+    remarks += now.game.chatter.remarks.size
     if shows_pointer(now) {
       pointers += 1
     } else {
@@ -193,10 +199,14 @@ test "in any window, the pitch or the whole pointer can be seen, and then the tr
 
   expect pitches > 10 and pointers > 10
 
+  // Hiding them won't do. The twin can be a few ticks out, so the counts needn't quite agree.
+  expect remarks > 80 and bubbles >= remarks - 5
+
   visit.pass(3s, is_drawn: false)
   for (width, height) in [(641, 481), (640, 320), (360, 640), (1100, 700)] {
     visit.resize(width, height)
     visit.pass(4s, is_drawn: false)
     expect visit.game.drive.is_parked() and shows_tracks(visit, overlay)
+    expect expect_whole_bubbles(visit) > 0
   }
 }
