@@ -22,7 +22,6 @@ A control stays held until the last key or finger on it lets go. Both pedals at 
 Each of these has been tried, and left as it is, since the spec doesn't settle it.
 
 1. **Should they wince at a jackknife, or at a bump that's over 15 meters behind or 6 ahead?** They don't. So a calm crowd doesn't mean that you're safe from a jackknife.
-4. **Should speech bubbles keep off the tyre tracks, and off each other, once you've parked?** On a phone they can overlap, and hide much of the tracks for a few seconds at a time.
 5. **Should the view snap back when Forward is let go?** It glides, so a far wince behind can be out of sight for a second and a half, or nearly 3 meters of reversing.
 6. **May people stand in the hedge or a tent?** Those with no other room do, and in one wild drive 58 were in the hedge at once.
 7. **Should anything be saved?** A reload goes back to the first site, there's no other way back to an earlier one, and R, P and N end an attempt without asking.
@@ -46,6 +45,7 @@ These rules apply from 360 by 640 upright, and from 640 by 320 sideways.
 - In a window that's wider than it's tall, and at most 480 high, they keep out of the middle, which is the box of half its width and half its height.
 - Until you park, either the middle of the pitch or the whole pointer is in the window, clear of all those. The pointer moves aside to find room, and aims at the pitch from wherever it is.
 - From five seconds after parking, unless you're looking around, the rig and all the tracks that are kept are in the window, with nothing over them. If you then stop looking around, or the window changes shape, the view glides to where that's so.
+- A bubble is whole, with nothing in front of it, and keeps off the pitch's middle, the pointer, a wince and, once you've parked, the tracks. One that's in the way moves to the nearest speaker who has room, and goes if there's nobody. A new remark waits for room, and bubbles are hidden while the help is open.
 
 ## The rules
 

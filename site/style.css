@@ -94,10 +94,11 @@ canvas { position: fixed; inset: 0; width: 100%; height: 100%; touch-action: non
 }
 .flag-pointer span { position: relative; width: 38px; color: white; font: 700 12px/1.1 var(--font-sans); text-align: center; }
 
-.bubble {
+.remark {
+  visibility: hidden;
   position: fixed;
   translate: -50% calc(-100% - 12px);
-  transform-origin: 50% 130%;
+  transform-origin: 50% calc(100% + 12px);
   width: max-content;
   max-width: min(320px, 36vw);
   padding: 5px 11px;
@@ -110,8 +111,8 @@ canvas { position: fixed; inset: 0; width: 100%; height: 100%; touch-action: non
   text-align: center;
   quotes: none;
   pointer-events: none;
-  animation: pipe-up 0.18s ease-out;
 }
+.bubble { visibility: visible; animation: pipe-up 0.18s ease-out; }
 .bubble::after {
   content: "";
   position: absolute;
@@ -124,8 +125,9 @@ canvas { position: fixed; inset: 0; width: 100%; height: 100%; touch-action: non
   border-width: 0 2px 2px 0;
   background: inherit;
 }
-.bubble.advice { background: var(--butter); font-weight: 700; }
-.bubble.pained { background: #ffe0ec; font-style: italic; }
+.remark.advice { background: var(--butter); font-weight: 700; }
+.remark.pained { background: #ffe0ec; font-style: italic; }
+main:has(dialog, .no-gpu) .bubble { visibility: hidden; }
 @keyframes pipe-up { from { scale: 0.3; opacity: 0; } }
 
 /* Whatever is in front of a wince */

@@ -261,7 +261,9 @@ test "on the GPU, everyone steps clear as the car is driven into the hedge" {
 
 test "the barbecue that's hit comes into view, in a clearing, and smokes" {
   set_time_limit(30m)
-  var visit = Visit()
+
+  // In a smaller window, the bubble has to move out of the hint's way.
+  var visit = Visit(width: 1280, height: 720)
   visit.hold(:reverse, 8s)
   visit.pass(1s)
   [:hazard(index)] = visit.game.drive.bumps else panic("there should be one bump")

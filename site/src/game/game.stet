@@ -94,6 +94,11 @@ pub fn Game.pixel_of(self, place: Point) -> Point {
   @camera.in_window(place, size.x / size.y) * size
 }
 
+pub fn Game.place_at(self, pixel: Point) -> Point {
+  size = @layout.window.size()
+  @camera.center + (pixel / size - 0.5) * @camera.visible_size(size.x / size.y)
+}
+
 pub fn Game.pointer(self) -> Pointer? {
   if @drive.is_parked() { return none }
   pointer_to(@pixel_of(@drive.site.field.pitch.center), @layout)

@@ -48,6 +48,10 @@ pub fn Layout.new(size: Point, take covers: List<Area> = []) -> Layout {
   Layout { window: Area { low: Point.zero(), high: size }, covers }
 }
 
+pub fn Layout.with_covers(self, more: [Area]) -> Layout {
+  Layout { window: @window, covers: @covers + more }
+}
+
 // Whether all of an area is in the window, with nothing over it.
 pub fn Layout.is_clear(self, area: Area) -> Bool {
   @window.contains(area) and @covers.all(cover => cover.misses(area))

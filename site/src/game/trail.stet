@@ -41,6 +41,27 @@ pub fn Trail.follow(edit self, rig: Rig) {
   }
 }
 
+// Small boxes that hold all the ruts, each by two opposite corners. A box has one axle's ruts, for
+// ten marks.
+pub fn Trail.patches(self) -> List<List<Point>> {
+  var patches = List<List<Point>>()
+  for stretch in @ruts.chunks(60) {
+    for left in 0..6 by 2 {
+      var low = stretch[left].from.min(stretch[left + 1].from)
+      var high = stretch[left].from.max(stretch[left + 1].from)
+      for index in left..stretch.size by 6 {
+        low = low.min(stretch[index].to).min(stretch[index + 1].to)
+        high = high.max(stretch[index].to).max(stretch[index + 1].to)
+      }
+
+      patches.push([low.to_f64(), high.to_f64()])
+    }
+  }
+
+  patches
+}
+
+// They're in pairs, from the front axle to the caravan's.
 fn tyres_of(rig: Rig) -> [Point; 6] {
   (car, ahead, aside) = (rig.car(), wheelbase / 2.0, 0.86)
   half_axle = rig.caravan().forward.perpendicular() * 1.08

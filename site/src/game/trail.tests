@@ -18,3 +18,23 @@ test "a very long trail loses its oldest part" {
 
   expect (trail.marks[0].axle.x, trail.marks.size, trail.ruts.size) == (1001.0, 4000, 6 * 3999)
 }
+
+test "every rut lies in a patch, even after the oldest have gone" {
+  set_time_limit(2m)
+  var trail = Trail(site_with([])), rig = straight_rig
+  for step in 0..each(0, 15, 1000, 45_000) {
+    rig = rig.rolled(step / 300 * 97 % 1000 - 500, :forward)
+    trail.follow(rig)
+  }
+
+  patches = trail.patches()
+  for index, rut in trail.ruts {
+    expect patches[index / 60 * 3..][..3].any(
+      patch => [rut.from, rut.to].all(
+        end => end.to_f64().max(patch[0]).min(patch[1]) == end.to_f64()
+      )
+    )
+  }
+
+  expect patches.all(patch => (patch[1] - patch[0]).length() < 8.0)
+}

@@ -22,11 +22,15 @@ pub view Remarks() {
   for remark in @remarks { <Bubble remark={remark}/> }
 }
 
+// A remark is hidden, to be measured, until there's room for its bubble.
 view Bubble(remark: Remark) {
-  live at = play.tour.game.pixel_of(remark.at)
+  live speaker = play.bubbles.showing(remark)?.speaker
+  live at = play.tour.game.pixel_of(@speaker else remark.at)
 
   <q
-    class="bubble"
+    id="remark-{remark.id}"
+    class="remark"
+    class.bubble={@speaker is not none}
     class.advice={remark.topic is :advice(_)}
     class.pained={remark.topic is :wince | :bump(_)}
     style.left="{@at.x}px"

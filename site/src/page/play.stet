@@ -2,12 +2,14 @@
 import browser
 import graphics
 import ../crowd/crowd { Crowd }
+import ../game/bubbles { Bubbles }
 import ../game/driver { Control, tick_seconds }
 import ../game/tour { Holder, Tour }
 import ../world
 import ./overlays
 
 pub var tour = Tour()
+pub var bubbles = Bubbles()
 
 pub fn notice_player() { @tour.notice_player() }
 
@@ -55,6 +57,7 @@ pub fn run(canvas: HTMLCanvasElement) {
 fn fit_to_window(canvas: HTMLCanvasElement) {
   await next_draw()
   @tour.lay_out(overlays.measure(canvas))
+  @bubbles = @bubbles.arranged(@tour.game, overlays.measure_remarks(@tour.game.chatter.remarks))
   await next_draw()
   overlays.fade_over_wince(@tour.game)
 }
