@@ -26,7 +26,7 @@ pub fn Camera.following(rig: Rig, gear: Gear) -> Camera {
   Camera { center, size: point(32.0, 32.0) }
 }
 
-// Shows the rig and everywhere that it has stood, with 6 meters round its axles for the bodywork
+// Shows the rig and everywhere that it has stood, with 8 meters round its axles for the bodywork
 // and the flag.
 pub fn Camera.surveying(rig: Rig, marks: [Rig]) -> Camera {
   var low = rig.axle.min(rig.caravan_axle()), high = rig.axle.max(rig.caravan_axle())
@@ -35,13 +35,17 @@ pub fn Camera.surveying(rig: Rig, marks: [Rig]) -> Camera {
     high = high.max(mark.axle).max(mark.caravan_axle())
   }
 
-  Camera { center: (low + high) / 2.0, size: high - low + 12.0 }
+  Camera { center: (low + high) / 2.0, size: high - low + 16.0 }
 }
 
-// Shows the same ground in whichever clear part of the window it's largest in, if there is one.
+// Shows the same ground in a clear part of the window, if there is one. It's the part that shows it
+// largest, unless one that's nearer the middle does almost as well.
 pub fn Camera.clear_of_covers(self, layout: Layout) -> Camera {
-  clearing =
-    layout.clearings(least_clearing).min_by(area => @meters_per_pixel(area)) else return self
+  clearing = layout.clearings(least_clearing).min_by(area => {
+    off_center = (area.center() - layout.window.center()) / layout.window.size()
+    @meters_per_pixel(area) * (1.0 + off_center.length())
+  }) else return self
+
   scale = @meters_per_pixel(clearing)
   Camera {
     center: @center + (layout.window.center() - clearing.center()) * scale,

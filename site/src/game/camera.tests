@@ -52,6 +52,15 @@ test "within five seconds, the view has any tracks and the rig in a clear part o
   expect camera.visible_size(size.x / size.y).y < size.y
 }
 
+test "the tracks aren't pushed into a corner for the sake of a few pixels" {
+  sign = Area { low: point(8.0, 8.0), high: point(343.0, 62.0) }
+  toolbar = Area { low: point(562.0, 8.0), high: point(732.0, 50.0) }
+  verdict = Area { low: point(61.0, 267.0), high: point(679.0, 334.0) }
+  tracks = Camera { center: point(0.0, 0.0), size: point(70.0, 42.0) }
+  expect tracks.clear_of_covers(Layout(point(740.0, 340.0), [sign, toolbar, verdict])).center.x
+    == 0.0
+}
+
 test "a window with no clear part still has a view" {
   camera = Camera.surveying(straight_rig, [straight_rig])
   expect camera.clear_of_covers(Layout(each(point(0.0, 0.0), point(1.0, 1.0)))) == camera
