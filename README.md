@@ -6,7 +6,7 @@ There are six campsites, from a sunny meadow to an arrival after dark, each hard
 
     stet run     # serves it at http://127.0.0.1:8080, for a browser that has WebGPU
     stet prove   # proves the claims
-    stet test    # takes about twenty minutes, since the page's tests draw on a software GPU
+    stet test    # takes about half an hour, since the page's tests draw on a software GPU
 
 | To | Press | Or |
 |-|-|-|
@@ -17,23 +17,19 @@ There are six campsites, from a sunny meadow to an arrival after dark, each hard
 
 A control stays held until the last key or finger on it lets go. Both pedals at once do nothing. As soon as Forward is held, any press on the crowd only steers, whichever came first, and goes on that way until it's lifted.
 
-## Open questions for the owner
-
-Each of these has been tried, and left as it is, since the spec doesn't settle it.
-
-1. **Should they wince at a jackknife, or at a bump that's over 15 meters behind or 6 ahead?** They don't. So a calm crowd doesn't mean that you're safe from a jackknife.
-5. **Should the view snap back when Forward is let go?** It glides, so a far wince behind can be out of sight for a second and a half, or nearly 3 meters of reversing.
-6. **May people stand in the hedge or a tent?** Those with no other room do, and in one wild drive 58 were in the hedge at once.
-7. **Should anything be saved?** A reload goes back to the first site, there's no other way back to an earlier one, and R, P and N end an attempt without asking.
+R, P and N end an attempt without asking. For now nothing is saved, so a reload goes back to the first site.
 
 ## What the words mean
 
 - **Your present curve** is where you'd go with the wheel held still. The parting, the wince, its rings and the gasps all follow it.
-  - While Forward is held and Reverse isn't, it's the next 6 meters forward. That starts before the rig moves, and lasts even against something that you've hit. It ends sooner at a bump, but not on the pitch, since going forward doesn't park. The view glides to the car's nose to show it.
+  - While Forward is held and Reverse isn't, it's the next 6 meters forward. That starts before the rig moves, and lasts even against something that you've hit. It ends sooner at a bump, but not on the pitch, since going forward doesn't park. The view goes to the car's nose to show it.
   - At all other times it's the next 15 meters in reverse, so that you can aim first. It ends sooner at a bump, at a jackknife or on the pitch.
-- **The middle of a wince** is the hazard that you'd hit, or for the hedge, the corner of the rig that would go into it. Speech bubbles try to keep off it, and any bubble, sign or control that's in front of it fades.
+  - Nobody winces at anything beyond those 15 meters behind and 6 ahead.
+  - The view glides, taking a second to go forward and a second and a half to come back.
+- **The middle of a wince** is the hazard that you'd hit, or for the hedge, the corner of the rig that would go into it. A bubble that's over it ends early, and whatever else is in front of it fades.
 - **A bump** is the body of the car or the caravan touching a hazard, a tent, the flagpole or the hedge. It stops you dead. The drawbar passes over things. It's counted once, however you press on or scrape along, and again only after you've backed off, or got half a meter clear of the thing.
 - **A jackknife** is a fold of 80 degrees. It stops you too, but it isn't a bump, so people mutter and don't wince. Almost any curve ends in one if it's held, and a wince at that would tell you nothing.
+- **Advice** is about reversing, whichever pedal is held. None of the sayings for "Keep coming" shows during a wince, or while the present curve ends in a jackknife within 3 meters.
 - **You're parked** when you reverse the whole caravan inside the bunting, with its tail toward the flag.
 - **A pull forward** lasts until you next reverse. Each of the first 50 brings 400 people, and each later one brings a straggler.
 
@@ -66,6 +62,12 @@ These are only tested:
 - While the view is following the rig, the middle of a wince is in the window. The view may take a second to get there after you press Forward, and a second and a half after you let it go.
 - In windows of many shapes, whatever is in front of that middle is marked to fade. How faint it then looks has only been checked by eye.
 
+**You can see where you're going, and where you went.** The page measures its signs and controls in each frame, and the game places the pointer and the bubbles by that.
+
+- It's proved that, before you park, the pointer is only left out when the middle of the pitch is in the window and clear of what was measured.
+- Each bubble's place is checked on every frame. It's proved that none is shown unless its box is in the window, and clear of what was measured, of the other bubbles, and of the boxes that are kept for the pointer or the pitch, a wince, the rig and the tracks.
+- The rest of "The window" is only tested, in Chromium at many sizes and against plain models: the layout, the measuring, that those boxes hold what they should, that room is found whenever there is any, that the pointer is clear, that people talk as often, and that the view fits the tracks. Other browsers' fonts haven't been tried.
+
 **Every pitch can be reached in one perfect reverse.** This is checked each time a site is made: the planner proposes a reverse, and the site is refused unless that parks. It's proved that no site exists without passing that check. It's also proved that the warden only takes over at the start, and never unasked once the tour has noticed a player, that he never bumps or pulls forward, and that if you ask him and leave him to it, he parks. It's only tested that the planner always finds a site, that each control on the page gets a player noticed, that he starts and moves on by himself when nobody is playing, and that someone at the keyboard who asked for the crowd's advice four times a second would park in one, on each of the first twelve.
 
 **The verdict is fair.** It's proved that each tick charges a bump exactly when the rig is stopped by something that it wasn't already against, that it's for the thing they're wincing at, and that no tick takes a bump or a pull off. Holding one pedal with the wheel still costs one bump at most. However you steer, nothing is charged twice while you scrape along it in one gear, or while you're stuck. It's also proved that there's a verdict just when you've parked, and that it's "One perfect reverse" just when there was no bump, no pull and no help from the warden. The lesser verdicts are only tested, in a few cases.
@@ -74,11 +76,11 @@ These are only tested:
 
 **The rig is never inside anything.** It's proved that the car and the caravan never overlap a hazard or the hedge, or fold past 80 degrees, that they're only ever parked on the pitch, and that they then stay put.
 
-**Everyone steps clear in time.** This is only tested. The last thing that each person does in a frame is to step outside a margin round the rig. Tests try that from a grid of places round random rigs, and watch the whole crowd on the CPU: through wild drives, quick changes of pedal and a whole route, into and along the hedge, between tents, and in a jackknife beside one. Nobody's center comes within 0.4 meters of the bodywork. Someone who has nowhere else to go steps into the hedge or a tent. On the GPU it's only judged from the picture, at a jackknife and at the hedge, by looking for hats beside the car and the drawbar.
+**Everyone steps clear in time.** This is only tested. The last thing that each person does in a frame is to step outside a margin round the rig. Tests try that from a grid of places round random rigs, and watch the whole crowd on the CPU: through wild drives, quick changes of pedal and a whole route, into and along the hedge, between tents, and in a jackknife beside one. Nobody's center comes within 0.4 meters of the bodywork. Someone with no other room may stand in the hedge or a tent. On the GPU it's only judged from the picture, at a jackknife and at the hedge, by looking for hats beside the car and the drawbar.
 
 **The caravan swings and jackknifes like a real trailer.** This is only tested, against the known curves for a trailer on a straight and on a circle, and by checking that its tyres don't slide sideways.
 
-Nothing about the picture is proved. [app.tests](site/src/app.tests) opens the page with a GPU, looks for each kind of thing where it should be, and reads the signs and a speech bubble. Hands, chairs and a burst tap's spray are tested on the CPU instead. The page has only been run on a software GPU, so its frame rate on a real one hasn't been measured. Only the last 1,200 meters or so of tyre tracks are kept.
+Nothing about the picture is proved. [app.tests](site/src/app.tests) opens the page with a GPU, looks for each kind of thing where it should be, and reads the signs and a speech bubble. [window.tests](site/src/window.tests) looks at what's in front of what. Hands, chairs and a burst tap's spray are tested on the CPU instead. The page has only been run on a software GPU, so its frame rate on a real one hasn't been measured. Only the last 1,200 meters or so of tyre tracks are kept.
 
 ## The code
 
@@ -87,9 +89,9 @@ It's all in site/src.
 | | |
 |-|-|
 | rules/ | The rig, the field, the curve, the planner and the proofs. Start with drive.stet |
-| game/ | What else the CPU keeps: the driver's hands, the camera, the trail, the chatter and the warden |
+| game/ | What else the CPU keeps: the driver's hands, the camera, the trail, the chatter, the warden, and where there's room in the window |
 | crowd/ | Where people stand, and how the GPU moves them |
 | picture/ | The shaders, which world.stet draws in order. There are no images or meshes |
 | page/ | The controls and the words over the canvas, which app.stet puts together |
 
-The page uses Stet's look, icons, dialog, tooltips and shortcuts. It leaves out three parts that might have fitted. The driving keys don't go through shortcuts, since they're held and it only hears presses. Remarks aren't toasts, since each has to stay over its speaker. Dragging doesn't use extra/gestures, which is for panning and zooming, and holds back a small movement in case it's a tap.
+The page uses Stet's look, icons, dialog, tooltips and shortcuts. It leaves out four parts that might have fitted. The driving keys don't go through shortcuts, since they're held and it only hears presses. Remarks aren't toasts, since each has to stay over its speaker. Nor are they or the pointer floating panels, which keep inside the window but not off other things. Dragging doesn't use extra/gestures, which is for panning and zooming, and holds back a small movement in case it's a tap.
