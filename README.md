@@ -39,7 +39,7 @@ These rules apply from 360 by 640 upright, and from 640 by 320 sideways.
 
 - The sign, toolbar, hint and controls never overlap, and the wheel and pedals are at least 44 pixels each way.
 - In a window that's wider than it's tall, and at most 480 high, they keep out of the middle, which is the box of half its width and half its height.
-- Until you park, either the middle of the pitch or the whole pointer is in the window, clear of all those. The pointer moves aside to find room, and aims at the pitch from wherever it is.
+- Until you park, either the middle of the pitch or the whole pointer is in the window, clear of all those. The pointer moves aside to find room, and to keep off a wince, and aims at the pitch from wherever it is.
 - From five seconds after parking, unless you're looking around, the rig and all the tracks that are kept are in the window, with nothing over them. If you then stop looking around, or the window changes shape, the view glides to where that's so.
 - A bubble is whole, with nothing in front of it, and keeps off the pitch's middle, the pointer, a wince and, once you've parked, the tracks. One that's in the way moves to the nearest speaker who has room, and goes if there's nobody. A new remark waits for room, and bubbles are hidden while the help is open.
 

@@ -3,7 +3,6 @@
 import ../rules/field { bounds }
 import ../rules/geometry { Point, point }
 import ../rules/rig { footprints }
-import ./alarm { wince_margin }
 import ./chatter { Remark }
 import ./game { Game }
 import ./layout { Area, Layout }
@@ -62,19 +61,19 @@ fn Bubbles.place(self, remark: Remark, size: Point, layout: Layout, game: Game) 
   if @showing(remark) is not none and is_over_wince(area, game) { return none }
 
   // The new speaker has to be inside the hedge, and there's nobody in the parting.
-  field = area_round(bounds.corners(), 0.0, game)
+  field = game.area_round(bounds.corners(), 0.0)
   within = Area {
     low: layout.window.low.max(field.low - point(size.x / 2.0, size.y)),
     high: layout.window.high.min(field.high + point(size.x / 2.0, 0.0)),
   }
 
-  parting = footprints(game.drive.curve.rigs, 50).map(body => area_round(body.corners(), 0.5, game))
+  parting = footprints(game.drive.curve.rigs, 50).map(body => game.area_round(body.corners(), 0.5))
   moved = try Layout { window: within, covers: layout.covers + parting }.room_for(area)
   Bubble { remark, speaker: game.place_at(moved.center() + to_tail), area: moved }
 }
 
 fn is_over_wince(area: Area, game: Game) -> Bool {
-  game.alarm is some(alarm) and not area.misses(area_round([alarm.at.to_f64()], 0.0, game))
+  game.alarm is some(alarm) and not area.misses(game.area_round([alarm.at.to_f64()], 0.0))
 }
 
 // Until you park, that's the pointer or the pitch, and any wince. Then it's the rig and its tracks.
@@ -82,22 +81,9 @@ fn kept_in_sight(game: Game) -> List<Area> {
   if game.drive.is_parked() {
     patches =
       game.trail.patches() + [game.drive.rig.car().corners(), game.drive.rig.caravan().corners()]
-    return patches.map(places => area_round(places, 0.5, game))
+    return patches.map(places => game.area_round(places, 0.5))
   }
 
-  var areas: List<Area> = [
-    game.pointer()?.area else middle_of_pitch(game.pixel_of(game.drive.site.field.pitch.center)),
-  ]
-  if game.alarm is some(alarm) {
-    areas.push(area_round([alarm.at.to_f64()], wince_margin, game))
-  }
-
-  areas
-}
-
-// The part of the window that shows some places, and this many meters round them.
-fn area_round(places: [Point], meters: F64, game: Game) -> Area {
-  var low = places[0], high = low
-  for place in places { (low, high) = (low.min(place), high.max(place)) }
-  Area { low: game.pixel_of(low - meters), high: game.pixel_of(high + meters) }
+  pitch = middle_of_pitch(game.pixel_of(game.drive.site.field.pitch.center))
+  game.areas_of_wince() + [game.pointer()?.area else pitch]
 }

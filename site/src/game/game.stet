@@ -4,12 +4,12 @@ import ../rules/drive { Drive, is_faultless, is_fresh, keeps_score }
 import ../rules/geometry { Point, point }
 import ../rules/planner
 import ../rules/site { Site }
-import ./alarm { Alarm, is_truthful }
+import ./alarm { Alarm, is_truthful, wince_margin }
 import ./camera { Camera }
 import ./campsites { Campsite, campsite_for }
 import ./chatter { Chatter }
 import ./driver { Driver, tick_seconds }
-import ./layout { Layout }
+import ./layout { Area, Layout }
 import ./pointer { Pointer, pointer_to }
 import ./trail { Trail }
 import ./verdict { Drivers, Verdict, verdict_on }
@@ -99,9 +99,21 @@ pub fn Game.place_at(self, pixel: Point) -> Point {
   @camera.center + (pixel / size - 0.5) * @camera.visible_size(size.x / size.y)
 }
 
+// The part of the window that shows some places, and this many meters round them.
+pub fn Game.area_round(self, places: [Point], meters: F64) -> Area {
+  var low = places[0], high = low
+  for place in places { (low, high) = (low.min(place), high.max(place)) }
+  Area { low: @pixel_of(low - meters), high: @pixel_of(high + meters) }
+}
+
+// Anything that's put here has to fade.
+pub fn Game.areas_of_wince(self) -> List<Area> {
+  if @alarm is some(alarm) { [@area_round([alarm.at.to_f64()], wince_margin)] } else { [] }
+}
+
 pub fn Game.pointer(self) -> Pointer? {
   if @drive.is_parked() { return none }
-  pointer_to(@pixel_of(@drive.site.field.pitch.center), @layout)
+  pointer_to(@pixel_of(@drive.site.field.pitch.center), @layout, @areas_of_wince())
 }
 
 pub fn Game.hand_to_warden(edit self) {

@@ -359,16 +359,18 @@ test "nobody waves the rig on in the last 3 meters before a jackknife" {
 test "the pointer keeps off a wince, where it would have to fade" {
   set_time_limit(4m)
   var game = Game(each(sandy_bottom, 2)), near_misses = 0
-  game.layout = layouts[each(0..layouts.size)]
   game.hand_to_warden()
   for _ in 0..15 * 60 {
     game.tick()
-    (some(alarm), some(pointer)) = (game.alarm, game.pointer()) else continue
-    (low, high) = (game.place_at(pointer.area.low), game.place_at(pointer.area.high))
-    middle = alarm.at.to_f64()
-    meters = (middle - middle.max(low).min(high)).length()
-    expect meters >= 1.5 and game.layout.is_clear(pointer.area)
-    if meters < 5.0 { near_misses += 1 }
+    for layout in layouts {
+      game.layout = layout
+      (some(alarm), some(pointer)) = (game.alarm, game.pointer()) else continue
+      (low, high) = (game.place_at(pointer.area.low), game.place_at(pointer.area.high))
+      middle = alarm.at.to_f64()
+      meters = (middle - middle.max(low).min(high)).length()
+      expect meters >= 1.5 and game.layout.is_clear(pointer.area)
+      if meters < 5.0 { near_misses += 1 }
+    }
   }
 
   expect near_misses > 0

@@ -11,7 +11,8 @@ pub data Pointer { area: Area, degrees: F64 }
 // The part of the pitch that has to be in plain sight, given the pixel at its middle.
 pub fn middle_of_pitch(pitch: Point) -> Area { Area.around(pitch, point(32.0, 32.0)) }
 
-pub fn pointer_to(pitch: Point, layout: Layout) -> Pointer? {
+// It keeps off `reserved`, as well as the layout's covers.
+pub fn pointer_to(pitch: Point, layout: Layout, reserved: [Area] = []) -> Pointer? {
   claim if result is none { layout.is_clear(middle_of_pitch(pitch)) }
 
   (middle, size) = (layout.window.center(), layout.window.size())
@@ -21,7 +22,7 @@ pub fn pointer_to(pitch: Point, layout: Layout) -> Pointer? {
   }
 
   to_oval = (pitch - middle) / max((from_middle / point(0.41, 0.26)).length(), 1.0)
-  area = find_room(layout, to_oval)
+  area = find_room(layout.with_covers(reserved), to_oval)
   way = pitch - area.center()
   Pointer { area, degrees: way.y.atan2(way.x).to_degrees() }
 }
