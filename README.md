@@ -47,7 +47,7 @@ These rules apply from 360 by 640 upright, and from 640 by 320 sideways.
 
 [promises.stet](site/src/rules/promises.stet) states the main ones as a player would check them, and the end of [tour.stet](site/src/game/tour.stet) does that for the warden.
 
-The proofs stop at the `Tour`, which is all that the page knows of the game. That keys and the pointer work its controls, that those move the wheel and the rig, and that the page ticks it and shows it, is only tested. So is the geometry that they all rely on, which says where the bodywork is and what it touches. It's compared with a plain model, at random headings and folds.
+The proofs stop at the `Tour` and the `Bubbles`, which are all that the page knows of the game. That keys and the pointer work the tour's controls, that those move the wheel and the rig, and that the page ticks it and shows them, is only tested. So is the geometry that they all rely on, which says where the bodywork is and what it touches. It's compared with a plain model, at random headings and folds.
 
 **The crowd never lies.** These are proved, for every site and state of play:
 
@@ -66,7 +66,7 @@ These are only tested:
 
 - It's proved that, before you park, the pointer is only left out when the middle of the pitch is in the window and clear of what was measured.
 - Each bubble's place is checked on every frame. It's proved that none is shown unless its box is in the window, and clear of what was measured, of the other bubbles, and of the boxes that are kept for the pointer or the pitch, a wince, the rig and the tracks.
-- The rest of "The window" is only tested, in Chromium at many sizes and against plain models: the layout, the measuring, that those boxes hold what they should, that room is found whenever there is any, that the pointer is clear, that people talk as often, and that the view fits the tracks. Other browsers' fonts haven't been tried.
+- The rest of "The window" is only tested, in Chromium at many sizes and against plain models: the layout, the measuring, where a place in the field shows, that those boxes hold what they should, that room is found whenever there is any, that the pointer is clear, that people talk as often, and that the view fits the tracks. Other browsers' fonts haven't been tried.
 
 **Every pitch can be reached in one perfect reverse.** This is checked each time a site is made: the planner proposes a reverse, and the site is refused unless that parks. It's proved that no site exists without passing that check. It's also proved that the warden only takes over at the start, and never unasked once the tour has noticed a player, that he never bumps or pulls forward, and that if you ask him and leave him to it, he parks. It's only tested that the planner always finds a site, that each control on the page gets a player noticed, that he starts and moves on by himself when nobody is playing, and that someone at the keyboard who asked for the crowd's advice four times a second would park in one, on each of the first twelve.
 

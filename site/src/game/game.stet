@@ -10,7 +10,7 @@ import ./campsites { Campsite, campsite_for }
 import ./chatter { Chatter }
 import ./driver { Driver, tick_seconds }
 import ./layout { Area, Layout }
-import ./pointer { Pointer, pointer_to }
+import ./pointer { Pointer, middle_of_pitch, pointer_to }
 import ./trail { Trail }
 import ./verdict { Drivers, Verdict, verdict_on }
 import ./warden { Warden, is_on_course }
@@ -112,6 +112,11 @@ pub fn Game.areas_of_wince(self) -> List<Area> {
 }
 
 pub fn Game.pointer(self) -> Pointer? {
+  // Until you park, there's a pointer unless the pitch is in plain sight.
+  claim @drive.is_parked()
+    or result is not none
+    or @layout.is_clear(middle_of_pitch(@pixel_of(@drive.site.field.pitch.center)))
+
   if @drive.is_parked() { return none }
   pointer_to(@pixel_of(@drive.site.field.pitch.center), @layout, @areas_of_wince())
 }
