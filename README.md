@@ -2,7 +2,7 @@
 
 Reverse a caravan to the flag through thirty thousand helpful campers. They pick up their chairs wherever they reckon you're heading, so a parting opens behind you, or ahead while you pull forward, and swings with the wheel. Taps, tent pegs, barbecues and gnomes are hidden among them. Aim at one, and the faces round it turn pink and the wince spreads in rings. Every pull forward fetches more people out of their tents. Park, and they all sit down to look at your tyre tracks.
 
-There are six campsites, from a sunny meadow to an arrival after dark, each harder than the last. After those, they come round again with new layouts. If you touch nothing, the warden drives the tour for you. Steering or a pedal takes over from him. After you've looked around or opened the help, he only finishes a site that he has begun.
+There are six campsites, from a sunny meadow to an arrival after dark, each harder than the last. After those, they come round again with new layouts. If you touch nothing, the warden drives the tour for you. Steering or a pedal takes over from him. After you've looked around, or opened the help or the visitors' book, he only finishes a site that he has begun.
 
     stet run     # serves it at http://127.0.0.1:8080, for a browser that has WebGPU
     stet prove   # proves the claims
@@ -13,11 +13,11 @@ There are six campsites, from a sunny meadow to an arrival after dark, each hard
 | Steer | ← → or A D | drag sideways on the wheel, a pedal or the crowd |
 | Reverse | ↓ or S | hold Reverse, or anywhere on the crowd |
 | Pull forward | ↑ or W | hold Forward |
-| Look around, start again, watch the warden, skip a site, get help | M, R, P, N, ? | use the toolbar |
+| Look around, start again, watch the warden, skip a site, open the book, get help | M, R, P, N, B, ? | use the toolbar |
 
 A control stays held until the last key or finger on it lets go. Both pedals at once do nothing. As soon as Forward is held, any press on the crowd only steers, whichever came first, and goes on that way until it's lifted.
 
-R, P and N end an attempt without asking. For now nothing is saved, so a reload goes back to the first site.
+R, P and N end an attempt without asking, and so do the book's Drive and Watch.
 
 ## What the words mean
 
@@ -32,6 +32,30 @@ R, P and N end an attempt without asking. For now nothing is saved, so a reload 
 - **Advice** is about reversing, whichever pedal is held. None of the sayings for "Keep coming" shows during a wince, or while the present curve ends in a jackknife within 3 meters.
 - **You're parked** when you reverse the whole caravan inside the bunting, with its tail toward the flag.
 - **A pull forward** lasts until you next reverse. Each of the first 50 brings 400 people, and each later one brings a straggler.
+- **Distance** is how far the car's rear axle has rolled, forward and back, to the nearest tenth of a meter. A half rounds up. Every verdict gives it.
+
+## The visitors' book
+
+The book has a row for each of the first six sites, each site with an entry, and the one you're at, in order. Drive starts that site afresh, and Watch replays its entry. While the book is open, the game stands still, whoever is driving. Held controls are let go, and none can be worked.
+
+**Entries.** Each site number has one at most, so sites 1 and 7 are separate.
+
+- When you park with no help from the warden, your drive is entered if there's no entry, or if it's better: fewer pulls and bumps together, then fewer bumps, then a shorter distance as shown. A tie keeps the old entry. He has only helped once he has moved the rig.
+- The verdict says "A new best" just when that drive was entered.
+- A drive whose distance shows as over 1,200.0 m is too long for the book, and its verdict says so, whoever drove.
+
+**Watching.** A replay waits three seconds, and then plays your wheel and pedals from when you first touched them.
+
+- No stop lasts over two seconds. A longer one loses its waiting first, and then the smallest movements of the wheel, but never a bump.
+- Until it parks, steering, a pedal or a press on the crowd or the wheel starts that site afresh, and counts as your first touch there.
+- It ends with the same verdict and tracks, and never changes the book.
+
+**Saving.** An entry is saved in the browser as you park. An unfinished attempt isn't kept.
+
+- The page opens at the start of the site that you last chose or drove at, in any tab. Drive, Watch, R, P and N each choose one. The warden's own tour changes nothing that's saved.
+- With two tabs open, each book has the better entry from either, for each site.
+- A saved entry that's damaged, or that wouldn't park with its score, is left out, and your next unaided park there replaces it. If the saved site is damaged, the page opens at the first.
+- If the browser won't save, your entries last until you leave, and the book says that they aren't being saved. They're tried again whenever you open it or park.
 
 ## The window
 
@@ -41,7 +65,8 @@ These rules apply from 360 by 640 upright, and from 640 by 320 sideways.
 - In a window that's wider than it's tall, and at most 480 high, they keep out of the middle, which is the box of half its width and half its height.
 - Until you park, either the middle of the pitch or the whole pointer is in the window, clear of all those. The pointer moves aside to find room, and to keep off a wince, and aims at the pitch from wherever it is.
 - From five seconds after parking, unless you're looking around, the rig and all the tracks that are kept are in the window, with nothing over them. If you then stop looking around, or the window changes shape, the view glides to where that's so.
-- A bubble is whole, with nothing in front of it, and keeps off the pitch's middle, the pointer, a wince and, once you've parked, the tracks. One that's in the way moves to the nearest speaker who has room, and goes if there's nobody. A new remark waits for room, and bubbles are hidden while the help is open.
+- A bubble is whole, with nothing in front of it, and keeps off the pitch's middle, the pointer, a wince and, once you've parked, the tracks. One that's in the way moves to the nearest speaker who has room, and goes if there's nobody. A new remark waits for room, and bubbles are hidden while the help or the book is open.
+- In the book, every row and button can be reached by keyboard and read whole, with no sideways scrolling.
 
 ## The rules
 
