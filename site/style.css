@@ -147,6 +147,7 @@ main:has(dialog, .no-gpu) .bubble { visibility: hidden; }
   padding: 12px 20px;
   animation: rise 0.6s 1s backwards;
 }
+.verdict header { display: flex; flex-wrap: wrap; align-items: baseline; gap: 0 12px; }
 .verdict h2 { font-size: 1.5rem; color: var(--butter); }
 .verdict small { color: inherit; opacity: 0.75; }
 .verdict button { background: var(--cream); color: var(--ink); }
@@ -185,7 +186,8 @@ main:has(dialog, .no-gpu) .bubble { visibility: hidden; }
 
   .verdict { bottom: 6px; flex-wrap: nowrap; gap: 12px; padding: 4px 12px; }
   .verdict h2 { margin: 0; font-size: 1.05rem; }
-  .verdict p { font-size: 0.85rem; line-height: 1.3; }
+  .verdict header { column-gap: 8px; }
+  .verdict p, .verdict header { font-size: 0.85rem; line-height: 1.3; }
   .verdict small { display: block; font-size: 0.7rem; line-height: 1.3; }
   .verdict .row { flex: none; }
 }

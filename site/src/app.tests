@@ -363,7 +363,7 @@ test "once the caravan is parked, everyone sits down and the tracks and the haza
   var visit = Visit()
   visit.ask_warden()
   visit.pass(30s)
-  expect visit.tab.is_visible("That's how it's done")
+  expect visit.tab.is_visible("That's how it's done") and visit.tab.is_visible("33.0 m")
 
   trail = copy visit.game.trail
   for index in 0..12 {

@@ -71,7 +71,7 @@ pub fn Game.verdict(self) -> Verdict? {
   }
 
   if not @drive.is_parked() { return none }
-  verdict_on(@drivers(), @drive.pulls + @drive.bumps.size)
+  verdict_on(@drivers(), @drive.score().slips())
 }
 
 fn Game.drivers(self) -> Drivers {

@@ -27,9 +27,15 @@ view Tally(label: Str, count: Int) {
 }
 
 pub view VerdictSign(verdict: Verdict) {
+  live score = play.tour.game.drive.score()
+
   <section class="verdict" role="status">
     <div>
-      <h2>{verdict.title}</h2>
+      <header>
+        <h2>{verdict.title}</h2>
+        <b>{@score.distance_text()}</b>
+        if @score.is_too_long() { <em>"Too long for the book"</em> }
+      </header>
       <p>{verdict.remark}</p>
       <small>"The mud shows where you went, and the chalk shows a perfect reverse."</small>
     </div>

@@ -3,6 +3,7 @@
 import ./curve { Curve, ends_at_last_step, foresight, outcome_of_holding, traces }
 import ./field { Field, Hazard, Obstacle, Outcome, has_room_for }
 import ./rig { Gear, Rig, Wheel }
+import ./score { Score, distance_of }
 import ./site { Site }
 
 // Something that the rig has run into, in this gear.
@@ -15,6 +16,7 @@ fn Contact.outlasts_step(self, field: Field, rig: Rig, gear: Gear) -> Bool {
 
 // `latest` is what came of the last step that was tried, and `gear` is the way the rig last moved.
 // `contacts` are the things that it has hit, and has neither backed off from nor got clear of.
+// `steps` counts those that it has taken, either way.
 pub type Drive {
   pub readonly site: Site,
   pub readonly rig: Rig,
@@ -22,6 +24,7 @@ pub type Drive {
   pub readonly curve: Curve,
   pub readonly latest: Outcome = :rolling,
   pub readonly gear: Gear = :reverse,
+  pub readonly steps: Size = 0,
   pub readonly pulls: Size = 0,
   pub readonly bumps: List<Obstacle> = [],
   pub readonly contacts: List<Contact> = [],
@@ -43,6 +46,7 @@ pub spec fn is_fresh(drive: Drive) -> Bool {
   identical(drive.rig, drive.site.start)
     and drive.latest == :rolling
     and drive.gear == :reverse
+    and drive.steps == 0
     and is_faultless(drive)
 }
 
@@ -71,6 +75,10 @@ pub fn Drive.new(take site: Site) -> Drive {
 }
 
 pub fn Drive.is_parked(self) -> Bool { @latest == :parked }
+
+pub fn Drive.score(self) -> Score {
+  Score { pulls: @pulls, bumps: @bumps.size, distance: distance_of(@steps) }
+}
 
 // What the crowd is wincing at, if anything.
 pub fn Drive.wince(self) -> Obstacle? {
@@ -115,9 +123,9 @@ pub fn Drive.advance(edit self, wheel: Wheel, pedal: Gear?, is_step_due: Bool = 
   // The rig takes the step that was asked for, unless a bump or a jackknife stops it.
   spec may_step = is_step_due and not old @is_parked()
   claim if pedal is some(engaged) and may_step and @latest is :rolling | :parked {
-    identical(@rig, (old @rig).rolled(wheel, engaged))
+    identical(@rig, (old @rig).rolled(wheel, engaged)) and @steps == old @steps + 1
   } else {
-    identical(@rig, old @rig)
+    identical(@rig, old @rig) and @steps == old @steps
   }
 
   // A bump makes a contact, which lasts until the rig backs off or gets clear.
@@ -155,6 +163,7 @@ pub fn Drive.advance(edit self, wheel: Wheel, pedal: Gear?, is_step_due: Bool = 
       @contacts.retain(contact => contact.outlasts_step(@site.field, step.rig, gear))
     }
 
+    if step.outcome is :rolling | :parked { @steps += 1 }
     (@rig, @latest) = (step.rig, step.outcome)
   }
 

@@ -1,0 +1,49 @@
+// Three drives at Buttercup Meadow, for tests of the game and of the page.
+import ../rules/rig { Wheel }
+import ./driver { Control }
+import ./game { Game }
+
+// The wheel is turned while the rig is still, and then the pedal is held, if there is one.
+pub data Leg { wheel: Wheel, pedal: Control?, time: Duration }
+
+fn back(wheel: Wheel, time: Duration) -> Leg { Leg { wheel, pedal: :reverse, time } }
+
+fn ahead(time: Duration) -> Leg { Leg { wheel: 0, pedal: :forward, time } }
+
+pub fn pause(time: Duration) -> Leg { Leg { wheel: 0, pedal: none, time } }
+
+const bends: List<Leg> = [back(28, 4s), back(-112, 5s), back(-294, 3s)]
+const wider_bends = bends + [back(-49, 3s), back(0, 5s)]
+
+pub const tidy = bends + [back(0, 8s)]
+pub const shunt = [ahead(1s), back(0, 1s)][..] + wider_bends
+pub const bump = [back(0, 8s), ahead(7300ms)][..] + wider_bends
+
+pub fn follow(edit game: Game, legs: [Leg]) {
+  for leg in legs {
+    game.driver.turn_to(F64(leg.wheel))
+    game.tick()
+    if leg.pedal is some(pedal) { game.driver.hold(pedal) }
+    for _ in 0..leg.time.ms() * 60 / 1000 { game.tick() }
+    game.driver.release_all()
+  }
+}
+
+pub fn driven(legs: [Leg]) -> Game {
+  var game = Game(0)
+  follow(edit game, legs)
+  game
+}
+
+test "each drive parks, and its distance counts the way forward as well as back" {
+  set_time_limit(2m)
+  (legs, title, pulls, bumps, distance) = each(
+    (tidy, "One perfect reverse", 0, 0, "33.2 m"),
+    (shunt, "Not bad, considering", 1, 0, "36.1 m"),
+    (bump, "Not bad, considering", 1, 1, "58.8 m"),
+  )
+  game = driven(legs)
+  score = game.drive.score()
+  expect game.verdict()?.title == title
+  expect (score.pulls, score.bumps, score.distance_text()) == (pulls, bumps, distance)
+}
