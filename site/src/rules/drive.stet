@@ -10,7 +10,7 @@ import ./site { Site }
 pub data Contact { obstacle: Obstacle, gear: Gear }
 
 // `rig` is where the step has ended.
-fn Contact.outlasts_step(self, field: Field, rig: Rig, gear: Gear) -> Bool {
+pub fn Contact.outlasts_step(self, field: Field, rig: Rig, gear: Gear) -> Bool {
   gear == @gear and not field.is_clear_of(rig, @obstacle)
 }
 
