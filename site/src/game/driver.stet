@@ -1,4 +1,5 @@
 // The driver's hands and feet, which turn held keys and drags into a wheel and a run of steps.
+import ../rules/move { Pedals }
 import ../rules/rig { Gear, Wheel, full_lock }
 
 // The game moves on 60 times a second, and the rig takes at most one step each time.
@@ -35,11 +36,16 @@ pub fn Driver.turn_by(edit self, degrees: F64) { @turn_to(@degrees + degrees) }
 
 pub fn Driver.wheel(self) -> Wheel { @degrees.round().to_int_clamped(-full_lock, full_lock) }
 
-// Both pedals at once do nothing.
-pub fn Driver.pedal(self) -> Gear? {
-  if @held.has(:reverse) == @held.has(:forward) { return none }
-  if @held.has(:reverse) { :reverse } else { :forward }
+pub fn Driver.pedals(self) -> Pedals {
+  match (@held.has(:reverse), @held.has(:forward)) {
+    (false, false) => :neither
+    (true, false) => :reverse
+    (false, true) => :forward
+    (true, true) => :both
+  }
 }
+
+pub fn Driver.pedal(self) -> Gear? { @pedals().gear }
 
 // Returns whether a step is due in this tick.
 pub fn Driver.tick(edit self) -> Bool {

@@ -46,4 +46,5 @@ test "each drive parks, and its distance counts the way forward as well as back"
   score = game.drive.score()
   expect game.verdict()?.title == title
   expect (score.pulls, score.bumps, score.distance_text()) == (pulls, bumps, distance)
+  expect game.entry()?.score == score
 }

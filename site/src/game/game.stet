@@ -1,7 +1,9 @@
 // A visit to one site. None of it is on the GPU, so it carries on if the browser takes that away.
 import ../rules/curve { outcome_of_holding }
 import ../rules/drive { Drive, is_faultless, is_fresh, keeps_score }
+import ../rules/entry { Entry }
 import ../rules/geometry { Point, point }
+import ../rules/move { Move }
 import ../rules/planner
 import ../rules/site { Site }
 import ./alarm { Alarm, is_truthful, wince_margin }
@@ -11,6 +13,7 @@ import ./chatter { Chatter }
 import ./driver { Driver, tick_seconds }
 import ./layout { Area, Layout }
 import ./pointer { Pointer, middle_of_pitch, pointer_to }
+import ./recording { Recording }
 import ./trail { Trail }
 import ./verdict { Drivers, Verdict, verdict_on }
 import ./warden { Warden, is_on_course }
@@ -38,6 +41,7 @@ pub type Game {
   pub readonly seconds_parked: F64 = 0.0,
   pub readonly warden: Warden? = none,
   was_helped: Bool = false,
+  recording: Recording = Recording(),
   pub driver: Driver = Driver(),
   pub is_looking_around: Bool = false,
   pub layout: Layout = Layout(point(1280.0, 800.0)),
@@ -76,6 +80,23 @@ pub fn Game.verdict(self) -> Verdict? {
 
 fn Game.drivers(self) -> Drivers {
   if @warden is not none { :warden } else if @was_helped { :both } else { :player }
+}
+
+// Whether the player has parked, with no help.
+pub fn Game.is_own_work(self) -> Bool {
+  claim result == (@drive.is_parked() and @warden is none and not @was_helped)
+
+  @drive.is_parked() and @drivers() == :player
+}
+
+// The drive as it would go in the book, if it can.
+pub fn Game.entry(self) -> Entry? {
+  claim (result is not none) == (@is_own_work() and not @drive.score().is_too_long())
+  claim if result is some(entry) { entry.number == @number and entry.score == @drive.score() }
+
+  if not @is_own_work() or @drive.score().is_too_long() { return none }
+  Entry.checked(@number, @drive.site, @recording.moves, @drive.score())
+    else panic("a recording ends as its drive did")
 }
 
 pub fn Game.hint(self) -> Hint? {
@@ -194,7 +215,8 @@ pub fn Game.tick(edit self) {
     warden.tick(edit @drive)
   } else {
     is_step_due = @driver.tick()
-    @drive.advance(@driver.wheel(), @driver.pedal(), is_step_due)
+    move = Move { wheel: @driver.wheel(), pedals: @driver.pedals(), is_step_due }
+    @recording.play(edit @drive, move)
   }
 
   if @drive.latest != before and @drive.latest is :bump(_) | :jackknife { @camera.shake = 0.3 }
