@@ -15,6 +15,20 @@ pub fn distance_of(steps: Size) -> Int {
 
 pub fn Score.slips(self) -> Int { @pulls + @bumps }
 
+pub fn Score.beats(self, other: Score) -> Bool {
+  spec more_slips = @pulls + @bumps - other.pulls - other.bumps
+  claim result
+    == if more_slips != 0 {
+      more_slips < 0
+    } else if @bumps != other.bumps {
+      @bumps < other.bumps
+    } else {
+      @distance < other.distance
+    }
+
+  (@slips(), @bumps, @distance) < (other.slips(), other.bumps, other.distance)
+}
+
 pub fn Score.is_too_long(self) -> Bool {
   claim result == (@distance > 12_000)
 
