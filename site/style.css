@@ -149,10 +149,38 @@ main:has(dialog, .no-gpu) .bubble { visibility: hidden; }
 }
 .verdict header { display: flex; flex-wrap: wrap; align-items: baseline; gap: 0 12px; }
 .verdict h2 { font-size: 1.5rem; color: var(--butter); }
+.verdict em { padding: 0 8px; border-radius: 8px; background: var(--butter); color: var(--ink); font-style: normal; }
 .verdict small { color: inherit; opacity: 0.75; }
 .verdict button { background: var(--cream); color: var(--ink); }
 .verdict .next { background: var(--butter); font-weight: 700; }
 @keyframes rise { from { translate: -50% 130%; } }
+
+/* The visitors' book has a cloth cover, a gutter, a red margin and ruled lines. */
+.book {
+  width: min(680px, 100vw - 16px);
+  max-width: none;
+  max-height: calc(100dvh - 16px);
+  padding: 10px 14px 14px 34px;
+  border: solid #6b2a22;
+  border-width: 6px 6px 6px 14px;
+  border-radius: 4px 14px 14px 4px;
+  background: linear-gradient(90deg, #d9c9a0, var(--cream) 20px, var(--cream) 24px, #dd8f86 24px 26px, var(--cream) 26px);
+  color: var(--ink);
+  scroll-padding-block: 24px;
+}
+.book header { display: flex; justify-content: space-between; align-items: center; gap: 10px; margin: 0; }
+.book h2 { margin: 0; font-size: 1.35rem; color: #6b2a22; }
+.book button { background: var(--pine); color: var(--cream); }
+.book button:hover { background: #256b49; }
+.book .data-table { margin: 0; padding: 0; overflow: visible; }
+.book tr { --row-background: transparent; }
+.book th { position: static; background: none; font-family: var(--font-heading); }
+.book td { padding-block: 6px; border-color: #a9c1d6; background: none; white-space: normal; overflow: visible; }
+.book b { font-family: var(--font-heading); }
+.book p { margin: 0; }
+.book .handwritten { font: italic 1.1rem / 1.25 "Segoe Print", "Bradley Hand", Georgia, "DejaVu Serif", serif; color: #1f3a8a; }
+.book .blank { font-style: italic; color: #6d6254; }
+.book .choices { display: flex; justify-content: end; gap: 6px; }
 
 /* A wide window has room for the dashboard in a corner, where it's less often over a wince. */
 @media (min-aspect-ratio: 1) {
@@ -169,6 +197,15 @@ main:has(dialog, .no-gpu) .bubble { visibility: hidden; }
 
 @media (max-width: 540px) {
   .toolbar { flex-direction: column; }
+
+  .book { padding-right: 10px; }
+  .book h2 { font-size: 1.1rem; }
+  .book thead { display: none; }
+  .book tr { display: grid; grid-template-columns: 1fr auto; padding: 6px 0; border-top: 1px solid #a9c1d6; }
+  .book tr:first-child { margin-top: 8px; }
+  .book td { width: auto; height: auto; padding: 0; border: none; }
+  .book td:last-child { grid-area: 1 / 2 / 3; align-self: center; }
+  .book .choices { flex-direction: column; }
 }
 
 /* A sideways phone keeps its middle clear. At 320 high, that leaves 80 pixels above it and below. */

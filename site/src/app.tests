@@ -312,6 +312,7 @@ test "the sign names the site, and the toolbar and its keys move on and open the
   tab.press("?")
   expect tab.has_text(css("dialog"), "inside the bunting")
   expect tab.has_text(css("dialog"), "hold Forward on its own, they look 6 meters ahead")
+  expect tab.has_text(css("dialog"), "The visitors' book keeps your best drive")
   tab.click("Right you are")
   expect tab.count(css("dialog")) == 0
 }
@@ -331,13 +332,14 @@ test "whichever control is touched, the warden doesn't start unless he's asked t
   tab = Visit(width: 400, height: 400).tab
   tab.set_gpu_drawing(false)
 
-  // A control that's added has to be tried here too. The eighth is the one that asks him.
-  expect tab.count(css("button, [role=slider]")) == 8
+  // A control that's added has to be tried here too. The ninth is the one that asks him.
+  expect tab.count(css("button, [role=slider]")) == 9
   tab.click(
     each(
       "Look around",
       "Start again",
       "Skip to the next site",
+      "The visitors' book",
       "How to play",
       "Forward",
       "Steering wheel",

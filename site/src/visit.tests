@@ -2,6 +2,7 @@
 // knows where in the picture each thing should be.
 import test_tabs { BoundingBox, BrowserTab, TestColor, css, open_blank_tab, wait }
 import ./game/driver { Control }
+import ./game/drives { Leg }
 import ./game/game { Game }
 import ./game/layout { Area, Layout }
 import ./rules/field { Thing }
@@ -47,10 +48,10 @@ table key_for(control: Control) -> Str {
   :forward => "up"
 }
 
-pub fn Visit.hold(edit self, control: Control, time: Duration) {
+pub fn Visit.hold(edit self, control: Control, time: Duration, is_drawn: Bool = true) {
   @tab.key_down(key_for(control))
   @game.driver.hold(control)
-  @pass(time)
+  @pass(time, is_drawn)
   @tab.key_up(key_for(control))
   @game.driver.release(control)
 }
@@ -78,6 +79,22 @@ pub fn Visit.drag(self, target: Str, sideways: F64, time: Duration) {
   @tab.point_at(target, 50.0 + sideways, 30.0)
   wait(time)
   @tab.pointer_up()
+}
+
+// Nothing is drawn. The wheel is turned in two strokes, so that they stay in the window.
+pub fn Visit.follow(edit self, legs: [Leg]) {
+  @tab.set_gpu_drawing(false)
+  for leg in legs {
+    pixels = F64(leg.wheel - @game.driver.wheel()) / 1.4
+    for _ in 0..2 { @drag("Steering wheel", pixels / 2.0, 0s) }
+    @game.driver.turn_to(F64(leg.wheel))
+    @pass(100ms, is_drawn: false)
+    if leg.pedal is some(pedal) {
+      @hold(pedal, leg.time, is_drawn: false)
+    } else {
+      @pass(leg.time, is_drawn: false)
+    }
+  }
 }
 
 pub fn Visit.middle_of_wince(self) -> Point {

@@ -12,10 +12,11 @@ const seconds_to_admire = 11.0
 // change while it's down. A pointer may be on a pedal or on the crowd.
 pub type Holder = key(Text) | pointer(Int) | crowd(Int)
 
-// `visits` counts the games that have been started.
+// `visits` counts the games that have been started. It's paused while the visitors' book is open.
 pub type Tour {
   pub readonly game: Game,
   pub readonly visits: Int = 1,
+  pub readonly is_paused: Bool = false,
   has_player: Bool = false,
   holds: Map<Holder, Control> = Map(),
 }
@@ -33,6 +34,8 @@ pub type Tour {
   claim if not @has_player or (@game.warden is not none and not @game.drive.is_parked()) {
     @holds.is_empty()
   }
+  // Nothing is held during a pause.
+  claim if @is_paused { @has_player and @holds.is_empty() }
   // A press on the crowd never works against Forward.
   claim if @game.driver.is_holding(:forward) {
     every holder, _ in @holds { holder is not :crowd(_) }
@@ -48,6 +51,9 @@ pub fn Tour.tick(edit self) {
       and (@game.warden is none) == (old @game.warden is none)
   }
 
+  claim if old @is_paused { identical(self, old self) }
+
+  if @is_paused { return }
   @game.tick()
   if @has_player { return }
   if @game.seconds_parked > seconds_to_admire {
@@ -61,6 +67,7 @@ pub fn Tour.tick(edit self) {
 fn Tour.visit(edit self, number: Size) {
   @game = Game(number)
   @holds.clear()
+  @is_paused = false
   @visits += 1
 }
 
@@ -87,6 +94,20 @@ pub fn Tour.ask_warden(edit self) {
   @game.hand_to_warden()
 }
 
+pub fn Tour.pause(edit self) {
+  claim @is_paused and identical(@game.drive, old @game.drive)
+
+  @notice_player()
+  @release_all()
+  @is_paused = true
+}
+
+pub fn Tour.resume(edit self) {
+  claim not @is_paused and identical(@game, old @game)
+
+  @is_paused = false
+}
+
 pub fn Tour.look_around(edit self) {
   claim @has_player
 
@@ -98,8 +119,10 @@ pub fn Tour.look_around(edit self) {
 // only steer until they're lifted.
 pub fn Tour.hold(edit self, holder: Holder, control: Control) {
   claim @has_player
-  claim if holder is not :crowd(_) { @game.driver.is_holding(control) }
+  claim if old @is_paused { identical(self, old self) }
+  claim if holder is not :crowd(_) and not old @is_paused { @game.driver.is_holding(control) }
 
+  if @is_paused { return }
   @take_wheel()
   @holds[holder] = control
   if @holds.any((_, held) => held == :forward) {
@@ -111,7 +134,9 @@ pub fn Tour.hold(edit self, holder: Holder, control: Control) {
 
 pub fn Tour.turn_by(edit self, degrees: F64) {
   claim @has_player
+  claim if old @is_paused { identical(self, old self) }
 
+  if @is_paused { return }
   @take_wheel()
   @game.driver.turn_by(degrees)
 }
@@ -147,7 +172,9 @@ pub fn Tour.release_all(edit self) {
 
 pub fn Tour.take_wheel(edit self) {
   claim @has_player
+  claim if old @is_paused { identical(self, old self) }
 
+  if @is_paused { return }
   @notice_player()
   @game.dismiss_warden()
 }
@@ -160,7 +187,8 @@ pub fn after_asking_warden(take tour: Tour) -> Tour {
   tour.ask_warden()
   steps = tour.game.drive.site.perfect_reverse.size
   for ticks in 0..180 + steps {
-    invariant tour.has_player and tour.game.drive.site.perfect_reverse.size == steps
+    invariant tour.has_player and not tour.is_paused
+    invariant tour.game.drive.site.perfect_reverse.size == steps
     invariant tour.game.warden is some(warden) and warden.ticks == ticks
 
     tour.tick()

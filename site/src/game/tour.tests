@@ -42,3 +42,21 @@ test "a key that was down before a fresh start or a visit to another window hold
   tour.release(:pointer(1))
   expect tour.game.driver.pedal() is none
 }
+
+test "a pause stops the game whoever is driving, lets go of the controls, and ignores them" {
+  var tour = Tour()
+  if each(false, true) { tour.ask_warden() } else { tour.hold(:key("KeyS"), :reverse) }
+  pass(edit tour, 4)
+  tour.pause()
+  before = copy tour.game
+  tour.hold(:key("KeyW"), :forward)
+  tour.turn_by(90.0)
+  tour.take_wheel()
+  pass(edit tour, 5)
+  expect (tour.game.drive, tour.game.time) == (before.drive, before.time)
+  expect tour.game.driver.pedals() == :neither and tour.game.driver.wheel() == 0
+
+  tour.resume()
+  pass(edit tour, 1)
+  expect tour.game.drive.steps == before.drive.steps + (if before.warden is none { 0 } else { 60 })
+}

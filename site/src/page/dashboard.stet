@@ -30,6 +30,9 @@ pub fn lift(event: PointerEvent) {
   play.release(:crowd(event.id))
 }
 
+// A pointer that's still down no longer steers.
+pub fn let_go() { @pointers_down.clear() }
+
 pub view Dashboard() {
   live hint = play.tour.game.hint()
 

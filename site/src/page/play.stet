@@ -7,9 +7,14 @@ import ../game/driver { Control, tick_seconds }
 import ../game/tour { Holder, Tour }
 import ../world
 import ./overlays
+import ./shelf
 
 pub var tour = Tour()
 pub var bubbles = Bubbles()
+
+// The latest of the tour's visits to have gone in the book.
+var entered_visit: Int? = none
+pub live is_new_best = @entered_visit == @tour.visits
 
 pub fn notice_player() { @tour.notice_player() }
 
@@ -21,13 +26,19 @@ pub fn hold(holder: Holder, control: Control) { @tour.hold(holder, control) }
 
 pub fn release(holder: Holder) { @tour.release(holder) }
 
-pub fn start_again() { @tour.go_to(@tour.game.number) }
+pub fn go_to(number: Size) { @tour.go_to(number) }
 
-pub fn next_site() { @tour.go_to(@tour.game.number + 1) }
+pub fn start_again() { go_to(@tour.game.number) }
+
+pub fn next_site() { go_to(@tour.game.number + 1) }
 
 pub fn ask_warden() { @tour.ask_warden() }
 
 pub fn look_around() { @tour.look_around() }
+
+pub fn open_book() { @tour.pause() }
+
+pub fn close_book() { @tour.resume() }
 
 // Runs for as long as the page has its GPU.
 pub fn run(canvas: HTMLCanvasElement) {
@@ -37,11 +48,11 @@ pub fn run(canvas: HTMLCanvasElement) {
     now = await Window.next_frame()
 
     // Ticks are all the same length. A hidden tab gets no frames, so the gap is limited.
-    seconds = min((now - last_frame) / 1000.0, 0.1)
+    seconds = if @tour.is_paused { 0.0 } else { min((now - last_frame) / 1000.0, 0.1) }
     unspent += seconds
     last_frame = now
     while unspent >= tick_seconds {
-      @tour.tick()
+      tick()
       unspent -= tick_seconds
     }
 
@@ -51,6 +62,13 @@ pub fn run(canvas: HTMLCanvasElement) {
     graphics.resize_to_display(canvas)
     world.draw(@tour.game, crowd, canvas)
   }
+}
+
+fn tick() {
+  was_parked = @tour.game.drive.is_parked()
+  @tour.tick()
+  has_just_parked = @tour.game.drive.is_parked() and not was_parked
+  if has_just_parked and shelf.sign(@tour.game) { @entered_visit = @tour.visits }
 }
 
 // Each step measures what the one before has changed. None of it shows until the frame ends.

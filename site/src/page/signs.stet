@@ -34,6 +34,7 @@ pub view VerdictSign(verdict: Verdict) {
       <header>
         <h2>{verdict.title}</h2>
         <b>{@score.distance_text()}</b>
+        if play.is_new_best { <em>"A new best"</em> }
         if @score.is_too_long() { <em>"Too long for the book"</em> }
       </header>
       <p>{verdict.remark}</p>

@@ -1,15 +1,18 @@
-// The buttons in the corner, their shortcuts, and the help that one of them opens.
+// The buttons in the corner, their shortcuts, and the book and the help that they open.
 import icons { Icon }
 import widgets/dialog
 import widgets/shortcuts { Command }
 import widgets/tooltips
+import ./dashboard
 import ./play
+import ./visitors_book { VisitorsBook }
 
 table Action  | label: Str              | key: Str {
   look_around | "Look around"           | "m"
   start_again | "Start again"           | "r"
   ask_warden  | "Let the warden do it"  | "p"
   next_site   | "Skip to the next site" | "n"
+  open_book   | "The visitors' book"    | "b"
   help        | "How to play"           | "?"
 }
 
@@ -29,6 +32,10 @@ fn perform(chosen: Action) {
     :start_again => play.start_again()
     :ask_warden => play.ask_warden()
     :next_site => play.next_site()
+    :open_book => {
+      dashboard.let_go()
+      play.open_book()
+    }
     :help => @shows_help = true
   }
 }
@@ -43,9 +50,11 @@ pub view Toolbar() {
     <Tool does={:start_again}><Icon name={icons.rotate_ccw}/></Tool>
     <Tool does={:ask_warden}><Icon name={icons.key_round}/></Tool>
     <Tool does={:next_site}><Icon name={icons.skip_forward}/></Tool>
+    <Tool does={:open_book}><Icon name={icons.book_open}/></Tool>
     <Tool does={:help}><Icon name={icons.info}/></Tool>
   </nav>
   <tooltips.Tooltips/>
+  if play.tour.is_paused { <VisitorsBook/> }
   if @shows_help { <Help/> }
 }
 
@@ -78,6 +87,9 @@ view Help() {
       </p>
       <p>
         "Left alone, a bend keeps getting sharper. Start one with a little wheel, and then steer the other way to hold it."
+      </p>
+      <p>
+        "The visitors' book keeps your best drive at each site, if the warden didn't help. Open it to watch one again, or to go back and beat it."
       </p>
       <shortcuts.Sheet commands={commands}/>
       <button class="primary" on.click={@shows_help = false}>"Right you are"</button>

@@ -40,8 +40,11 @@ pub fn Progress.after(self, field: Field, move: Move) -> Progress? {
   match step.outcome {
     :jackknife => self
     :bump(obstacle) if is_against(@contacts, obstacle) => self
-    :bump(obstacle) =>
-      Progress { ..self, contacts: @contacts + [Contact { obstacle, gear }], bumps: @bumps + 1 }
+    :bump(obstacle) => Progress {
+      ..self,
+      contacts: @contacts + [Contact { obstacle, gear }],
+      bumps: @bumps + 1,
+    }
     :parked => Progress { ..self, rig: step.rig, steps: @steps + 1, is_parked: true }
     :rolling => Progress {
       ..self,

@@ -1,0 +1,107 @@
+// Tests of the visitors' book on the page. Each second of driving takes about one to test.
+import test_tabs { BrowserTab, css, in_row, open_tab, wait }
+import ./game/drives { bump, shunt, tidy }
+import ./game/game { Game }
+import ./visit { Visit }
+
+with test_tabs
+
+const meadow = "1. Buttercup Meadow"
+const sandy_bottom = "2. Sandy Bottom"
+
+// Opens the book, reads it and closes it.
+fn rows(tab: BrowserTab) -> List<Text> {
+  tab.press("b")
+  texts = tab.texts(css(".book tbody tr"))
+  tab.press("escape")
+  texts
+}
+
+fn choose(tab: BrowserTab, site: Str, button: Str) {
+  tab.press("b")
+  tab.click(in_row(site, button))
+  expect tab.count(css("dialog")) == 0
+}
+
+fn verdict(tab: BrowserTab) -> List<Text> { tab.texts(css(".verdict header > *")) }
+
+// Returns the verdict's distance. A key can land a tick early or late, so the ticket lets that be
+// out by 0.1 m.
+fn expect_verdict(tab: BrowserTab, title: Str, meters: F64, is_new_best: Bool) -> Text {
+  distance = verdict(tab)[1]
+  expect [-0.1, 0.0, 0.1].any(error => distance == "{(meters + error).to_fixed(1)} m")
+  expect verdict(tab) == [title, distance, "A new best"][..if is_new_best { 3 } else { 2 }]
+  distance
+}
+
+fn site(tab: BrowserTab) -> Text { tab.texts(css(".sign h2"))[0] }
+
+fn start_again(edit visit: Visit) {
+  visit.tab.click("Have another go")
+  visit.game = Game(visit.game.number)
+}
+
+test "a new book has six rows to drive, and one more for a later site while you're there" {
+  tab = open_tab("/")
+  expect rows(tab) == [
+    "1. Buttercup Meadow Not yet Drive", "2. Sandy Bottom Not yet Drive",
+    "3. Drizzlecombe Farm Not yet Drive", "4. The Rally Field Not yet Drive",
+    "5. Sunset View Not yet Drive", "6. Late Arrivals Not yet Drive",
+  ]
+
+  for _ in 0..6 { tab.press("n") }
+  expect rows(tab)[6..] == ["7. Buttercup Meadow Not yet Drive"]
+  choose(tab, sandy_bottom, "Drive")
+  expect site(tab) == sandy_bottom and rows(tab).size == 6
+}
+
+test "the book opens from the toolbar, and keys and fingers don't drive until it's closed" {
+  tab = open_tab("/")
+  tab.key_down("down")
+  tab.click("The visitors' book")
+  expect tab.count(css(".pedal.held")) == 0
+  tab.key_up("down")
+  tab.key_down("up")
+  tab.press("n")
+  expect tab.count(css(".pedal.held")) == 0 and site(tab) == meadow
+
+  tab.key_up("up")
+  tab.click("Close")
+  tab.key_down("up")
+  expect tab.texts(css(".pedal.held")) == ["↑ Forward"]
+}
+
+test "a pointer that was down when the book opened doesn't steer after it" {
+  set_time_limit(30m)
+  tab = Visit(width: 400, height: 400).tab
+  tab.set_gpu_drawing(false)
+  tab.point_at("Reverse", 50.0, 30.0)
+  tab.pointer_down()
+  _ = rows(tab)
+  tab.point_at("Reverse", 90.0, 30.0)
+  wait(200ms)
+  expect tab.attribute("Steering wheel", "aria-valuenow") == "0"
+  expect tab.count(css(".pedal.held")) == 0
+}
+
+test "each verdict gives its distance, and only a better drive goes in the book" {
+  set_time_limit(30m)
+  var visit = Visit()
+  tab = visit.tab
+  visit.follow(shunt)
+  shunted = expect_verdict(tab, "Not bad, considering", 36.1, true)
+
+  start_again(edit visit)
+  visit.follow(bump)
+  _ = expect_verdict(tab, "Not bad, considering", 58.8, false)
+  expect rows(tab)[0] == "{meadow} Not bad, considering 1 pull, 0 bumps, {shunted} Drive"
+
+  start_again(edit visit)
+  visit.follow(tidy)
+  tidied = expect_verdict(tab, "One perfect reverse", 33.2, true)
+
+  start_again(edit visit)
+  visit.follow(tidy)
+  _ = expect_verdict(tab, "One perfect reverse", 33.2, false)
+  expect rows(tab)[0] == "{meadow} One perfect reverse 0 pulls, 0 bumps, {tidied} Drive"
+}
