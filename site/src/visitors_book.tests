@@ -36,6 +36,16 @@ fn expect_verdict(tab: BrowserTab, title: Str, meters: F64, is_new_best: Bool) -
 
 fn site(tab: BrowserTab) -> Text { tab.texts(css(".sign h2"))[0] }
 
+fn tallies(tab: BrowserTab) -> List<Text> { tab.texts(css(".sign dd")) }
+
+// What shows of where the rig is, and of what the driver is doing.
+fn readings(tab: BrowserTab) -> (List<Text>, Text?) {
+  (
+    tab.texts(css(".flag-pointer, .pedal.held, .sign dd")),
+    tab.attribute(css(".wheel"), "aria-valuenow"),
+  )
+}
+
 fn start_again(edit visit: Visit) {
   visit.tab.click("Have another go")
   visit.game = Game(visit.game.number)
@@ -94,7 +104,7 @@ test "each verdict gives its distance, and only a better drive goes in the book"
   start_again(edit visit)
   visit.follow(bump)
   _ = expect_verdict(tab, "Not bad, considering", 58.8, false)
-  expect rows(tab)[0] == "{meadow} Not bad, considering 1 pull, 0 bumps, {shunted} Drive"
+  expect rows(tab)[0] == "{meadow} Not bad, considering 1 pull, 0 bumps, {shunted} Watch Drive"
 
   start_again(edit visit)
   visit.follow(tidy)
@@ -103,5 +113,36 @@ test "each verdict gives its distance, and only a better drive goes in the book"
   start_again(edit visit)
   visit.follow(tidy)
   _ = expect_verdict(tab, "One perfect reverse", 33.2, false)
-  expect rows(tab)[0] == "{meadow} One perfect reverse 0 pulls, 0 bumps, {tidied} Drive"
+  expect rows(tab)[0] == "{meadow} One perfect reverse 0 pulls, 0 bumps, {tidied} Watch Drive"
+}
+
+test "a replay stands still under the book, and a tap on a key starts its site afresh" {
+  set_time_limit(30m)
+  var visit = Visit(width: 400, height: 640)
+  tab = visit.tab
+  visit.follow(shunt)
+  entered = rows(tab)
+  choose(tab, meadow, "Watch")
+  wait(10s)
+  expect tab.has_text(css(".hint"), "replay") and tallies(tab) == ["30,400", "1", "0"]
+  before = readings(tab)
+  expect before.0.has("↓ Reverse") and before.1 == "-112"
+
+  tab.press("b")
+  tab.press("left")
+  wait(5s)
+  expect readings(tab) == before
+  tab.press("escape")
+  wait(100ms)
+  expect readings(tab).1 == "-112"
+  wait(5s)
+  expect readings(tab).1 == "-294"
+
+  tab.press("left")
+  wait(4s)  // By then the view has closed in, so the pointer shows.
+  at_start = readings(tab)
+  expect at_start.0 == ["Flag 32 m", "30,000", "0", "0"]
+    and tab.has_text(css(".hint"), "Reverse to")
+  wait(3s)
+  expect readings(tab) == at_start and rows(tab) == entered
 }

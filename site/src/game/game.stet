@@ -10,10 +10,11 @@ import ./alarm { Alarm, is_truthful, wince_margin }
 import ./camera { Camera }
 import ./campsites { Campsite, campsite_for }
 import ./chatter { Chatter }
-import ./driver { Driver, tick_seconds }
+import ./driver { Control, Driver, tick_seconds }
 import ./layout { Area, Layout }
 import ./pointer { Pointer, middle_of_pitch, pointer_to }
 import ./recording { Recording }
+import ./replay { Replay, is_faithful }
 import ./trail { Trail }
 import ./verdict { Drivers, Verdict, verdict_on }
 import ./warden { Warden, is_on_course }
@@ -26,9 +27,11 @@ pub table Hint | words: Str {
   bumped       | "You've hit something. Go back the way you came."
   jackknifed   | "Jackknifed. Pull forward to straighten up."
   watching     | "The warden is showing how it's done. Touch the controls to take over."
+  replay       | "This is a replay of your best. Touch the controls to start afresh."
 }
 
-// `time` is the seconds since the visit began. There's a `warden` while he has the wheel.
+// `time` is the seconds since the visit began. There's a `warden` while he has the wheel,
+// and a `replay` if an entry is being watched.
 // The page keeps `layout` up to date, with its signs and controls as the covers.
 pub type Game {
   pub readonly number: Size,
@@ -40,6 +43,7 @@ pub type Game {
   pub readonly time: F64 = 0.0,
   pub readonly seconds_parked: F64 = 0.0,
   pub readonly warden: Warden? = none,
+  pub readonly replay: Replay? = none,
   was_helped: Bool = false,
   recording: Recording = Recording(),
   pub driver: Driver = Driver(),
@@ -49,6 +53,10 @@ pub type Game {
   // The alarm is what the faces show.
   claim is_truthful(@alarm, @drive)
   claim if @warden is some(warden) { is_on_course(warden, @drive) }
+  // A replay is left to itself, so it ends as its entry did.
+  claim if @replay is some(replay) {
+    is_faithful(replay, @drive) and @warden is none and not @was_helped
+  }
 
 pub fn Game.new(number: Size) -> Game { Game.at(planner.plan(number), number) }
 
@@ -63,6 +71,12 @@ pub fn Game.at(take site: Site, number: Size = 0) -> Game {
     chatter: Chatter(number),
     drive,
   }
+}
+
+pub fn Game.replaying(entry: Entry) -> Game {
+  claim is_fresh(result.drive) and result.number == entry.number
+
+  Game { ..Game.at(entry.site, entry.number), replay: Replay(entry) }
 }
 
 pub fn Game.campsite(self) -> Campsite { campsite_for(@number) }
@@ -82,11 +96,11 @@ fn Game.drivers(self) -> Drivers {
   if @warden is not none { :warden } else if @was_helped { :both } else { :player }
 }
 
-// Whether the player has parked, with no help.
+// Whether the player has just parked it, with no help.
 pub fn Game.is_own_work(self) -> Bool {
-  claim result == (@drive.is_parked() and @warden is none and not @was_helped)
+  claim result == (@drive.is_parked() and @warden is none and not @was_helped and @replay is none)
 
-  @drive.is_parked() and @drivers() == :player
+  @drive.is_parked() and @drivers() == :player and @replay is none
 }
 
 // The drive as it would go in the book, if it can.
@@ -99,7 +113,16 @@ pub fn Game.entry(self) -> Entry? {
     else panic("a recording ends as its drive did")
 }
 
+pub fn Game.is_replaying(self) -> Bool { @replay is not none and not @drive.is_parked() }
+
+pub fn Game.is_lit(self, pedal: Control) -> Bool {
+  replay = @replay else return @driver.is_holding(pedal)
+  (pedal, replay.latest_move().pedals) is (:reverse, :reverse | :both)
+    | (:forward, :forward | :both)
+}
+
 pub fn Game.hint(self) -> Hint? {
+  if @replay is not none { return :replay }
   if @warden is not none { return :watching }
   match @drive.latest {
     :bump(_) => :bumped
@@ -144,7 +167,7 @@ pub fn Game.pointer(self) -> Pointer? {
 
 pub fn Game.hand_to_warden(edit self) {
   // He only knows the way from the start.
-  proved require is_fresh(@drive)
+  proved require is_fresh(@drive) and @replay is none
 
   @warden = Warden()
 }
@@ -166,22 +189,34 @@ pub fn Game.dismiss_warden(edit self) {
 }
 
 pub fn Game.tick(edit self) {
-  // The crowd looks 6 meters ahead while the player holds Forward alone, and otherwise 15 behind.
-  spec is_pulling_forward =
-    old (@warden is none and @driver.is_holding(:forward) and not @driver.is_holding(:reverse))
+  // The crowd looks 6 meters ahead while Forward alone is lit, and otherwise 15 behind. Outside a
+  // replay, the pedals that are lit are those that the player holds.
   claim @drive.is_parked()
     or @drive.curve.outcome
-      == if is_pulling_forward {
+      == if @warden is none and @is_lit(:forward) and not @is_lit(:reverse) {
         outcome_of_holding(@drive.site.field, @drive.rig, @drive.wheel, :forward, 200)
       } else {
         outcome_of_holding(@drive.site.field, @drive.rig, @drive.wheel, :reverse, 500)
       }
+
+  claim if @replay is none {
+    every pedal: Control { @is_lit(pedal) == (old @driver).is_holding(pedal) }
+  }
 
   // Whoever has the wheel keeps it, and the warden never dawdles.
   claim if old @warden is some(before) {
     @warden is some(after) and after.ticks == before.ticks + 1
   } else {
     @warden is none and @was_helped == old @was_helped
+  }
+
+  // Nor does a replay.
+  claim if old @replay is some(before) {
+    @replay is some(after)
+      and after.ticks == before.ticks + 1
+      and identical(after.entry, before.entry)
+  } else {
+    @replay is none
   }
 
   // The rig takes at most one step, and only the way that they're looking.
@@ -213,6 +248,8 @@ pub fn Game.tick(edit self) {
   before = @drive.latest
   if edit @warden is some(warden) {
     warden.tick(edit @drive)
+  } else if edit @replay is some(replay) {
+    replay.tick(edit @drive)
   } else {
     is_step_due = @driver.tick()
     move = Move { wheel: @driver.wheel(), pedals: @driver.pedals(), is_step_due }

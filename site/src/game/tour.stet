@@ -1,5 +1,6 @@
 // The tour goes from site to site. Until somebody touches something, the warden drives it.
 import ../rules/drive { is_faultless, is_fresh }
+import ../rules/entry { Entry }
 import ./driver { Control, Driver }
 import ./game { Game }
 import ./layout { Layout }
@@ -34,8 +35,9 @@ pub type Tour {
   claim if not @has_player or (@game.warden is not none and not @game.drive.is_parked()) {
     @holds.is_empty()
   }
-  // Nothing is held during a pause.
-  claim if @is_paused { @has_player and @holds.is_empty() }
+  // Nothing is held during a pause or a replay, and the warden starts after neither.
+  claim if @is_paused or @game.is_replaying() { @holds.is_empty() }
+  claim if @is_paused or @game.replay is not none { @has_player }
   // A press on the crowd never works against Forward.
   claim if @game.driver.is_holding(:forward) {
     every holder, _ in @holds { holder is not :crowd(_) }
@@ -57,15 +59,15 @@ pub fn Tour.tick(edit self) {
   @game.tick()
   if @has_player { return }
   if @game.seconds_parked > seconds_to_admire {
-    @visit(@game.number + 1)
+    @visit(Game(@game.number + 1))
     @game.hand_to_warden()
   } else if @game.time > seconds_before_warden_offers and @game.warden is none {
     @game.hand_to_warden()
   }
 }
 
-fn Tour.visit(edit self, number: Size) {
-  @game = Game(number)
+fn Tour.visit(edit self, take game: Game) {
+  @game = game
   @holds.clear()
   @is_paused = false
   @visits += 1
@@ -84,7 +86,15 @@ pub fn Tour.go_to(edit self, number: Size) {
   claim @has_player
 
   @notice_player()
-  @visit(number)
+  @visit(Game(number))
+}
+
+pub fn Tour.watch(edit self, entry: Entry) {
+  claim @has_player and not @is_paused
+  claim @game.replay is some(replay) and replay.ticks == 0 and identical(replay.entry, entry)
+
+  @notice_player()
+  @visit(Game.replaying(entry))
 }
 
 pub fn Tour.ask_warden(edit self) {
@@ -174,7 +184,13 @@ pub fn Tour.take_wheel(edit self) {
   claim @has_player
   claim if old @is_paused { identical(self, old self) }
 
+  // Nobody takes over a replay partway.
+  claim if old @game.is_replaying() and not old @is_paused {
+    is_fresh(@game.drive) and @game.replay is none and @game.number == old @game.number
+  }
+
   if @is_paused { return }
+  if @game.is_replaying() { @go_to(@game.number) }
   @notice_player()
   @game.dismiss_warden()
 }
@@ -196,5 +212,23 @@ pub fn after_asking_warden(take tour: Tour) -> Tour {
 
   // He's still on course, with no steps left, so he has parked.
   prove tour.game.warden is some(warden) and is_on_course(warden, tour.game.drive)
+  tour
+}
+
+// Another: watch any entry, and it parks with the score that the book shows, in three seconds and
+// then one tick for each move.
+pub fn after_watching(take tour: Tour, entry: Entry) -> Tour {
+  claim result.game.drive.is_parked() and result.game.drive.score() == entry.score
+
+  tour.watch(entry)
+  for ticks in 0..180 + entry.moves.size {
+    invariant tour.has_player and not tour.is_paused
+    invariant tour.game.replay is some(replay)
+      and replay.ticks == ticks
+      and identical(replay.entry, entry)
+
+    tour.tick()
+  }
+
   tour
 }

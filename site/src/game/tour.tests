@@ -1,3 +1,5 @@
+import ./drives { driven, shunt }
+
 fn pass(edit tour: Tour, seconds: Int) {
   for _ in 0..seconds * 60 { tour.tick() }
 }
@@ -59,4 +61,42 @@ test "a pause stops the game whoever is driving, lets go of the controls, and ig
   tour.resume()
   pass(edit tour, 1)
   expect tour.game.drive.steps == before.drive.steps + (if before.warden is none { 0 } else { 60 })
+}
+
+fn watching_shunt() -> Tour {
+  var tour = Tour()
+  tour.watch(driven(shunt).entry() else panic("it parks"))
+  tour
+}
+
+test "until a replay parks, any control starts its site afresh" {
+  set_time_limit(2m)
+  var tour = watching_shunt()
+  pass(edit tour, each(1, 10))
+  match each(0..4) {
+    0 => tour.hold(:key("ArrowLeft"), :left)
+    1 => tour.hold(:crowd(1), :reverse)
+    2 => tour.turn_by(5.0)
+    else => tour.take_wheel()
+  }
+
+  tour.release_all()
+  pass(edit tour, 20)
+  expect tour.game.replay is none and tour.game.warden is none
+  expect tour.game.drive.rig == tour.game.drive.site.start and tour.game.drive.pulls == 0
+}
+
+test "a replay goes on after a pause or a look around, and stays parked whatever is pressed" {
+  set_time_limit(2m)
+  var tour = watching_shunt()
+  pass(edit tour, 10)
+  tour.pause()
+  tour.hold(:key("ArrowLeft"), :left)
+  tour.resume()
+  tour.look_around()
+  pass(edit tour, 20)
+  tour.hold(:key("ArrowUp"), :forward)
+  pass(edit tour, 20)
+  expect tour.game.drive.is_parked() and tour.game.drive.score().distance == 361
+  expect tour.game.entry() is none
 }

@@ -47,7 +47,7 @@ pub view Dashboard() {
 }
 
 view Pedal(control: Control, label: Str, key_cap: Str) {
-  live is_held = play.tour.game.driver.is_holding(control)
+  live is_held = play.tour.game.is_lit(control)
 
   <button
     class="pedal"

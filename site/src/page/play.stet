@@ -28,6 +28,10 @@ pub fn release(holder: Holder) { @tour.release(holder) }
 
 pub fn go_to(number: Size) { @tour.go_to(number) }
 
+pub fn watch(number: Size) {
+  @tour.watch(shelf.book.entries.get(number) else panic("only an entry has Watch"))
+}
+
 pub fn start_again() { go_to(@tour.game.number) }
 
 pub fn next_site() { go_to(@tour.game.number + 1) }

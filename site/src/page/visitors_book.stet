@@ -65,6 +65,11 @@ view Best(best: Score?) {
 
 view Choices(line: Line) {
   <div class="choices">
+    if line.best is not none {
+      <button aria-describedby="site-{line.number}" on.click={play.watch(line.number)}>
+        "Watch"
+      </button>
+    }
     <button aria-describedby="site-{line.number}" on.click={play.go_to(line.number)}>
       "Drive"
     </button>
