@@ -180,6 +180,7 @@ main:has(dialog, .no-gpu) .bubble { visibility: hidden; }
 .book p { margin: 0; }
 .book .handwritten { font: italic 1.1rem / 1.25 "Segoe Print", "Bradley Hand", Georgia, "DejaVu Serif", serif; color: #1f3a8a; }
 .book .blank { font-style: italic; color: #6d6254; }
+.book .unsaved { margin: 6px 0; padding: 4px 10px; background: var(--butter); }
 .book .choices { display: flex; justify-content: end; gap: 6px; }
 
 /* A wide window has room for the dashboard in a corner, where it's less often over a wince. */

@@ -1,7 +1,8 @@
 // Tests of the visitors' book on the page. Each second of driving takes about one to test.
 import test_tabs { BrowserTab, css, in_row, open_tab, wait }
-import ./game/drives { bump, shunt, tidy }
+import ./game/drives { Leg, bump, driven, pause, shunt, through_dunes, tidy }
 import ./game/game { Game }
+import ./game/saved
 import ./visit { Visit }
 
 with test_tabs
@@ -44,6 +45,17 @@ fn readings(tab: BrowserTab) -> (List<Text>, Text?) {
     tab.texts(css(".flag-pointer, .pedal.held, .sign dd")),
     tab.attribute(css(".wheel"), "aria-valuenow"),
   )
+}
+
+fn saved_drive(legs: [Leg], number: Size = 0) -> Text {
+  saved.text_of(driven(legs, number).entry() else panic("it doesn't park"))
+}
+
+fn shows_warning(tab: BrowserTab) -> Bool {
+  tab.press("b")
+  is_shown = tab.has_text(css(".book"), "aren't being saved")
+  tab.press("escape")
+  is_shown
 }
 
 fn start_again(edit visit: Visit) {
@@ -114,6 +126,10 @@ test "each verdict gives its distance, and only a better drive goes in the book"
   visit.follow(tidy)
   _ = expect_verdict(tab, "One perfect reverse", 33.2, false)
   expect rows(tab)[0] == "{meadow} One perfect reverse 0 pulls, 0 bumps, {tidied} Watch Drive"
+
+  entered = rows(tab)
+  tab.reload()
+  expect rows(tab) == entered and not shows_warning(tab)
 }
 
 test "a replay stands still under the book, and a tap on a key starts its site afresh" {
@@ -145,4 +161,93 @@ test "a replay stands still under the book, and a tap on a key starts its site a
     and tab.has_text(css(".hint"), "Reverse to")
   wait(3s)
   expect readings(tab) == at_start and rows(tab) == entered
+}
+
+test "two tabs keep the better entry from either, and lose none" {
+  set_time_limit(30m)
+  var first = Visit(width: 400, height: 640), second = Visit(width: 400, height: 640)
+  second.tab.hide()
+  first.follow(tidy)
+  tidied = expect_verdict(first.tab, "One perfect reverse", 33.2, true)
+  first.tab.press("b")
+  first.tab.hide()
+
+  second.tab.show()
+  second.follow(shunt)
+  _ = expect_verdict(second.tab, "Not bad, considering", 36.1, false)
+  second.skip_to(1)
+  second.follow(through_dunes)
+  expect verdict(second.tab).has("A new best")
+  both = [
+    "{meadow} One perfect reverse 0 pulls, 0 bumps, {tidied} Watch Drive",
+    "{sandy_bottom} One perfect reverse 0 pulls, 0 bumps, {verdict(second.tab)[1]} Watch Drive",
+  ]
+
+  // The first tab's book has been open all along.
+  first.tab.show()
+  expect first.tab.texts(css(".book tbody tr"))[..2] == both and rows(second.tab)[..2] == both
+  for tab in [first.tab, second.tab] {
+    tab.reload()
+    expect rows(tab)[..2] == both
+  }
+}
+
+test "an entry that another tab overwrites with a worse one is saved again, but a tie isn't" {
+  set_time_limit(2m)
+  tab = open_tab("/")
+  (best, as_good) = (saved_drive(tidy), saved_drive(tidy[..1] + [pause(1s)] + tidy[1..]))
+  tab.store(:local, "entry/0", best)
+  tab.store(:local, "entry/0", saved_drive(shunt))
+  expect tab.stored(:local, "entry/0") == best
+  tab.store(:local, "entry/0", as_good)
+  expect tab.stored(:local, "entry/0") == as_good and as_good != best
+}
+
+test "a drive is judged against what another tab saved unheard, and can replace a damaged one" {
+  set_time_limit(30m)
+  (text, is_new_best) = each((saved_drive(tidy), false), (saved_drive(tidy).replace("]", ""), true))
+  var visit = Visit(width: 400, height: 640)
+  visit.tab.store(:local, "entry/0", text, is_heard: false)
+  visit.follow(shunt)
+  _ = expect_verdict(visit.tab, "Not bad, considering", 36.1, is_new_best)
+  visit.tab.reload()
+  expect rows(visit.tab)[0].contains(if is_new_best { "1 pull, 0 bumps" } else { "0 pulls" })
+}
+
+test "a damaged entry is left out, and the others stay" {
+  set_time_limit(2m)
+  tab = open_tab("/")
+  text = saved_drive(bump)
+  tab.store(:local, "entry/0", text)
+  tab.store(:local, "entry/1", saved_drive(through_dunes, 1))
+  for key in ["entry/", "entry/-1", "entry/two", "entry/99999999999999999999", "entry/8"] {
+    tab.store(:local, key, text)
+  }
+
+  expect rows(tab)[0] == "{meadow} Not bad, considering 1 pull, 1 bump, 58.8 m Watch Drive"
+  damaged = each(text.replace(`"bumps":1`, `"bumps":0`), text.cut_last(',').0 + "]}")
+  tab.store(:local, "entry/0", damaged)
+  tab.reload()
+  expect rows(tab)[0] == "{meadow} Not yet Drive" and rows(tab).size == 6
+  choose(tab, sandy_bottom, "Watch")
+  expect site(tab) == sandy_bottom and tab.has_text(css(".hint"), "replay")
+}
+
+test "with the storage full, an entry can be watched, and is saved once there's room" {
+  set_time_limit(30m)
+  var visit = Visit(width: 400, height: 640)
+  tab = visit.tab
+  expect not shows_warning(tab)
+  tab.set_storage_full(true)
+  visit.follow(tidy)
+  tidied = expect_verdict(tab, "One perfect reverse", 33.2, true)
+  expect shows_warning(tab) and tab.stored(:local, "entry/0") is none
+  choose(tab, meadow, "Watch")
+  wait(5s)
+  expect tab.has_text(css(".hint"), "replay") and readings(tab).0.has("↓ Reverse")
+
+  tab.set_storage_full(false)
+  expect not shows_warning(tab)
+  tab.reload()
+  expect rows(tab)[0].contains(tidied)
 }

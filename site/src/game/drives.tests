@@ -1,4 +1,4 @@
-// Three drives at Buttercup Meadow, for tests of the game and of the page.
+// Three drives at Buttercup Meadow and one at Sandy Bottom, for tests of the game and of the page.
 import ../rules/rig { Wheel }
 import ./driver { Control }
 import ./game { Game }
@@ -19,6 +19,9 @@ pub const tidy = bends + [back(0, 8s)]
 pub const shunt = [ahead(1s), back(0, 1s)][..] + wider_bends
 pub const bump = [back(0, 8s), ahead(7300ms)][..] + wider_bends
 
+pub const through_dunes =
+  [28, -28, -168, -182, -294, 98, 140, 224, 70, -28, -238].map(wheel => back(wheel, 3s))
+
 pub fn follow(edit game: Game, legs: [Leg]) {
   for leg in legs {
     game.driver.turn_to(F64(leg.wheel))
@@ -29,8 +32,8 @@ pub fn follow(edit game: Game, legs: [Leg]) {
   }
 }
 
-pub fn driven(legs: [Leg]) -> Game {
-  var game = Game(0)
+pub fn driven(legs: [Leg], number: Size = 0) -> Game {
+  var game = Game(number)
   follow(edit game, legs)
   game
 }

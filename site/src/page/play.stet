@@ -40,7 +40,10 @@ pub fn ask_warden() { @tour.ask_warden() }
 
 pub fn look_around() { @tour.look_around() }
 
-pub fn open_book() { @tour.pause() }
+pub fn open_book() {
+  shelf.open()
+  @tour.pause()
+}
 
 pub fn close_book() { @tour.resume() }
 

@@ -1,8 +1,76 @@
-// Where the visitors' book is kept.
+// Where the visitors' book is kept. Each entry is saved under a key of its own, so that neither
+// damage nor another tab can cost the others.
+import storage
 import ../game/book { Book }
 import ../game/game { Game }
+import ../game/saved
+import ../rules/score { Score }
+
+const entry_prefix = "entry/"
 
 pub var book = Book()
 
+// The sites whose entries the browser has refused.
+var unsaved = Set<Size>()
+var has_room = true
+pub live is_saving = @has_room and @unsaved.is_empty()
+
+// The text that was last checked for each site, with its score unless it was damaged.
+var checked = Map<Size, (Text, Score?)>()
+
+live other_tabs = storage.watch(entry_prefix, on.outside_change: catch_up())
+
 // Returns whether the drive is a new best.
-pub fn sign(game: Game) -> Bool { @book.sign(game) }
+pub fn sign(game: Game) -> Bool {
+  if not game.is_own_work() { return false }
+
+  // A tab that has been asleep may not have heard what another saved.
+  _ = take_in(game.number)
+  is_new_best = @book.sign(game)
+  @unsaved.add(game.number)
+  for number in copy @unsaved { save(number) }
+  is_new_best
+}
+
+pub fn open() {
+  catch_up()
+  @has_room = Storage.set(:local, "trial", "") and Storage.set(:local, "trial", none)
+}
+
+// Two tabs can save at the same moment. The one with the better entry then hears that it has been
+// overwritten, and saves it again.
+fn catch_up() {
+  for key in Storage.keys(:local) {
+    number = number_in(key.strip_prefix(entry_prefix) else continue) else continue
+    if take_in(number) is not none { save(number) }
+  }
+
+  for number in copy @unsaved { save(number) }
+}
+
+fn number_in(text: Str) -> Size? { Size.of(try text.parse_digits(10)) }
+
+// Offers the book what's saved for a site, and returns its score if it's sound.
+fn take_in(number: Size) -> Score? {
+  text = try Storage.get(:local, "{entry_prefix}{number}")
+  if @checked.get(number) is some((known, score)) and known == text { return score }
+  found = saved.entry_from(text, number)
+  @checked[number] = (text, found?.score)
+  entry = try found
+  _ = @book.offer(entry)
+  entry.score
+}
+
+// Saves the book's entry for a site, unless one that's as good is there.
+fn save(number: Size) {
+  @unsaved.swap_remove(number)
+  found = take_in(number)
+  entry = @book.entries.get(number) else return
+  if found is some(score) and not entry.score.beats(score) { return }
+  text = saved.text_of(entry)
+  if Storage.set(:local, "{entry_prefix}{number}", text) {
+    @checked[number] = (text, entry.score)
+  } else {
+    @unsaved.add(number)
+  }
+}

@@ -32,6 +32,11 @@ pub view VisitorsBook() {
       <h2 tabindex="-1" autofocus>"The visitors' book"</h2>
       <button on.click={play.close_book()}>"Close"</button>
     </header>
+    if not shelf.is_saving {
+      <p class="unsaved" role="status">
+        "Your new entries aren't being saved, so they'll only last until you leave this page."
+      </p>
+    }
     <data_table.Table table={@table} label="Sites" cards={false}>
       // All the rows are drawn, since the table's own long list cuts each to one line.
       view body() {
