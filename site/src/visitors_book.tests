@@ -3,7 +3,7 @@ import test_tabs { BrowserTab, css, in_row, open_tab, wait }
 import ./game/drives { Leg, bump, driven, pause, shunt, through_dunes, tidy }
 import ./game/game { Game }
 import ./game/saved
-import ./visit { Visit }
+import ./visit { Visit, is_mud, is_pink, is_white }
 
 with test_tabs
 
@@ -128,8 +128,9 @@ test "each verdict gives its distance, and only a better drive goes in the book"
   expect rows(tab)[0] == "{meadow} One perfect reverse 0 pulls, 0 bumps, {tidied} Watch Drive"
 
   entered = rows(tab)
+  for _ in 0..2 { tab.press("n") }
   tab.reload()
-  expect rows(tab) == entered and not shows_warning(tab)
+  expect site(tab) == "3. Drizzlecombe Farm" and rows(tab) == entered and not shows_warning(tab)
 }
 
 test "a replay stands still under the book, and a tap on a key starts its site afresh" {
@@ -250,4 +251,100 @@ test "with the storage full, an entry can be watched, and is saved once there's 
   expect not shows_warning(tab)
   tab.reload()
   expect rows(tab)[0].contains(tidied)
+}
+
+test "the page opens at the site that was last chosen or driven at, in any tab" {
+  set_time_limit(2m)
+  (first, second) = (open_tab("/"), open_tab("/"))
+  first.store(:local, "entry/0", saved_drive(tidy))
+  second.press("n")
+  (key, is_chosen) = each(
+    ("left", true),
+    ("down", true),
+    ("r", true),
+    ("p", true),
+    ("Steering wheel", true),
+    ("Drive", true),
+    ("Watch", true),
+    ("m", false),
+    ("b", false),
+    ("?", false),
+  )
+  match key {
+    "Drive" | "Watch" => choose(first, meadow, key)
+    "Steering wheel" => first.click(key)
+    else => first.press(key)
+  }
+
+  second.reload()
+  expect site(second) == if is_chosen { meadow } else { sandy_bottom }
+}
+
+test "if the saved site is damaged, the page opens at the first" {
+  tab = open_tab("/")
+  tab.store(:local, "site", "13")
+  tab.reload()
+  expect site(tab) == "14. Sandy Bottom"
+  tab.store(:local, "site", each("", "-1", "1.5", "two", "[1]", "99999999999999999999"))
+  tab.reload()
+  expect site(tab) == meadow
+}
+
+test "nothing that the warden has a hand in goes in the book" {
+  set_time_limit(30m)
+  tab = Visit(width: 400, height: 400).tab
+  tab.set_gpu_drawing(false)
+  tab.press("p")
+  wait(22s)
+  expect verdict(tab) == ["That's how it's done", "33.0 m"]
+
+  tab.press("p")
+  wait(19s)
+  tab.key_down("down")
+  wait(4s)
+  expect verdict(tab)[0] == "A joint effort" and verdict(tab).size == 2
+  expect rows(tab)[0] == "{meadow} Not yet Drive" and tab.stored_keys(:local) == ["site"]
+}
+
+test "the warden tours from the saved site, and that saves nothing" {
+  set_time_limit(30m)
+  tab = Visit(width: 400, height: 400).tab
+  choose(tab, sandy_bottom, "Drive")
+  tab.reload()
+  tab.set_gpu_drawing(false)
+  expect site(tab) == sandy_bottom
+  wait(60s)
+  expect site(tab) == "3. Drizzlecombe Farm"
+  tab.reload()
+  expect site(tab) == sandy_bottom and tab.stored_keys(:local) == ["site"]
+}
+
+test "after a reload, a replay winces, bumps and pulls away, and ends as the drive did" {
+  set_time_limit(30m)
+  var visit = Visit()
+  tab = visit.tab
+  original = driven(bump[..1] + [pause(30s)] + bump[1..])
+  entry = original.entry() else panic("it parks")
+  tab.store(:local, "entry/0", saved.text_of(entry))
+  tab.reload()
+  visit.pass(200ms, is_drawn: false)
+  choose(tab, meadow, "Watch")
+  visit.game = Game.replaying(entry)
+
+  visit.pass(6s)
+  expect visit.percent(visit.middle_of_wince(), 1.5, is_pink) > 30
+  tab.set_gpu_drawing(false)
+  while tallies(tab) == ["30,000", "0", "0"] { visit.pass(100ms, is_drawn: false) }
+  expect tallies(tab) == ["30,000", "0", "1"]
+  visit.pass(2s, is_drawn: false)
+  expect tallies(tab) == ["30,400", "1", "1"] and readings(tab).0.has("↑ Forward")
+
+  visit.pass(32s)
+  expect verdict(tab) == ["Not bad, considering", "58.8 m"] and tallies(tab) == ["30,400", "1", "1"]
+  expect visit.percent(original.drive.rig.caravan().center, 1.0, is_white) > 40
+  for index in 0..12 {
+    expect visit.percent(original.trail.ruts[index * 61].to.to_f64(), 0.3, is_mud) > 0
+  }
+
+  expect tab.stored(:local, "entry/0") == saved.text_of(entry)
 }

@@ -43,7 +43,7 @@ pub type Tour {
     every holder, _ in @holds { holder is not :crowd(_) }
   }
 
-pub fn Tour.new() -> Tour { Tour { game: Game(0) } }
+pub fn Tour.new(number: Size = 0) -> Tour { Tour { game: Game(number) } }
 
 pub fn Tour.tick(edit self) {
   // Once somebody has played, the tour never moves on, or hands the warden the wheel, by itself.

@@ -9,7 +9,7 @@ import ../world
 import ./overlays
 import ./shelf
 
-pub var tour = Tour()
+pub var tour = Tour(shelf.last_site())
 pub var bubbles = Bubbles()
 
 // The latest of the tour's visits to have gone in the book.
@@ -18,25 +18,48 @@ pub live is_new_best = @entered_visit == @tour.visits
 
 pub fn notice_player() { @tour.notice_player() }
 
-pub fn take_wheel() { @tour.take_wheel() }
+pub fn take_wheel() {
+  @tour.take_wheel()
+  note_driving()
+}
 
-pub fn turn_by(degrees: F64) { @tour.turn_by(degrees) }
+pub fn turn_by(degrees: F64) {
+  @tour.turn_by(degrees)
+  note_driving()
+}
 
-pub fn hold(holder: Holder, control: Control) { @tour.hold(holder, control) }
+pub fn hold(holder: Holder, control: Control) {
+  @tour.hold(holder, control)
+  note_driving()
+}
+
+// The warden may have brought the player here, or another tab may have chosen a site since.
+fn note_driving() {
+  if not @tour.is_paused and not @tour.game.drive.is_parked() {
+    shelf.remember_site(@tour.game.number)
+  }
+}
 
 pub fn release(holder: Holder) { @tour.release(holder) }
 
-pub fn go_to(number: Size) { @tour.go_to(number) }
+pub fn go_to(number: Size) {
+  @tour.go_to(number)
+  shelf.remember_site(number)
+}
 
 pub fn watch(number: Size) {
   @tour.watch(shelf.book.entries.get(number) else panic("only an entry has Watch"))
+  shelf.remember_site(number)
 }
 
 pub fn start_again() { go_to(@tour.game.number) }
 
 pub fn next_site() { go_to(@tour.game.number + 1) }
 
-pub fn ask_warden() { @tour.ask_warden() }
+pub fn ask_warden() {
+  @tour.ask_warden()
+  shelf.remember_site(@tour.game.number)
+}
 
 pub fn look_around() { @tour.look_around() }
 

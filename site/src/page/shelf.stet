@@ -1,11 +1,12 @@
-// Where the visitors' book is kept. Each entry is saved under a key of its own, so that neither
-// damage nor another tab can cost the others.
+// What's kept in the browser: the visitors' book, and the site to open at. Each entry is saved
+// under a key of its own, so that neither damage nor another tab can cost the others.
 import storage
 import ../game/book { Book }
 import ../game/game { Game }
 import ../game/saved
 import ../rules/score { Score }
 
+const site_key = "site"
 const entry_prefix = "entry/"
 
 pub var book = Book()
@@ -19,6 +20,13 @@ pub live is_saving = @has_room and @unsaved.is_empty()
 var checked = Map<Size, (Text, Score?)>()
 
 live other_tabs = storage.watch(entry_prefix, on.outside_change: catch_up())
+
+pub fn last_site() -> Size { number_in(Storage.get(:local, site_key) else "") else 0 }
+
+// If the browser refuses, the page just opens somewhere else next time.
+pub fn remember_site(number: Size) {
+  if Storage.get(:local, site_key) != "{number}" { _ = Storage.set(:local, site_key, "{number}") }
+}
 
 // Returns whether the drive is a new best.
 pub fn sign(game: Game) -> Bool {
