@@ -55,7 +55,7 @@ pub fn Book.sign(edit self, game: Game) -> Bool {
 // `present` is the site that the player is at.
 pub fn Book.rows(self, present: Size) -> List<Row> {
   claim every number: Size {
-    result.any(row => row.number == number)
+    result.map(row => row.number).has(number)
       == (number < 6 or @entries.has(number) or number == present)
   }
 
@@ -64,6 +64,16 @@ pub fn Book.rows(self, present: Size) -> List<Row> {
 
   var numbers = Set.of(@entries.keys())
   numbers.add(present)
-  for number in 0..Campsite.all.size { numbers.add(number) }
-  numbers.keys().sorted().map(number => Row { number, best: @best_at(number) })
+  for number in 0..Campsite.all.size {
+    invariant every other: Size {
+      numbers.has(other) == (other < number or @entries.has(other) or other == present)
+    }
+
+    numbers.add(number)
+  }
+
+  in_order = numbers.keys().sorted()
+  rows = in_order.map(number => Row { number, best: @best_at(number) })
+  prove rows.map(row => row.number) == in_order
+  rows
 }

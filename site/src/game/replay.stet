@@ -16,9 +16,7 @@ pub spec fn is_faithful(replay: Replay, drive: Drive) -> Bool {
   (score, moves) = (replay.entry.score, replay.entry.moves)
   if drive.is_parked() { return drive.score() == score }
   taken = max(replay.ticks - ticks_to_get_ready, 0)
-  taken < moves.size and any still in 0..120 {
-    parks_with(score, drive.site.field, Progress.of(drive), still, moves[taken..])
-  }
+  taken < moves.size and parks_with(score, drive.site.field, Progress.of(drive), moves[taken..])
 }
 
 pub fn Replay.latest_move(self) -> Move {

@@ -67,6 +67,9 @@ pub fn Tour.tick(edit self) {
 }
 
 fn Tour.visit(edit self, take game: Game) {
+  proved require is_fresh(game.drive) and (@has_player or game.replay is none)
+  proved require every control: Control { not game.driver.is_holding(control) }
+
   @game = game
   @holds.clear()
   @is_paused = false

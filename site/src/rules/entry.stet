@@ -8,20 +8,19 @@ import ./site { Site }
 // A step comes at least this often, which is every two seconds.
 const ticks_between_steps = 120
 
-// Whether these moves park the rig with this score, at the last of them, and never leave it
-// standing for too long. It has already stood for `still` ticks.
-pub spec fn parks_with(
-  score: Score,
-  field: Field,
-  progress: Progress,
-  still: Int,
-  moves: [Move],
-) -> Bool {
+// Whether these moves park the rig with this score, at the last of them.
+pub spec fn parks_with(score: Score, field: Field, progress: Progress, moves: [Move]) -> Bool {
   move = moves.first() else return progress.is_parked and progress.score() == score
   next = progress.after(field, move) else return false
+  parks_with(score, field, next, moves[1..])
+}
+
+// Whether they never leave it standing for two seconds, when it has stood for `still` ticks so far.
+spec fn keeps_moving(field: Field, progress: Progress, still: Int, moves: [Move]) -> Bool {
+  move = moves.first() else return true
+  next = progress.after(field, move) else return false
   still < 120
-    and parks_with(
-      score,
+    and keeps_moving(
       field,
       next,
       if next.steps == progress.steps { still + 1 } else { 0 },
@@ -36,7 +35,8 @@ pub type Entry {
   pub readonly moves: List<Move>,
   pub readonly score: Score,
 }
-  claim parks_with(@score, @site.field, Progress { rig: @site.start }, 0, @moves)
+  claim parks_with(@score, @site.field, Progress { rig: @site.start }, @moves)
+  claim keeps_moving(@site.field, Progress { rig: @site.start }, 0, @moves)
   claim not @score.is_too_long()
 
 // Drives the moves, and returns none unless they earn the score.
@@ -51,12 +51,15 @@ pub fn Entry.checked(number: Size, site: Site, take moves: List<Move>, score: Sc
 
 fn earns(score: Score, site: Site, moves: [Move]) -> Bool {
   spec start = Progress { rig: site.start }
-  claim result == parks_with(score, site.field, start, 0, moves)
+  spec is_sound =
+    parks_with(score, site.field, start, moves) and keeps_moving(site.field, start, 0, moves)
+  claim result == is_sound
 
   var progress = Progress { rig: site.start }, still = 0
   for index, move in moves {
-    invariant parks_with(score, site.field, start, 0, moves)
-      == parks_with(score, site.field, progress, still, moves[index..])
+    invariant is_sound
+      == (parks_with(score, site.field, progress, moves[index..])
+        and keeps_moving(site.field, progress, still, moves[index..]))
 
     next = progress.after(site.field, move) else return false
     if still >= ticks_between_steps { return false }
