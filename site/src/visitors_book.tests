@@ -1,6 +1,6 @@
 // Tests of the visitors' book on the page. Each second of driving takes about one to test.
 import test_tabs { BrowserTab, css, in_row, open_tab, wait }
-import ./game/drives { Leg, bump, driven, pause, shunt, through_dunes, tidy }
+import ./game/drives { bump, driven, pause, saved_drive, shunt, through_dunes, tidy }
 import ./game/game { Game }
 import ./game/saved
 import ./visit { Visit, is_mud, is_pink, is_white }
@@ -45,10 +45,6 @@ fn readings(tab: BrowserTab) -> (List<Text>, Text?) {
     tab.texts(css(".flag-pointer, .pedal.held, .sign dd")),
     tab.attribute(css(".wheel"), "aria-valuenow"),
   )
-}
-
-fn saved_drive(legs: [Leg], number: Size = 0) -> Text {
-  saved.text_of(driven(legs, number).entry() else panic("it doesn't park"))
 }
 
 fn shows_warning(tab: BrowserTab) -> Bool {

@@ -1,7 +1,13 @@
 // Tests of what can be seen in windows of different shapes, and of what's in front of it.
 import random { Rng }
-import test_tabs { BoundingBox, BrowserTab, css, open_tab }
+import test_tabs { BoundingBox, BrowserTab, css, in_row, open_tab }
+import ./game/drives { bump, saved_drive, shunt }
+import ./game/saved
+import ./rules/entry { Entry }
 import ./rules/geometry { Point, point }
+import ./rules/move { Move }
+import ./rules/planner
+import ./rules/score { Score, distance_of }
 import ./visit { Visit, boxes_in, is_mud, is_white, panels }
 
 with test_tabs
@@ -209,4 +215,75 @@ test "in any window, the pitch or its pointer can be seen, and then the tracks, 
     expect visit.game.drive.is_parked() and shows_tracks(visit, overlay)
     expect expect_whole_bubbles(visit) > 0
   }
+}
+
+test "in the smallest windows, a player's drive is clear of the six tools and the longer verdict" {
+  set_time_limit(30m)
+  (width, height) = each((640, 320), (360, 640))
+  var visit = Visit(width, height)
+  expect visit.boxes(".toolbar button").count(box => is_in_window(box, visit.window)) == 6
+  visit.follow(shunt[..2])
+  expect_panels_to_fit(visit.tab, width, height)
+  visit.follow(shunt[2..])
+  visit.pass(200ms, is_drawn: false)
+  while visit.game.seconds_parked < 5.0 { visit.pass(100ms, is_drawn: false) }
+  expect visit.tab.is_visible("A new best") and shows_tracks(visit, overlay)
+  expect is_in_sight(visit, visit.tab.bounding_box(css(".verdict")), ".sign, .toolbar")
+  expect not visit.tab.overflows_horizontally(css(".verdict"))
+}
+
+test "in any window, a replay's hint fits with the signs and controls" {
+  set_time_limit(10m)
+  tab = open_tab("/")
+  tab.store(:local, "entry/0", saved_drive(shunt))
+  tab.press("b")
+  tab.click(in_row("1. Buttercup Meadow", "Watch"))
+  expect tab.has_text(css(".hint"), "replay")
+  for (width, height) in edge_windows {
+    tab.resize(width, height)
+    expect_panels_to_fit(tab, width, height)
+  }
+}
+
+fn saved_perfect_reverse(number: Size) -> Text {
+  site = planner.plan(number)
+  moves = site.perfect_reverse.map(wheel => Move { wheel, pedals: :reverse, is_step_due: true })
+  score = Score { pulls: 0, bumps: 0, distance: distance_of(moves.size) }
+  saved.text_of(Entry.checked(number, site, moves, score) else panic("it parks"))
+}
+
+// There are more rows than the table would put on a page.
+test "in any window, the keyboard reaches each button of a long book, with its row in sight" {
+  set_time_limit(10m)
+  tab = open_tab("/")
+  tab.store(:local, "entry/0", saved_drive(bump))
+  for number in 2..27 {
+    tab.store(:local, "entry/{number}", saved_perfect_reverse(number))
+  }
+
+  tab.set_storage_full(true)
+  for (width, height) in [(640, 320), (360, 640), (541, 640), (1100, 700)] {
+    window = point(F64(width), F64(height))
+    tab.resize(width, height)
+    tab.press("b")
+    expect is_in_window(tab.bounding_box(css(".book")), window)
+    expect is_in_window(tab.bounding_box(css(".book .unsaved")), window)
+    expect not tab.overflows_horizontally(css(".book, .book :is(div, table, td, p)"))
+
+    // Close and the table itself come first.
+    for _ in 0..2 { tab.press("tab") }
+    for _ in 0..26 * 2 + 1 {
+      tab.press("tab")
+      expect tab.count(css(".choices button:focus")) == 1
+      expect is_in_window(tab.bounding_box(css(".book tr:focus-within")), window)
+    }
+
+    expect tab.has_text(css(".book tr:focus-within"), "27. Drizzlecombe Farm")
+    tab.press("escape")
+  }
+
+  tab.press("b")
+  for _ in 0..5 { tab.press("tab") }
+  tab.press("enter")
+  expect tab.count(css("dialog")) == 0 and tab.texts(css(".sign h2")) == ["2. Sandy Bottom"]
 }

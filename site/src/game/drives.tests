@@ -2,6 +2,7 @@
 import ../rules/rig { Wheel }
 import ./driver { Control }
 import ./game { Game }
+import ./saved
 
 // The wheel is turned while the rig is still, and then the pedal is held, if there is one.
 pub data Leg { wheel: Wheel, pedal: Control?, time: Duration }
@@ -36,6 +37,10 @@ pub fn driven(legs: [Leg], number: Size = 0) -> Game {
   var game = Game(number)
   follow(edit game, legs)
   game
+}
+
+pub fn saved_drive(legs: [Leg], number: Size = 0) -> Text {
+  saved.text_of(driven(legs, number).entry() else panic("it doesn't park"))
 }
 
 test "each drive parks, and its distance counts the way forward as well as back" {
