@@ -281,7 +281,11 @@ test "if the saved site is damaged, the page opens at the first" {
   tab.store(:local, "site", "13")
   tab.reload()
   expect site(tab) == "14. Sandy Bottom"
-  tab.store(:local, "site", each("", "-1", "1.5", "two", "[1]", "99999999999999999999"))
+  tab.store(
+    :local,
+    "site",
+    each("", "-1", "1.5", "two", "[1]", "72057594037927936", "99999999999999999999"),
+  )
   tab.reload()
   expect site(tab) == meadow
 }

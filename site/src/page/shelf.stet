@@ -56,7 +56,8 @@ fn catch_up() {
   for number in copy @unsaved { save(number) }
 }
 
-fn number_in(text: Str) -> Size? { Size.of(try text.parse_digits(10)) }
+// Nobody could have skipped four billion sites, so a larger number is damage.
+fn number_in(text: Str) -> Size? { Size(try u32.of(try text.parse_digits(10))) }
 
 // Offers the book what's saved for a site, and returns its score if it's sound.
 fn take_in(number: Size) -> Score? {

@@ -40,7 +40,7 @@ pub view VisitorsBook() {
     <data_table.Table table={@table} label="Sites" cards={false}>
       // All the rows are drawn, since the table's own long list cuts each to one line.
       view body() {
-        for index in 0..@lines.size {
+        for index, line in @lines key line.number {
           row = @table.row_at(index) else continue
           <data_table.TableRow table={@table} index={index} row={row} cell={Cell}/>
         }
