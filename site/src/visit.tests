@@ -81,12 +81,12 @@ pub fn Visit.drag(self, target: Str, sideways: F64, time: Duration) {
   @tab.pointer_up()
 }
 
-// Nothing is drawn. The wheel is turned in two strokes, so that they stay in the window.
+// Nothing is drawn. The wheel is turned in two strokes of whole pixels, which stay in the window.
 pub fn Visit.follow(edit self, legs: [Leg]) {
   @tab.set_gpu_drawing(false)
   for leg in legs {
-    pixels = F64(leg.wheel - @game.driver.wheel()) / 1.4
-    for _ in 0..2 { @drag("Steering wheel", pixels / 2.0, 0s) }
+    pixels = (leg.wheel - @game.driver.wheel()) * 10 / 14
+    for stroke in [pixels / 2, pixels - pixels / 2] { @drag("Steering wheel", F64(stroke), 0s) }
     @game.driver.turn_to(F64(leg.wheel))
     @pass(100ms, is_drawn: false)
     if leg.pedal is some(pedal) {

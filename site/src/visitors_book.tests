@@ -26,15 +26,6 @@ fn choose(tab: BrowserTab, site: Str, button: Str) {
 
 fn verdict(tab: BrowserTab) -> List<Text> { tab.texts(css(".verdict header > *")) }
 
-// Returns the verdict's distance. A key can land a tick early or late, so the ticket lets that be
-// out by 0.1 m.
-fn expect_verdict(tab: BrowserTab, title: Str, meters: F64, is_new_best: Bool) -> Text {
-  distance = verdict(tab)[1]
-  expect [-0.1, 0.0, 0.1].any(error => distance == "{(meters + error).to_fixed(1)} m")
-  expect verdict(tab) == [title, distance, "A new best"][..if is_new_best { 3 } else { 2 }]
-  distance
-}
-
 fn site(tab: BrowserTab) -> Text { tab.texts(css(".sign h2"))[0] }
 
 fn tallies(tab: BrowserTab) -> List<Text> { tab.texts(css(".sign dd")) }
@@ -107,21 +98,21 @@ test "each verdict gives its distance, and only a better drive goes in the book"
   var visit = Visit()
   tab = visit.tab
   visit.follow(shunt)
-  shunted = expect_verdict(tab, "Not bad, considering", 36.1, true)
+  expect verdict(tab) == ["Not bad, considering", "36.1 m", "A new best"]
 
   start_again(edit visit)
   visit.follow(bump)
-  _ = expect_verdict(tab, "Not bad, considering", 58.8, false)
-  expect rows(tab)[0] == "{meadow} Not bad, considering 1 pull, 0 bumps, {shunted} Watch Drive"
+  expect verdict(tab) == ["Not bad, considering", "58.8 m"]
+  expect rows(tab)[0] == "{meadow} Not bad, considering 1 pull, 0 bumps, 36.1 m Watch Drive"
 
   start_again(edit visit)
   visit.follow(tidy)
-  tidied = expect_verdict(tab, "One perfect reverse", 33.2, true)
+  expect verdict(tab) == ["One perfect reverse", "33.2 m", "A new best"]
 
   start_again(edit visit)
   visit.follow(tidy)
-  _ = expect_verdict(tab, "One perfect reverse", 33.2, false)
-  expect rows(tab)[0] == "{meadow} One perfect reverse 0 pulls, 0 bumps, {tidied} Watch Drive"
+  expect verdict(tab) == ["One perfect reverse", "33.2 m"]
+  expect rows(tab)[0] == "{meadow} One perfect reverse 0 pulls, 0 bumps, 33.2 m Watch Drive"
 
   entered = rows(tab)
   for _ in 0..2 { tab.press("n") }
@@ -165,19 +156,19 @@ test "two tabs keep the better entry from either, and lose none" {
   var first = Visit(width: 400, height: 640), second = Visit(width: 400, height: 640)
   second.tab.hide()
   first.follow(tidy)
-  tidied = expect_verdict(first.tab, "One perfect reverse", 33.2, true)
+  expect verdict(first.tab) == ["One perfect reverse", "33.2 m", "A new best"]
   first.tab.press("b")
   first.tab.hide()
 
   second.tab.show()
   second.follow(shunt)
-  _ = expect_verdict(second.tab, "Not bad, considering", 36.1, false)
+  expect verdict(second.tab) == ["Not bad, considering", "36.1 m"]
   second.skip_to(1)
   second.follow(through_dunes)
-  expect verdict(second.tab).has("A new best")
+  expect verdict(second.tab) == ["One perfect reverse", "54.1 m", "A new best"]
   both = [
-    "{meadow} One perfect reverse 0 pulls, 0 bumps, {tidied} Watch Drive",
-    "{sandy_bottom} One perfect reverse 0 pulls, 0 bumps, {verdict(second.tab)[1]} Watch Drive",
+    "{meadow} One perfect reverse 0 pulls, 0 bumps, 33.2 m Watch Drive",
+    "{sandy_bottom} One perfect reverse 0 pulls, 0 bumps, 54.1 m Watch Drive",
   ]
 
   // The first tab's book has been open all along.
@@ -206,7 +197,7 @@ test "a drive is judged against what another tab saved unheard, and can replace 
   var visit = Visit(width: 400, height: 640)
   visit.tab.store(:local, "entry/0", text, is_heard: false)
   visit.follow(shunt)
-  _ = expect_verdict(visit.tab, "Not bad, considering", 36.1, is_new_best)
+  expect verdict(visit.tab)[1] == "36.1 m" and verdict(visit.tab).has("A new best") == is_new_best
   visit.tab.reload()
   expect rows(visit.tab)[0].contains(if is_new_best { "1 pull, 0 bumps" } else { "0 pulls" })
 }
@@ -237,7 +228,7 @@ test "with the storage full, an entry can be watched, and is saved once there's 
   expect not shows_warning(tab)
   tab.set_storage_full(true)
   visit.follow(tidy)
-  tidied = expect_verdict(tab, "One perfect reverse", 33.2, true)
+  expect verdict(tab) == ["One perfect reverse", "33.2 m", "A new best"]
   expect shows_warning(tab) and tab.stored(:local, "entry/0") is none
   choose(tab, meadow, "Watch")
   wait(5s)
@@ -246,7 +237,7 @@ test "with the storage full, an entry can be watched, and is saved once there's 
   tab.set_storage_full(false)
   expect not shows_warning(tab)
   tab.reload()
-  expect rows(tab)[0].contains(tidied)
+  expect rows(tab)[0].contains("33.2 m")
 }
 
 test "the page opens at the site that was last chosen or driven at, in any tab" {
