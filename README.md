@@ -6,7 +6,7 @@ There are six campsites, from a sunny meadow to an arrival after dark, each hard
 
     stet run     # serves it at http://127.0.0.1:8080, for a browser that has WebGPU
     stet prove   # proves the claims
-    stet test    # takes about half an hour, since the page's tests draw on a software GPU
+    stet test    # takes about 40 minutes, since the page's tests draw on a software GPU
 
 | To | Press | Or |
 |-|-|-|
@@ -70,14 +70,14 @@ These rules apply from 360 by 640 upright, and from 640 by 320 sideways.
 
 ## The rules
 
-[promises.stet](site/src/rules/promises.stet) states the main ones as a player would check them, and the end of [tour.stet](site/src/game/tour.stet) does that for the warden.
+[promises.stet](site/src/rules/promises.stet) states the main ones as a player would check them, and the end of [tour.stet](site/src/game/tour.stet) does that for the warden and for a replay.
 
-The proofs stop at the `Tour` and the `Bubbles`, which are all that the page knows of the game. That keys and the pointer work the tour's controls, that those move the wheel and the rig, and that the page ticks it and shows them, is only tested. So is the geometry that they all rely on, which says where the bodywork is and what it touches. It's compared with a plain model, at random headings and folds.
+The proofs stop at the `Tour`, the `Book` and the `Bubbles`, which are all that the page knows of the game. That keys and the pointer work the tour's controls, that those move the wheel and the rig, and that the page ticks it and shows them, is only tested. So is the geometry that they all rely on, which says where the bodywork is and what it touches. It's compared with a plain model, at random headings and folds.
 
-**The crowd never lies.** These are proved, for every site and state of play:
+**The crowd never lies.** These are proved, for every site and state of play, including a replay:
 
 - If you hold the wheel and carry on, for 15 meters in reverse or 6 forward, you bump just the thing that they're wincing at, or nothing if they aren't.
-- They look the way the pedals say, after every tick until you park, and the rig only moves that way. A pedal is down just while the tour has a key or a pointer on it, which is never so while the warden is driving. No press on the crowd holds one while Forward is down.
+- They look the way the pedals say, after every tick until you park, and the rig only moves that way. Outside a replay, a pedal is down just while the tour has a key or a pointer on it, which is never so while the warden is driving. No press on the crowd holds one while Forward is down.
 - The game has an alarm for the crowd exactly when they should wince. It's at a hazard that the rig would touch, or at the corner that would go deepest into the hedge.
 - After every tick, nobody is gasping without an alarm, or giving the advice to keep coming during one, or within 3 meters of a jackknife.
 
@@ -97,6 +97,23 @@ These are only tested:
 
 **The verdict is fair.** It's proved that each tick charges a bump exactly when the rig is stopped by something that it wasn't already against, that it's for the thing they're wincing at, and that no tick takes a bump or a pull off. Holding one pedal with the wheel still costs one bump at most. However you steer, nothing is charged twice while you scrape along it in one gear, or while you're stuck. It's also proved that there's a verdict just when you've parked, and that it's "One perfect reverse" just when there was no bump, no pull and no help from the warden. The lesser verdicts are only tested, in a few cases.
 
+**Watching an entry always parks, with the score that the book shows.** Each drive is played through before it becomes an entry, whether it's new or saved. These are proved:
+
+- No entry exists unless its moves park with just its pulls, bumps and distance, within 1,200.0 m, and with no stop of over two seconds.
+- Watch any entry and leave it alone, and the game parks with that score, in three seconds and then one tick for each move. Taking the wheel before then starts the site afresh.
+- Each step that the rig takes is counted once, and the distance is 3 centimeters for each, to the nearest tenth of a meter.
+
+That your own drive passes that check, once its stops are shortened, is checked each time you park, and tested with random fidgeting. It's only tested that a replay leaves the same tracks, and shows the wheel and pedals as you worked them.
+
+**An entry is only ever replaced by a better drive, made without the warden.** These are proved:
+
+- The book never loses an entry, or replaces one except by a better score.
+- Signing it enters the drive exactly when you've parked unaided, not in a replay, within 1,200.0 m, and with a better score than any that's there.
+- It has just the rows that it should, in order, each with its entry's score.
+- While the tour is paused for the book, nothing is held, and ticks and controls change nothing.
+
+All of the saving is only tested: reloads, two tabs, damage, full storage and the site that the page opens at. So is the page's signing the book as you park, and what it then shows. A saved entry can't show who drove it, so one that's written by hand is accepted if it parks with its score. An entry of 1,200 meters takes about 220 KB of the browser's 5 MB, and a quarter of a second to check, when you park or first open the book.
+
 **Every pull forward brings more onlookers.** It's proved that each pull is counted once, and that more pulls always mean a larger number watching. That they then come out of the tents is only tested.
 
 **The rig is never inside anything.** It's proved that the car and the caravan never overlap a hazard or the hedge, or fold past 80 degrees, that they're only ever parked on the pitch, and that they then stay put.
@@ -105,7 +122,7 @@ These are only tested:
 
 **The caravan swings and jackknifes like a real trailer.** This is only tested, against the known curves for a trailer on a straight and on a circle, and by checking that its tyres don't slide sideways.
 
-Nothing about the picture is proved. [app.tests](site/src/app.tests) opens the page with a GPU, looks for each kind of thing where it should be, and reads the signs and a speech bubble. [window.tests](site/src/window.tests) looks at what's in front of what. Hands, chairs and a burst tap's spray are tested on the CPU instead. The page has only been run on a software GPU, so its frame rate on a real one hasn't been measured. Only the last 1,200 meters or so of tyre tracks are kept.
+Nothing about the picture is proved. [app.tests](site/src/app.tests) opens the page with a GPU, looks for each kind of thing where it should be, and reads the signs and a speech bubble. [window.tests](site/src/window.tests) looks at what's in front of what, and [visitors_book.tests](site/src/visitors_book.tests) drives, saves and watches entries. Hands, chairs and a burst tap's spray are tested on the CPU instead. The page has only been run on a software GPU, so its frame rate on a real one hasn't been measured. Only the last 1,200 meters or so of tyre tracks are kept.
 
 ## The code
 
@@ -113,10 +130,10 @@ It's all in site/src.
 
 | | |
 |-|-|
-| rules/ | The rig, the field, the curve, the planner and the proofs. Start with drive.stet |
-| game/ | What else the CPU keeps: the driver's hands, the camera, the trail, the chatter, the warden, and where there's room in the window |
+| rules/ | The rig, the field, the curve, the planner, scores, entries and the proofs. Start with drive.stet |
+| game/ | What else the CPU keeps: the driver's hands, the camera, the trail, the chatter, the warden, the book, its recordings and replays, and where there's room in the window |
 | crowd/ | Where people stand, and how the GPU moves them |
 | picture/ | The shaders, which world.stet draws in order. There are no images or meshes |
-| page/ | The controls and the words over the canvas, which app.stet puts together |
+| page/ | The controls and the words over the canvas, which app.stet puts together. shelf.stet does the saving |
 
-The page uses Stet's look, icons, dialog, tooltips and shortcuts. It leaves out four parts that might have fitted. The driving keys don't go through shortcuts, since they're held and it only hears presses. Remarks aren't toasts, since each has to stay over its speaker. Nor are they or the pointer floating panels, which keep inside the window but not off other things. Dragging doesn't use extra/gestures, which is for panning and zooming, and holds back a small movement in case it's a tap.
+The page uses Stet's look, icons, dialog, data table, tooltips and shortcuts. It leaves out five parts that might have fitted. The driving keys don't go through shortcuts, since they're held and it only hears presses. Remarks aren't toasts, since each has to stay over its speaker. Nor are they or the pointer floating panels, which keep inside the window but not off other things. Dragging doesn't use extra/gestures, which is for panning and zooming, and holds back a small movement in case it's a tap. Entries aren't kept in `storage.records`, where the later of two tabs' saves wins, even if it's the worse drive.
