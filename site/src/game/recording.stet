@@ -19,6 +19,8 @@ pub fn Recording.new() -> Recording { Recording {} }
 
 // Makes a move, and keeps it for as long as the drive could still go in the book.
 pub fn Recording.play(edit self, edit drive: Drive, move: Move) {
+  claim drive.is_parked() or (drive.curve.gear == :forward) == (move.pedals == :forward)
+
   (steps, bumps, latest) = (drive.steps, drive.bumps.size, drive.latest)
   make_move(edit drive, move)
   is_yet_to_start = @moves.is_empty() and @stop.is_empty() and move == Move {}

@@ -25,6 +25,7 @@ pub fn Replay.latest_move(self) -> Move {
 
 pub fn Replay.tick(edit self, edit drive: Drive) {
   claim if is_faithful(old self, old drive) { is_faithful(self, drive) }
+  claim drive.is_parked() or (drive.curve.gear == :forward) == (@latest_move().pedals == :forward)
 
   @ticks += 1
   make_move(edit drive, @latest_move())

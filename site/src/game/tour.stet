@@ -225,7 +225,6 @@ pub fn after_watching(take tour: Tour, entry: Entry) -> Tour {
 
   tour.watch(entry)
   for ticks in 0..180 + entry.moves.size {
-    invariant tour.has_player and not tour.is_paused
     invariant tour.game.replay is some(replay)
       and replay.ticks == ticks
       and identical(replay.entry, entry)
