@@ -50,12 +50,22 @@ The book has a row for each of the first six sites, each site with an entry, and
 - Until it parks, steering, a pedal or a press on the crowd or the wheel starts that site afresh, and counts as your first touch there.
 - It ends with the same verdict and tracks, and never changes the book.
 
-**Saving.** An entry is saved in the browser as you park. An unfinished attempt isn't kept.
+**Saving.** An entry is saved in the browser as you park.
 
-- The page opens at the start of the site that you last chose or drove at, in any tab. Drive, Watch, R, P and N each choose one. The warden's own tour changes nothing that's saved.
+- Unless an attempt is kept, the page opens at the start of the site that you last chose or drove at, in any tab. Drive, Watch, R, P and N each choose one. The warden's own tour changes nothing that's saved.
 - With two tabs open, each book has the better entry from either, for each site.
 - A saved entry that's damaged, or that wouldn't park with its score, is left out, and your next unaided park there replaces it. If the saved site is damaged, the page opens at the first.
 - If the browser won't save, your entries last until you leave, and the book says that they aren't being saved. They're tried again whenever you open it or park.
+
+## Coming back
+
+If you reload or close the page partway through an attempt, it opens with that attempt as you left it: the site, the rig, the wheel, the pulls, bumps, onlookers and distance, the tracks, and whatever you've knocked over. The rig is standing still, and no control is held, even by a key that you never let go of. Until you steer or press a pedal, the hint says "You're back where you left off."
+
+- You carry on as usual, so the drive can still go in the book. If the warden had helped, he still has, and he doesn't take over while you wait.
+- If the rig or the wheel was moving as you left, the attempt may be up to a second out of date. Otherwise it's exact. The view opens on the rig, and the remarks and where each camper stands aren't kept.
+- An attempt is kept from when you first move the rig, so neither the warden's driving alone nor a replay is kept. It's forgotten when you park, or choose a site by Drive, Watch, R, P or N.
+- Only one is kept. With two tabs, the page opens as the tab that you last drove or chose a site in was left. Touching the wheel or a pedal counts as driving, so in a tab where you haven't moved the rig, it forgets the other's attempt until you drive there again. Neither tab moves the other's rig.
+- If what's kept is damaged, or the attempt's distance shows as over 1,200.0 m, or the browser won't save it, the page opens at the start of a site.
 
 ## The window
 
