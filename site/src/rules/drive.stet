@@ -2,6 +2,7 @@
 // whatever they do.
 import ./curve { Curve, ends_at_last_step, foresight, outcome_of_holding, traces }
 import ./field { Field, Hazard, Obstacle, Outcome, has_room_for }
+import ./progress { Progress, is_possible }
 import ./rig { Gear, Rig, Wheel }
 import ./score { Score, distance_of }
 import ./site { Site }
@@ -72,6 +73,18 @@ pub fn Drive.new(take site: Site) -> Drive {
   claim identical(result.site, site) and is_fresh(result)
 
   Drive { rig: site.start, curve: Curve(site.field, site.start, 0, :reverse), site }
+}
+
+// A drive that has got this far, with no pedal down.
+pub fn Drive.from_progress(take site: Site, take progress: Progress, wheel: Wheel) -> Drive {
+  proved require is_possible(progress, site.field)
+
+  claim identical(Progress.of(result), progress)
+  claim identical(result.site, site) and result.wheel == wheel
+
+  Progress { rig, latest, gear, contacts, steps, pulls, bumps } = take progress
+  curve = Curve(site.field, rig, wheel, :reverse)
+  Drive { site, rig, wheel, curve, latest, gear, steps, pulls, bumps, contacts }
 }
 
 pub fn Drive.is_parked(self) -> Bool { @latest == :parked }

@@ -10,7 +10,7 @@ const ticks_between_steps = 120
 
 // Whether these moves park the rig with this score, at the last of them.
 pub spec fn parks_with(score: Score, field: Field, progress: Progress, moves: [Move]) -> Bool {
-  move = moves.first() else return progress.is_parked and progress.score() == score
+  move = moves.first() else return progress.is_parked() and progress.score() == score
   next = progress.after(field, move) else return false
   parks_with(score, field, next, moves[1..])
 }
@@ -67,5 +67,5 @@ fn earns(score: Score, site: Site, moves: [Move]) -> Bool {
     progress = next
   }
 
-  progress.is_parked and progress.score() == score
+  progress.is_parked() and progress.score() == score
 }

@@ -1,0 +1,23 @@
+import random
+import ./fixtures { site_with, tap_at }
+import ./move { Pedals }
+
+// The rig is boxed in by taps, so that it keeps bumping.
+test "the progress that some moves make gives just the drive that they would" {
+  set_time_limit(2m)
+  site = site_with([tap_at(4.2, 0.0), tap_at(3.3, 1.3), tap_at(3.3, -1.3), tap_at(-7.0, 1.6)])
+  var rng = random.new(each(0..4)), drive = Drive(site), progress = Progress { rig: site.start }
+  for _ in 0..40 {
+    (wheel, pedals) = (rng.between(-540, 540), Pedals.all[rng.below(4)])
+    for _ in 0..rng.below(80) {
+      move = Move { wheel, pedals, is_step_due: rng.chance(0.7) }
+      make_move(edit drive, move)
+      progress = progress.after(site.field, move) else panic("the pitch is too far to reach")
+    }
+
+    drive.advance(wheel, none)
+    expect Drive.from_progress(site, progress, wheel) == drive
+  }
+
+  expect drive.bumps.size > 2 and drive.pulls > 2
+}
