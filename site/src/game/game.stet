@@ -5,8 +5,10 @@ import ../rules/entry { Entry }
 import ../rules/geometry { Point, point }
 import ../rules/move { Move }
 import ../rules/planner
+import ../rules/progress { Progress, is_possible }
 import ../rules/site { Site }
 import ./alarm { Alarm, is_truthful, wince_margin }
+import ./attempt { Attempt }
 import ./camera { Camera }
 import ./campsites { Campsite, campsite_for }
 import ./chatter { Chatter }
@@ -28,10 +30,12 @@ pub table Hint | words: Str {
   jackknifed   | "Jackknifed. Pull forward to straighten up."
   watching     | "The warden is showing how it's done. Touch the controls to take over."
   replay       | "This is a replay of your best. Touch the controls to start afresh."
+  back         | "You're back where you left off."
 }
 
 // `time` is the seconds since the visit began. There's a `warden` while he has the wheel,
-// and a `replay` if an entry is being watched.
+// and a `replay` if an entry is being watched. He took `warden_steps` before `recording` began.
+// A game that was restored `is_just_back` until the player steers or presses a pedal.
 // The page keeps `layout` up to date, with its signs and controls as the covers.
 pub type Game {
   pub readonly number: Size,
@@ -45,9 +49,11 @@ pub type Game {
   pub readonly warden: Warden? = none,
   pub readonly replay: Replay? = none,
   was_helped: Bool = false,
+  warden_steps: Size = 0,
   recording: Recording = Recording(),
   pub driver: Driver = Driver(),
   pub is_looking_around: Bool = false,
+  pub is_just_back: Bool = false,
   pub layout: Layout = Layout(point(1280.0, 800.0)),
 }
   // The alarm is what the faces show.
@@ -77,6 +83,39 @@ pub fn Game.replaying(entry: Entry) -> Game {
   claim is_fresh(result.drive) and result.number == entry.number
 
   Game { ..Game.at(entry.site, entry.number), replay: Replay(entry) }
+}
+
+// Drives an attempt's moves again, and returns none unless they end as it did.
+pub fn Game.restored(attempt: Attempt) -> Game? {
+  site = planner.plan(attempt.number)
+  var progress = Progress { rig: site.start }, trail = Trail(site), recording = Recording()
+  for move in attempt.moves {
+    invariant is_possible(progress, site.field)
+
+    next = try progress.after(site.field, move)
+    recording.note(move, progress, next)
+    trail.follow(next.rig)
+    progress = next
+  }
+
+  if progress.rig != attempt.rig or progress.score() != attempt.score { return none }
+  if progress.steps == 0 or progress.is_parked() or attempt.score.is_too_long() { return none }
+  drive = Drive.from_progress(site, progress, attempt.wheel)
+  var driver = Driver()
+  driver.turn_to(F64(attempt.wheel))
+  Game {
+    number: attempt.number,
+    alarm: alarm.raised_by(drive, none),
+    trail,
+    chatter: Chatter(attempt.number),
+    camera: Camera.following(drive.rig, :reverse),
+    time: opening_seconds,
+    was_helped: attempt.was_helped,
+    recording,
+    driver,
+    is_just_back: true,
+    drive,
+  }
 }
 
 pub fn Game.campsite(self) -> Campsite { campsite_for(@number) }
@@ -113,6 +152,24 @@ pub fn Game.entry(self) -> Entry? {
     else panic("a recording ends as its drive did")
 }
 
+// There's one to keep from when the player first moves the rig, until it parks or goes too far.
+pub fn Game.attempt(self) -> Attempt? {
+  if @recording.moves.is_empty() or @drive.is_parked() or @drive.score().is_too_long() {
+    return none
+  }
+
+  by_warden = @drive.site.perfect_reverse[..@warden_steps]
+    .map(wheel => Move { wheel, pedals: :reverse, is_step_due: true })
+  Attempt {
+    number: @number,
+    moves: by_warden + @recording.moves_until_now(),
+    was_helped: @was_helped,
+    rig: @drive.rig,
+    wheel: @driver.wheel(),
+    score: @drive.score(),
+  }
+}
+
 pub fn Game.is_replaying(self) -> Bool { @replay is not none and not @drive.is_parked() }
 
 pub fn Game.is_lit(self, pedal: Control) -> Bool {
@@ -124,6 +181,7 @@ pub fn Game.is_lit(self, pedal: Control) -> Bool {
 pub fn Game.hint(self) -> Hint? {
   if @replay is not none { return :replay }
   if @warden is not none { return :watching }
+  if @is_just_back { return :back }
   match @drive.latest {
     :bump(_) => :bumped
     :jackknife => :jackknifed
@@ -185,6 +243,7 @@ pub fn Game.dismiss_warden(edit self) {
   if @warden is none or @drive.is_parked() { return }
   @warden = none
   @was_helped = @drive.rig != @drive.site.start
+  @warden_steps = @drive.steps
   @driver.turn_to(F64(@drive.wheel))
 }
 

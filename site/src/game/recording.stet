@@ -1,7 +1,7 @@
 // The player's moves, kept to be played again, without the dithering.
 import ../rules/drive { Drive }
 import ../rules/move { Move }
-import ../rules/progress { make_move }
+import ../rules/progress { Progress, make_move }
 
 // This is a little under two seconds, so that a slow frame can't stretch a stop past that.
 const most_ticks_in_stop = 110
@@ -17,23 +17,29 @@ pub type Recording { pub readonly moves: List<Move> = [], stop: List<Beat> = [] 
 
 pub fn Recording.new() -> Recording { Recording {} }
 
-// Makes a move, and keeps it for as long as the drive could still go in the book.
+pub fn Recording.moves_until_now(self) -> List<Move> { @moves + @stop.map(beat => beat.move) }
+
 pub fn Recording.play(edit self, edit drive: Drive, move: Move) {
   claim drive.is_parked() or (drive.curve.gear == :forward) == (move.pedals == :forward)
 
-  (steps, bumps, latest) = (drive.steps, drive.bumps.size, drive.latest)
+  before = Progress.of(drive)
   make_move(edit drive, move)
-  is_yet_to_start = @moves.is_empty() and @stop.is_empty() and move == Move {}
-  if is_yet_to_start or latest == :parked or drive.score().is_too_long() { return }
+  @note(move, before, Progress.of(drive))
+}
 
-  if drive.steps > steps {
+// Keeps a move that has been made, for as long as the drive could still go in the book.
+pub fn Recording.note(edit self, move: Move, before: Progress, after: Progress) {
+  is_yet_to_start = @moves.is_empty() and @stop.is_empty() and move == Move {}
+  if is_yet_to_start or before.is_parked() or after.score().is_too_long() { return }
+
+  if after.steps > before.steps {
     @moves.append(@stop.map(beat => beat.move))
     @moves.push(move)
     @stop.clear()
-  } else if drive.bumps.size > bumps {
+  } else if after.bumps.size > before.bumps.size {
     @wait(Beat { move, news: :charged })
   } else {
-    @wait(Beat { move, news: if drive.latest == latest { :nothing } else { :stopped } })
+    @wait(Beat { move, news: if after.latest == before.latest { :nothing } else { :stopped } })
   }
 }
 

@@ -1,6 +1,7 @@
 // The tour goes from site to site. Until somebody touches something, the warden drives it.
 import ../rules/drive { is_faultless, is_fresh }
 import ../rules/entry { Entry }
+import ./attempt { Attempt }
 import ./driver { Control, Driver }
 import ./game { Game }
 import ./layout { Layout }
@@ -44,6 +45,11 @@ pub type Tour {
   }
 
 pub fn Tour.new(number: Size = 0) -> Tour { Tour { game: Game(number) } }
+
+// The player is partway through, so the warden leaves them to it.
+pub fn Tour.restored(attempt: Attempt) -> Tour? {
+  Tour { game: try Game.restored(attempt), has_player: true }
+}
 
 pub fn Tour.tick(edit self) {
   // Once somebody has played, the tour never moves on, or hands the warden the wheel, by itself.
@@ -137,6 +143,7 @@ pub fn Tour.hold(edit self, holder: Holder, control: Control) {
 
   if @is_paused { return }
   @take_wheel()
+  @game.is_just_back = false
   @holds[holder] = control
   if @holds.any((_, held) => held == :forward) {
     @holds.retain((other, _) => other is not :crowd(_))
@@ -151,6 +158,7 @@ pub fn Tour.turn_by(edit self, degrees: F64) {
 
   if @is_paused { return }
   @take_wheel()
+  @game.is_just_back = false
   @game.driver.turn_by(degrees)
 }
 
