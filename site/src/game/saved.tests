@@ -1,4 +1,4 @@
-import ./drives { bump, driven }
+import ./drives { bump, driven, shunt }
 
 fn bump_entry() -> Entry { driven(bump).entry() else panic("it parks") }
 
@@ -29,5 +29,24 @@ test "a saved entry that's damaged, or that claims another score, is left out" {
     "",
   ] {
     expect entry_from(damaged, 0) is none
+  }
+}
+
+fn shunt_attempt() -> Attempt { driven(shunt[..3], 7).attempt() else panic("it has moved") }
+
+test "a saved attempt reads back as it was" {
+  attempt = Attempt { ..shunt_attempt(), was_helped: each(false, true) }
+  expect attempt_from(text_of_attempt(attempt)) == attempt
+}
+
+test "a saved attempt is refused if it's cut short, or any character is changed or lost" {
+  set_time_limit(2m)
+  text = text_of_attempt(shunt_attempt())
+  for at in 0..text.size {
+    (start, rest) = (text[..at], text[at + 1..])
+    other = if text[at] == '1' { "2" } else { "1" }
+    for damaged in ["{start}", "{start}{rest}", "{start}{other}{rest}"] {
+      expect attempt_from(damaged) is none
+    }
   }
 }
