@@ -1,6 +1,6 @@
 // Helpers for tests of the page. A Visit plays a twin of the page's game beside it, so that a test
 // knows where in the picture each thing should be.
-import test_tabs { BoundingBox, BrowserTab, TestColor, css, open_blank_tab, wait }
+import test_tabs { BoundingBox, BrowserTab, TestColor, css, in_row, open_blank_tab, wait }
 import ./game/driver { Control }
 import ./game/drives { Leg }
 import ./game/game { Game }
@@ -9,6 +9,9 @@ import ./rules/field { Thing }
 import ./rules/geometry { Point, Rectangle, direction, point }
 
 pub const panels = ".sign, .toolbar, .hint, .pedal, .wheel, .verdict"
+
+pub const meadow = "1. Buttercup Meadow"
+pub const sandy_bottom = "2. Sandy Bottom"
 
 pub data Visit { tab: BrowserTab, game: Game, window: Point }
 
@@ -36,6 +39,18 @@ pub fn Visit.boxes(self, selector: Str) -> List<BoundingBox> { boxes_in(@tab, se
 pub fn boxes_in(tab: BrowserTab, selector: Str) -> List<BoundingBox> {
   if tab.count(css(selector)) == 0 { [] } else { tab.bounding_boxes(css(selector)) }
 }
+
+pub fn choose(tab: BrowserTab, site: Str, button: Str) {
+  tab.press("b")
+  tab.click(in_row(site, button))
+  expect tab.count(css("dialog")) == 0
+}
+
+pub fn verdict(tab: BrowserTab) -> List<Text> { tab.texts(css(".verdict header > *")) }
+
+pub fn site(tab: BrowserTab) -> Text { tab.texts(css(".sign h2"))[0] }
+
+pub fn tallies(tab: BrowserTab) -> List<Text> { tab.texts(css(".sign dd")) }
 
 fn area_of(box: BoundingBox) -> Area {
   Area { low: point(box.x, box.y), high: point(box.x + box.width, box.y + box.height) }

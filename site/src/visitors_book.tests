@@ -1,14 +1,11 @@
 // Tests of the visitors' book on the page. Each second of driving takes about one to test.
-import test_tabs { BrowserTab, css, in_row, open_tab, wait }
+import test_tabs { BrowserTab, css, open_tab, wait }
 import ./game/drives { bump, driven, pause, saved_drive, shunt, through_dunes, tidy }
 import ./game/game { Game }
 import ./game/saved
-import ./visit { Visit, is_mud, is_pink, is_white }
+import ./visit { Visit, choose, is_mud, is_pink, is_white, meadow, sandy_bottom, site, tallies, verdict }
 
 with test_tabs
-
-const meadow = "1. Buttercup Meadow"
-const sandy_bottom = "2. Sandy Bottom"
 
 // Opens the book, reads it and closes it.
 fn rows(tab: BrowserTab) -> List<Text> {
@@ -17,18 +14,6 @@ fn rows(tab: BrowserTab) -> List<Text> {
   tab.press("escape")
   texts
 }
-
-fn choose(tab: BrowserTab, site: Str, button: Str) {
-  tab.press("b")
-  tab.click(in_row(site, button))
-  expect tab.count(css("dialog")) == 0
-}
-
-fn verdict(tab: BrowserTab) -> List<Text> { tab.texts(css(".verdict header > *")) }
-
-fn site(tab: BrowserTab) -> Text { tab.texts(css(".sign h2"))[0] }
-
-fn tallies(tab: BrowserTab) -> List<Text> { tab.texts(css(".sign dd")) }
 
 // What shows of where the rig is, and of what the driver is doing.
 fn readings(tab: BrowserTab) -> (List<Text>, Text?) {

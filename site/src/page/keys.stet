@@ -16,6 +16,9 @@ pub fn press(event: KeyEvent) {
   if event.ctrl or event.meta or event.alt { return }
   control = control_for(event.key.lower_ascii()) else return
   event.prevent_default()
+
+  // A key that was down as the page reloaded goes on repeating.
+  if event.repeat and play.tour.game.is_just_back { return }
   play.hold(:key(event.code), control)
 }
 

@@ -9,12 +9,18 @@ import ../world
 import ./overlays
 import ./shelf
 
-pub var tour = Tour(shelf.last_site())
+pub var tour = restored_tour() else Tour(shelf.last_site())
 pub var bubbles = Bubbles()
 
 // The latest of the tour's visits to have gone in the book.
 var entered_visit: Int? = none
 pub live is_new_best = @entered_visit == @tour.visits
+
+// Whether the player has driven since the game was last kept. Only the player's own doing is ever
+// kept, so a tab that's left alone, or to the warden, can't overwrite another's.
+var has_driven = false
+
+fn restored_tour() -> Tour? { Tour.restored(try shelf.last_attempt()) }
 
 pub fn notice_player() { @tour.notice_player() }
 
@@ -37,19 +43,41 @@ pub fn hold(holder: Holder, control: Control) {
 fn note_driving() {
   if not @tour.is_paused and not @tour.game.drive.is_parked() {
     shelf.remember_site(@tour.game.number)
+    @has_driven = true
+    keep_soon()
   }
 }
 
-pub fn release(holder: Holder) { @tour.release(holder) }
+// A long attempt is too much to write in every frame.
+action keep_soon() {
+  skip if running
+
+  await sleep(500ms)
+  keep_driving()
+}
+
+fn keep_driving() {
+  if @has_driven { keep() }
+}
+
+fn keep() {
+  shelf.keep(@tour.game)
+  @has_driven = false
+}
+
+pub fn release(holder: Holder) {
+  @tour.release(holder)
+  keep_driving()
+}
 
 pub fn go_to(number: Size) {
   @tour.go_to(number)
-  shelf.remember_site(number)
+  keep()
 }
 
 pub fn watch(number: Size) {
   @tour.watch(shelf.book.entries.get(number) else panic("only an entry has Watch"))
-  shelf.remember_site(number)
+  keep()
 }
 
 pub fn start_again() { go_to(@tour.game.number) }
@@ -58,7 +86,7 @@ pub fn next_site() { go_to(@tour.game.number + 1) }
 
 pub fn ask_warden() {
   @tour.ask_warden()
-  shelf.remember_site(@tour.game.number)
+  keep()
 }
 
 pub fn look_around() { @tour.look_around() }
@@ -96,9 +124,13 @@ pub fn run(canvas: HTMLCanvasElement) {
 
 fn tick() {
   was_parked = @tour.game.drive.is_parked()
+  if Control.all.any(control => @tour.game.driver.is_holding(control)) { note_driving() }
   @tour.tick()
-  has_just_parked = @tour.game.drive.is_parked() and not was_parked
-  if has_just_parked and shelf.sign(@tour.game) { @entered_visit = @tour.visits }
+  if was_parked or not @tour.game.drive.is_parked() { return }
+
+  // Forgetting the attempt first leaves its room for the entry.
+  keep_driving()
+  if shelf.sign(@tour.game) { @entered_visit = @tour.visits }
 }
 
 // Each step measures what the one before has changed. None of it shows until the frame ends.
@@ -108,6 +140,13 @@ fn fit_to_window(canvas: HTMLCanvasElement) {
   @bubbles = @bubbles.arranged(@tour.game, overlays.measure_remarks(@tour.game.chatter.remarks))
   await next_draw()
   overlays.fade_over_wince(@tour.game)
+}
+
+task keep_on_leaving {
+  loop {
+    await Window.wait_for(["blur", "visibilitychange", "pagehide"])
+    keep_driving()
+  }
 }
 
 // A key that's let go in another window is never reported.

@@ -1,12 +1,14 @@
-// What's kept in the browser: the visitors' book, and the site to open at. Each entry is saved
-// under a key of its own, so that neither damage nor another tab can cost the others.
+// What's kept in the browser: the visitors' book, and the attempt or the site to open at. Each
+// entry is saved under a key of its own, so that neither damage nor another tab can cost the others.
 import storage
+import ../game/attempt { Attempt }
 import ../game/book { Book }
 import ../game/game { Game }
 import ../game/saved
 import ../rules/score { Score }
 
 const site_key = "site"
+const attempt_key = "attempt"
 const entry_prefix = "entry/"
 
 pub var book = Book()
@@ -26,6 +28,16 @@ pub fn last_site() -> Size { number_in(Storage.get(:local, site_key) else "") el
 // If the browser refuses, the page just opens somewhere else next time.
 pub fn remember_site(number: Size) {
   if Storage.get(:local, site_key) != "{number}" { _ = Storage.set(:local, site_key, "{number}") }
+}
+
+pub fn last_attempt() -> Attempt? { saved.attempt_from(try Storage.get(:local, attempt_key)) }
+
+// Has the page open next time as this game is now. If the browser refuses its attempt, the one
+// that was there mustn't stay, since that's out of date.
+pub fn keep(game: Game) {
+  text = game.attempt().map(saved.text_of_attempt)
+  if not Storage.set(:local, attempt_key, text) { _ = Storage.set(:local, attempt_key, none) }
+  remember_site(game.number)
 }
 
 // Returns whether the drive is a new best.
