@@ -3,7 +3,9 @@ import test_tabs { BrowserTab, css, open_tab, wait }
 import ./game/drives { bump, driven, pause, saved_drive, shunt, through_dunes, tidy }
 import ./game/game { Game }
 import ./game/saved
-import ./visit { Visit, choose, is_mud, is_pink, is_white, meadow, sandy_bottom, site, tallies, verdict }
+import ./visit {
+  Visit, choose, is_mud, is_pink, is_white, meadow, sandy_bottom, site, tallies, verdict,
+}
 
 with test_tabs
 

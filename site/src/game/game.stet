@@ -87,6 +87,22 @@ pub fn Game.replaying(entry: Entry) -> Game {
 
 // Drives an attempt's moves again, and returns none unless they end as it did.
 pub fn Game.restored(attempt: Attempt) -> Game? {
+  claim if result is some(game) {
+    game.number == attempt.number
+      and game.drive.rig == attempt.rig
+      and game.drive.wheel == attempt.wheel
+      and game.drive.score() == attempt.score
+      and game.was_helped == attempt.was_helped
+  }
+
+  // It's the player's to finish, and nothing is held.
+  claim if result is some(game) {
+    not game.drive.is_parked()
+      and not game.drive.score().is_too_long()
+      and game.hint() == :back
+      and every control: Control { not game.driver.is_holding(control) }
+  }
+
   site = planner.plan(attempt.number)
   var progress = Progress { rig: site.start }, trail = Trail(site), recording = Recording()
   for move in attempt.moves {
@@ -154,12 +170,19 @@ pub fn Game.entry(self) -> Entry? {
 
 // There's one to keep from when the player first moves the rig, until it parks or goes too far.
 pub fn Game.attempt(self) -> Attempt? {
+  claim if @drive.is_parked() or @drive.score().is_too_long() { result is none }
+  claim if result is some(attempt) { attempt.was_helped == @was_helped }
+
   if @recording.moves.is_empty() or @drive.is_parked() or @drive.score().is_too_long() {
     return none
   }
 
-  by_warden = @drive.site.perfect_reverse[..@warden_steps]
-    .map(wheel => Move { wheel, pedals: :reverse, is_step_due: true })
+  by_warden = @drive.site.perfect_reverse[..@warden_steps].map(wheel => Move {
+    wheel,
+    pedals: :reverse,
+    is_step_due: true,
+  })
+
   Attempt {
     number: @number,
     moves: by_warden + @recording.moves_until_now(),
@@ -284,6 +307,11 @@ pub fn Game.tick(edit self) {
   claim keeps_score(old @drive, @drive)
   claim identical(@drive.site, old @drive.site)
   claim if old @drive.is_parked() { identical(@drive, old @drive) }
+
+  // While the player has the wheel, nothing happens without a pedal.
+  claim if old @warden is none and old @replay is none and old @driver.pedals() == :neither {
+    identical(@drive.rig, old @drive.rig) and @drive.score() == old @drive.score()
+  }
 
   // Nobody is charged for bumping something that the crowd isn't wincing at, or that didn't stop
   // the rig.

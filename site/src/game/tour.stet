@@ -242,3 +242,26 @@ pub fn after_watching(take tour: Tour, entry: Entry) -> Tour {
 
   tour
 }
+
+// A third: if an attempt comes back at all, it's at the same site, with the rig and the score as
+// they were left, and they stay so for as long as you touch nothing.
+pub fn after_coming_back(left: Game, ticks: Size) -> Tour? {
+  claim if result is some(tour) {
+    tour.game.number == left.number
+      and tour.game.drive.rig == left.drive.rig
+      and tour.game.drive.score() == left.drive.score()
+      and tour.game.driver.pedals() == :neither
+  }
+
+  var tour = try Tour.restored(try left.attempt())
+  for _ in 0..ticks {
+    invariant tour.has_player and tour.game.warden is none and tour.game.replay is none
+    invariant tour.game.number == left.number and tour.game.driver.pedals() == :neither
+    invariant tour.game.drive.rig == left.drive.rig
+    invariant tour.game.drive.score() == left.drive.score()
+
+    tour.tick()
+  }
+
+  tour
+}

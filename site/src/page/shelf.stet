@@ -1,5 +1,6 @@
 // What's kept in the browser: the visitors' book, and the attempt or the site to open at. Each
-// entry is saved under a key of its own, so that neither damage nor another tab can cost the others.
+// entry is saved under a key of its own, so that neither damage nor another tab can cost the
+// others.
 import storage
 import ../game/attempt { Attempt }
 import ../game/book { Book }
