@@ -106,6 +106,7 @@ pub fn Game.restored(attempt: Attempt) -> Game? {
   site = planner.plan(attempt.number)
   var progress = Progress { rig: site.start }, trail = Trail(site), recording = Recording()
   for move in attempt.moves {
+    // Whatever was saved, its moves can only lead somewhere that a drive could be.
     invariant is_possible(progress, site.field)
 
     next = try progress.after(site.field, move)

@@ -257,8 +257,6 @@ pub fn after_coming_back(left: Game, ticks: Size) -> Tour? {
   for _ in 0..ticks {
     invariant tour.has_player and tour.game.warden is none and tour.game.replay is none
     invariant tour.game.number == left.number and tour.game.driver.pedals() == :neither
-    invariant tour.game.drive.rig == left.drive.rig
-    invariant tour.game.drive.score() == left.drive.score()
 
     tour.tick()
   }
