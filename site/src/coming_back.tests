@@ -1,5 +1,6 @@
 // Tests of leaving the page partway through an attempt. Each second of driving takes about one.
 import test_tabs { BrowserTab, css, open_blank_tab, open_tab, wait }
+import ./game/attempt { shuttle }
 import ./game/driver { Control }
 import ./game/drives { Leg, bump, driven, saved_drive, tidy }
 import ./game/game { Game }
@@ -240,6 +241,17 @@ test "once the storage is full, an earlier part of the attempt doesn't come back
   expect kept_distance(visit.tab) == 32
   visit.tab.set_storage_full(true)
   drive(edit visit, :reverse, 3s)
+  visit.tab.reload()
+  expect is_at_start(visit.tab, meadow)
+}
+
+test "an attempt of 1,200.0 m comes back, and is forgotten once it goes further" {
+  set_time_limit(30m)
+  var visit = new_visit()
+  visit.tab.store(:local, "attempt", saved.text_of_attempt(shuttle(40_001)))
+  visit.tab.reload()
+  expect tallies(visit.tab) == ["50,150", "200", "0"] and hint(visit.tab) == welcome_back
+  drive(edit visit, :reverse, 300ms)
   visit.tab.reload()
   expect is_at_start(visit.tab, meadow)
 }
