@@ -2,11 +2,11 @@
 
 Reverse a caravan to the flag through thirty thousand helpful campers. They pick up their chairs wherever they reckon you're heading, so a parting opens behind you, or ahead while you pull forward, and swings with the wheel. Taps, tent pegs, barbecues and gnomes are hidden among them. Aim at one, and the faces round it turn pink and the wince spreads in rings. Every pull forward fetches more people out of their tents. Park, and they all sit down to look at your tyre tracks.
 
-There are six campsites, from a sunny meadow to an arrival after dark, each harder than the last. After those, they come round again with new layouts. If you touch nothing, the warden drives the tour for you. Steering or a pedal takes over from him. After you've looked around, or opened the help or the visitors' book, he only finishes a site that he has begun.
+There are six campsites, from a sunny meadow to an arrival after dark, each harder than the last. After those, they come round again with new layouts. If you touch nothing, the warden drives the tour for you. Steering or a pedal takes over from him. After you've looked around, opened the help or the visitors' book, or come back to an attempt, he only finishes a site that he has begun.
 
     stet run     # serves it at http://127.0.0.1:8080, for a browser that has WebGPU
     stet prove   # proves the claims
-    stet test    # takes about 40 minutes, since the page's tests draw on a software GPU
+    stet test    # takes about 45 minutes, since the page's tests draw on a software GPU
 
 | To | Press | Or |
 |-|-|-|
@@ -80,7 +80,7 @@ These rules apply from 360 by 640 upright, and from 640 by 320 sideways.
 
 ## The rules
 
-[promises.stet](site/src/rules/promises.stet) states the main ones as a player would check them, and the end of [tour.stet](site/src/game/tour.stet) does that for the warden and for a replay.
+[promises.stet](site/src/rules/promises.stet) states the main ones as a player would check them, and the end of [tour.stet](site/src/game/tour.stet) does that for the warden, a replay and coming back.
 
 The proofs stop at the `Tour`, the `Book` and the `Bubbles`, which are all that the page knows of the game. That keys and the pointer work the tour's controls, that those move the wheel and the rig, and that the page ticks it and shows them, is only tested. So is the geometry that they all rely on, which says where the bodywork is and what it touches. It's compared with a plain model, at random headings and folds.
 
@@ -124,6 +124,16 @@ That your own drive passes that check, once its stops are shortened, is checked 
 
 All of the saving is only tested: reloads, two tabs, damage, full storage and the site that the page opens at. So is the page's signing the book as you park, and what it then shows. A saved entry can't show who drove it, so one that's written by hand is accepted if it parks with its score. An entry of 1,200 meters takes about 220 KB of the browser's 5 MB, and a quarter of a second to check, when you park or first open the book.
 
+**You come back to your attempt as it really was, or to a fresh start, and that adds no pull, bump or distance.** An attempt is kept as its moves, which are driven again each time the page opens. It's checked there that they end at the rig and the score that were kept, and it's a fresh start if they don't. These are proved:
+
+- If a game's attempt is restored, it has the same site number, rig, pulls, bumps and distance, with no pedal down. They stay so for as long as you touch nothing.
+- A restored game has its attempt's wheel, and still counts any help from the warden. No control is held, and the hint says that you're back.
+- No attempt that has parked, or gone over 1,200.0 m, is kept or restored.
+
+It's only tested that a sound attempt does come back, with its tracks and what was knocked over, that the wheel stays where it was left, and that carrying on with a pull or leaning on a bump isn't charged again. So is all of the keeping: that it's the latest attempt and within a second, the checksum that shows damage, forgetting, two tabs and full storage.
+
+An attempt is written twice a second while you drive, and at once when you let go or leave. A browser that's killed outright may lose its own last minute of writes, and then an earlier attempt can come back. At 1,200 meters, an attempt takes about 200 KB, a hundredth of a second to write, and a fifth of a second to restore. Many stops can double those.
+
 **Every pull forward brings more onlookers.** It's proved that each pull is counted once, and that more pulls always mean a larger number watching. That they then come out of the tents is only tested.
 
 **The rig is never inside anything.** It's proved that the car and the caravan never overlap a hazard or the hedge, or fold past 80 degrees, that they're only ever parked on the pitch, and that they then stay put.
@@ -132,7 +142,7 @@ All of the saving is only tested: reloads, two tabs, damage, full storage and th
 
 **The caravan swings and jackknifes like a real trailer.** This is only tested, against the known curves for a trailer on a straight and on a circle, and by checking that its tyres don't slide sideways.
 
-Nothing about the picture is proved. [app.tests](site/src/app.tests) opens the page with a GPU, looks for each kind of thing where it should be, and reads the signs and a speech bubble. [window.tests](site/src/window.tests) looks at what's in front of what, and [visitors_book.tests](site/src/visitors_book.tests) drives, saves and watches entries. Hands, chairs and a burst tap's spray are tested on the CPU instead. The page has only been run on a software GPU, so its frame rate on a real one hasn't been measured. Only the last 1,200 meters or so of tyre tracks are kept.
+Nothing about the picture is proved. [app.tests](site/src/app.tests) opens the page with a GPU, looks for each kind of thing where it should be, and reads the signs and a speech bubble. [window.tests](site/src/window.tests) looks at what's in front of what, [visitors_book.tests](site/src/visitors_book.tests) drives, saves and watches entries, and [coming_back.tests](site/src/coming_back.tests) leaves partway through. Hands, chairs and a burst tap's spray are tested on the CPU instead. The page has only been run on a software GPU, so its frame rate on a real one hasn't been measured. Only the last 1,200 meters or so of tyre tracks are kept.
 
 ## The code
 
@@ -141,9 +151,9 @@ It's all in site/src.
 | | |
 |-|-|
 | rules/ | The rig, the field, the curve, the planner, scores, entries and the proofs. Start with drive.stet |
-| game/ | What else the CPU keeps: the driver's hands, the camera, the trail, the chatter, the warden, the book, its recordings and replays, and where there's room in the window |
+| game/ | What else the CPU keeps: the driver's hands, the camera, the trail, the chatter, the warden, the book, its recordings and replays, the attempt that's kept, and where there's room in the window |
 | crowd/ | Where people stand, and how the GPU moves them |
 | picture/ | The shaders, which world.stet draws in order. There are no images or meshes |
 | page/ | The controls and the words over the canvas, which app.stet puts together. shelf.stet does the saving |
 
-The page uses Stet's look, icons, dialog, data table, tooltips and shortcuts. It leaves out five parts that might have fitted. The driving keys don't go through shortcuts, since they're held and it only hears presses. Remarks aren't toasts, since each has to stay over its speaker. Nor are they or the pointer floating panels, which keep inside the window but not off other things. Dragging doesn't use extra/gestures, which is for panning and zooming, and holds back a small movement in case it's a tap. Entries aren't kept in `storage.records`, where the later of two tabs' saves wins, even if it's the worse drive.
+The page uses Stet's look, icons, dialog, data table, tooltips and shortcuts. It leaves out five parts that might have fitted. The driving keys don't go through shortcuts, since they're held and it only hears presses. Remarks aren't toasts, since each has to stay over its speaker. Nor are they or the pointer floating panels, which keep inside the window but not off other things. Dragging doesn't use extra/gestures, which is for panning and zooming, and holds back a small movement in case it's a tap. Entries aren't kept in `storage.records`, where the later of two tabs' saves wins, even if it's the worse drive. Nor is the attempt in `storage.slot`, which follows other tabs' saves, when it's only needed as the page opens.
