@@ -82,18 +82,25 @@ These rules apply from 360 by 640 upright, and from 640 by 320 sideways.
 
 [promises.stet](site/src/rules/promises.stet) states the main ones as a player would check them, and the end of [tour.stet](site/src/game/tour.stet) does that for the warden, a replay and coming back.
 
-The proofs stop at the `Tour`, the `Book` and the `Bubbles`, which are all that the page knows of the game. That keys and the pointer work the tour's controls, that those move the wheel and the rig, and that the page ticks it and shows them, is only tested. So is the geometry that they all rely on, which says where the bodywork is and what it touches. It's compared with a plain model, at random headings and folds.
+The proofs cover the game, which moves on in ticks of a sixtieth of a second, and not the page round it. These parts are only tested, for every rule below:
+
+- The controls and the display: that your keys and fingers reach the game, that they move the wheel and the rig, and that the page keeps the game going and shows it.
+- All of the saving: writing entries and attempts down, reading them back, reloads, two tabs, damage, full storage and the site that the page opens at.
+- The sites: that each number gives a site, and always the same one.
+- The geometry, which says where the bodywork is and what it touches. It's compared with a plain model, at random headings and folds.
+
+A browser that's killed outright may lose its last minute of saving. A new entry can then be lost, and an earlier attempt can come back, even one that you'd finished or given up.
 
 **The crowd never lies.** These are proved, for every site and state of play, including a replay:
 
 - If you hold the wheel and carry on, for 15 meters in reverse or 6 forward, you bump just the thing that they're wincing at, or nothing if they aren't.
-- They look the way the pedals say, after every tick until you park, and the rig only moves that way. Outside a replay, a pedal is down just while the tour has a key or a pointer on it, which is never so while the warden is driving. No press on the crowd holds one while Forward is down.
-- The game has an alarm for the crowd exactly when they should wince. It's at a hazard that the rig would touch, or at the corner that would go deepest into the hedge.
-- After every tick, nobody is gasping without an alarm, or giving the advice to keep coming during one, or within 3 meters of a jackknife.
+- They look the way the pedals say, after every tick until you park, and the rig only moves that way. Outside a replay, a pedal is down just while a key, a finger or the mouse holds it, and never while the warden is driving. No press on the crowd holds one while Forward is down.
+- The crowd is told to wince exactly when your present curve would hit something. The wince's middle is at a hazard that the rig would touch, or at the corner that would go deepest into the hedge.
+- After every tick, nobody is gasping without a wince. Nobody is telling you to keep coming during one, or within 3 meters of a jackknife.
 
 These are only tested:
 
-- The faces round the alarm show it within a fifth of a second, and the parting follows the curve.
+- The faces round the middle of a wince show it within a fifth of a second, and the parting follows the curve.
 - While the view is following the rig, the middle of a wince is in the window. The view may take a second to get there after you press Forward, and a second and a half after you let it go.
 - In windows of many shapes, whatever is in front of that middle is marked to fade. How faint it then looks has only been checked by eye.
 
@@ -101,11 +108,23 @@ These are only tested:
 
 - It's proved that, before you park, the pointer is only left out when the middle of the pitch is in the window and clear of what was measured.
 - Each bubble's place is checked on every frame. It's proved that none is shown unless its box is in the window, and clear of what was measured, of the other bubbles, and of the boxes that are kept for the pointer or the pitch, a wince, the rig and the tracks.
-- The rest of "The window" is only tested, in Chromium at many sizes and against plain models: the layout, the measuring, where a place in the field shows, that those boxes hold what they should, that room is found whenever there is any, that the pointer is clear, that people talk as often, and that the view fits the tracks. Other browsers' fonts haven't been tried.
+- The rest of "The window" is only tested, in Chromium at many sizes and against plain models: the layout, the measuring, where a place in the field shows, that those boxes hold what they should, that room is found whenever there is any, that the pointer is clear, that a remark finds a speaker with room, and that the view fits the tracks. The tests of the layout don't use a touch screen, where the toolbar is wider and can cover part of the sign ([REVIEWS.md](REVIEWS.md)). Other browsers' fonts haven't been tried.
 
-**Every pitch can be reached in one perfect reverse.** This is checked each time a site is made: the planner proposes a reverse, and the site is refused unless that parks. It's proved that no site exists without passing that check. It's also proved that the warden only takes over at the start, and never unasked once the tour has noticed a player, that he never bumps or pulls forward, and that if you ask him and leave him to it, he parks. It's only tested that the planner always finds a site, that each control on the page gets a player noticed, that he starts and moves on by himself when nobody is playing, and that someone at the keyboard who asked for the crowd's advice four times a second would park in one, on each of the first twelve.
+**Every pitch can be reached in one perfect reverse.** This is checked each time a site is made: the planner proposes a reverse, and the site is refused unless that parks. These are proved:
 
-**The verdict is fair.** It's proved that each tick charges a bump exactly when the rig is stopped by something that it wasn't already against, that it's for the thing they're wincing at, and that no tick takes a bump or a pull off. Holding one pedal with the wheel still costs one bump at most. However you steer, nothing is charged twice while you scrape along it in one gear, or while you're stuck. It's also proved that there's a verdict just when you've parked, and that it's "One perfect reverse" just when there was no bump, no pull and no help from the warden. The lesser verdicts are only tested, in a few cases.
+- No site exists without passing that check.
+- The warden only takes over at the start, and never unasked once the game has noticed you.
+- He never bumps or pulls forward. If you ask him and leave him to it, he parks.
+
+It's only tested that each control on the page gets you noticed, that he starts and moves on by himself when nobody is playing, and that someone at the keyboard who asked for the crowd's advice four times a second would park in one reverse, at each of the first twelve sites.
+
+**The verdict is fair.** These are proved:
+
+- A bump is charged exactly when the rig runs into something that it wasn't already against, and it's for the thing they're wincing at. Driving never takes a bump or a pull off.
+- Holding one pedal with the wheel still costs one bump at most. However you steer, one thing isn't charged twice while you're stuck, or while you scrape along it in one gear.
+- There's a verdict just when you've parked. It's "One perfect reverse" just when there was no bump, no pull and no help from the warden.
+
+The lesser verdicts are only tested, in a few cases.
 
 **Watching an entry always parks, with the score that the book shows.** Each drive is played through before it becomes an entry, whether it's new or saved. These are proved:
 
@@ -117,26 +136,30 @@ That your own drive passes that check, once its stops are shortened, is checked 
 
 **An entry is only ever replaced by a better drive, made without the warden.** These are proved:
 
-- The book never loses an entry, or replaces one except by a better score.
-- Signing it enters the drive exactly when you've parked unaided, not in a replay, within 1,200.0 m, and with a better score than any that's there.
+- While the page is open, the book never loses an entry, or replaces one except by a better score.
+- It accepts a drive exactly when you've parked unaided, not in a replay, within 1,200.0 m, and with a better score than any that's there.
 - It has just the rows that it should, in order, each with its entry's score.
-- While the tour is paused for the book, nothing is held, and ticks and controls change nothing.
+- While the game is paused for the book, it stands still, nothing is held, and the wheel and pedals do nothing.
 
-All of the saving is only tested: reloads, two tabs, damage, full storage and the site that the page opens at. So is the page's signing the book as you park, and what it then shows. A saved entry can't show who drove it, so one that's written by hand is accepted if it parks with its score. An entry of 1,200 meters takes about 220 KB of the browser's 5 MB, and a quarter of a second to check, when you park or first open the book.
+It's only tested that the page offers your drive to the book as you park. A saved entry can't show who drove it, so one that's written by hand is accepted if it parks with its score. An entry of 1,200 meters takes about 220 KB of the browser's 5 MB, and a quarter of a second to check, when you park or first open the book.
 
-**You come back to your attempt as it really was, or to a fresh start, and that adds no pull, bump or distance.** An attempt is kept as its moves, which are driven again each time the page opens. It's checked there that they end at the rig and the score that were kept, and it's a fresh start if they don't. These are proved:
+**You come back to your attempt as it really was, or to a fresh start, and that adds no pull, bump or distance.** An attempt is kept as its moves, which are driven again each time the page opens. It's checked there that they end at the rig and the score that were kept, and it's a fresh start if they don't. These are proved of an attempt that's read back just as it was saved:
 
-- If a game's attempt is restored, it has the same site number, rig, pulls, bumps and distance, with no pedal down. They stay so for as long as you touch nothing.
-- A restored game has its attempt's wheel, and still counts any help from the warden. No control is held, and the hint says that you're back.
-- No attempt that has parked, or gone over 1,200.0 m, is kept or restored.
+- If it comes back at all, it has the same site number, rig, pulls, bumps and distance. They stay so for as long as you touch nothing.
+- Any help from the warden still counts. No control is held, and the hint says that you're back.
+- You never come back to a rig that has parked, or gone over 1,200.0 m.
 
-It's only tested that a sound attempt does come back, with its tracks and what was knocked over, that the wheel stays where it was left, and that carrying on with a pull or leaning on a bump isn't charged again. So is all of the keeping: that it's the latest attempt and within a second, the checksum that shows damage, forgetting, two tabs and full storage.
+These are only tested:
 
-An attempt is written twice a second while you drive, and at once when you let go or leave. A browser that's killed outright may lose its own last minute of writes, and then an earlier attempt can come back. At 1,200 meters, an attempt takes about 200 KB, a hundredth of a second to write, and a fifth of a second to restore. Many stops can double those.
+- A sound attempt does come back, with its wheel, its tracks and what was knocked over.
+- It's your latest attempt, to within a second. It's forgotten when you park, choose a site or go too far.
+- Carrying on with a pull, or leaning on a bump, isn't charged again.
+
+An attempt is written twice a second while you drive, and at once when you let go or leave. At 1,200 meters, an attempt takes about 200 KB, a hundredth of a second to write, and a fifth of a second to restore. Many stops can double those.
 
 **Every pull forward brings more onlookers.** It's proved that each pull is counted once, and that more pulls always mean a larger number watching. That they then come out of the tents is only tested.
 
-**The rig is never inside anything.** It's proved that the car and the caravan never overlap a hazard or the hedge, or fold past 80 degrees, that they're only ever parked on the pitch, and that they then stay put.
+**The rig is never inside anything.** It's proved that the car and the caravan never overlap a hazard or the hedge, or fold past 80 degrees, that they're only ever parked on the pitch, and that they then stay put. The drawbar isn't covered, since it passes over things.
 
 **Everyone steps clear in time.** This is only tested. The last thing that each person does in a frame is to step outside a margin round the rig. Tests try that from a grid of places round random rigs, and watch the whole crowd on the CPU: through wild drives, quick changes of pedal and a whole route, into and along the hedge, between tents, and in a jackknife beside one. Nobody's center comes within 0.4 meters of the bodywork. Someone with no other room may stand in the hedge or a tent. On the GPU it's only judged from the picture, at a jackknife and at the hedge, by looking for hats beside the car and the drawbar.
 
