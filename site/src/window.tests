@@ -1,6 +1,6 @@
 // Tests of what can be seen in windows of different shapes, and of what's in front of it.
 import random { Rng }
-import test_tabs { BoundingBox, BrowserTab, css, in_row, open_tab }
+import test_tabs { BoundingBox, BrowserTab, css, in_row, open_blank_tab, open_tab }
 import ./game/drives { bump, saved_drive, shunt }
 import ./game/saved
 import ./rules/entry { Entry }
@@ -175,6 +175,19 @@ test "in any window, at any campsite, the signs and controls fit without overlap
       expect_panels_to_fit(tab, width, height)
     }
   }
+}
+
+test "on a sideways touch screen, the toolbar keeps off the sign" {
+  (site, width, height) = each((0, 640, 360), (0, 640, 320), (14, 667, 375), (104, 667, 375))
+  tab = open_blank_tab()
+  tab.add_touch_screen()
+  tab.resize(width, height)
+  tab.store(:local, "site", "{site}")
+  tab.visit("/")
+  name = if site == 0 { "Buttercup Meadow" } else { "Drizzlecombe Farm" }
+  expect tab.texts(css(".sign h2, .sign dd")) == ["{site + 1}. {name}", "30,000", "0", "0"]
+  expect_panels_to_fit(tab, width, height)
+  expect boxes_in(tab, ".toolbar button").count(box => min(box.width, box.height) >= 44.0) == 6
 }
 
 // The warden drives while the window keeps changing shape, and `look` is called after each change.
