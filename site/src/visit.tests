@@ -15,8 +15,23 @@ pub const sandy_bottom = "2. Sandy Bottom"
 
 pub data Visit { tab: BrowserTab, game: Game, window: Point }
 
-pub fn Visit.new(width: Int = 800, height: Int = 600) -> Visit {
+pub type Device = mouse | touch_screen
+
+fn blank_tab_on(device: Device) -> BrowserTab {
   tab = open_blank_tab()
+  if device == :touch_screen { tab.add_touch_screen() }
+  tab
+}
+
+// It has no GPU, so the game stands still.
+pub fn open_on(device: Device) -> BrowserTab {
+  tab = blank_tab_on(device)
+  tab.visit("/")
+  tab
+}
+
+pub fn Visit.new(width: Int = 800, height: Int = 600, device: Device = :mouse) -> Visit {
+  tab = blank_tab_on(device)
   tab.add_gpu()
   tab.resize(width, height)
   tab.visit("/")

@@ -1,6 +1,7 @@
 // Tests of what can be seen in windows of different shapes, and of what's in front of it.
 import random { Rng }
-import test_tabs { BoundingBox, BrowserTab, css, in_row, open_blank_tab, open_tab }
+import test_tabs { BoundingBox, BrowserTab, css, in_row, wait }
+import ./game/attempt { battering }
 import ./game/drives { bump, saved_drive, shunt }
 import ./game/saved
 import ./rules/entry { Entry }
@@ -8,7 +9,7 @@ import ./rules/geometry { Point, point }
 import ./rules/move { Move }
 import ./rules/planner
 import ./rules/score { Score, distance_of }
-import ./visit { Visit, boxes_in, is_mud, is_white, panels }
+import ./visit { Device, Visit, boxes_in, is_mud, is_white, open_on, panels, tallies }
 
 with test_tabs
 
@@ -17,6 +18,27 @@ const overlay = "main > :not(canvas)"
 
 fn is_in_window(box: BoundingBox, window: Point) -> Bool {
   0.0 <= box.x <= window.x - box.width and 0.0 <= box.y <= window.y - box.height
+}
+
+fn is_inside(box: BoundingBox, outer: BoundingBox) -> Bool {
+  is_in_window(
+    BoundingBox { ..box, x: box.x - outer.x, y: box.y - outer.y },
+    point(outer.width, outer.height),
+  )
+}
+
+// The site's number and name, and the three counts with their labels.
+fn expect_sign_to_be_whole(tab: BrowserTab) {
+  selector = ".sign :is(h2, dt, dd)"
+  (sign, words) = (tab.bounding_box(css(".sign")), boxes_in(tab, selector))
+  expect words.size == 7 and not tab.overflows_horizontally(css(selector))
+  for index, box in words {
+    expect is_inside(box, sign) and not words[..index].any(other => other.overlaps(box))
+  }
+}
+
+fn expect_tools_to_suit_fingers(tab: BrowserTab) {
+  expect boxes_in(tab, ".toolbar button").count(box => min(box.width, box.height) >= 44.0) == 6
 }
 
 fn expect_panels_to_fit(tab: BrowserTab, width: Int, height: Int) {
@@ -162,7 +184,7 @@ fn any_window(edit rng: Rng) -> (Int, Int) {
 
 test "in any window, at any campsite, the signs and controls fit without overlapping" {
   set_time_limit(10m)
-  tab = open_tab("/")
+  tab = open_on(each(Device.all))
   var rng = random.new(0)
   for site in 0..6 {
     // The first site has the longest hint, and the warden's shows at the others.
@@ -179,15 +201,35 @@ test "in any window, at any campsite, the signs and controls fit without overlap
 
 test "on a sideways touch screen, the toolbar keeps off the sign" {
   (site, width, height) = each((0, 640, 360), (0, 640, 320), (14, 667, 375), (104, 667, 375))
-  tab = open_blank_tab()
-  tab.add_touch_screen()
+  tab = open_on(:touch_screen)
   tab.resize(width, height)
   tab.store(:local, "site", "{site}")
-  tab.visit("/")
+  tab.reload()
+  wait(1s)  // The counts swell as they appear.
   name = if site == 0 { "Buttercup Meadow" } else { "Drizzlecombe Farm" }
   expect tab.texts(css(".sign h2, .sign dd")) == ["{site + 1}. {name}", "30,000", "0", "0"]
   expect_panels_to_fit(tab, width, height)
-  expect boxes_in(tab, ".toolbar button").count(box => min(box.width, box.height) >= 44.0) == 6
+  expect_sign_to_be_whole(tab)
+  expect_tools_to_suit_fingers(tab)
+}
+
+test "in any window, every campsite's sign is whole with the longest number and counts" {
+  set_time_limit(10m)
+  device = each(Device.all)
+  tab = open_on(device)
+  var rng = random.new(Int(device))
+  for number in 993..999 {
+    tab.store(:local, "attempt", saved.text_of_attempt(battering(number, 999)))
+    tab.reload()
+    wait(1s)
+    expect tallies(tab) == ["50,949", "999", "999"]
+    for (width, height) in edge_windows + List.filled_by(6, _ => any_window(edit rng)) {
+      tab.resize(width, height)
+      expect_panels_to_fit(tab, width, height)
+      expect_sign_to_be_whole(tab)
+      if device == :touch_screen { expect_tools_to_suit_fingers(tab) }
+    }
+  }
 }
 
 // The warden drives while the window keeps changing shape, and `look` is called after each change.
@@ -203,7 +245,7 @@ fn watch_in_any_window(edit visit: Visit, times: Int, look: fn(Visit)) {
 
 test "in any window, the pitch or its pointer can be seen, and then the tracks, and every word" {
   set_time_limit(30m)
-  var visit = Visit(), pitches = 0, pointers = 0, bubbles = 0, remarks = 0
+  var visit = Visit(device: each(Device.all)), pitches = 0, pointers = 0, bubbles = 0, remarks = 0
   visit.ask_warden()
   watch_in_any_window(edit visit, 100, now => {
     bubbles += expect_whole_bubbles(now)
@@ -233,7 +275,7 @@ test "in any window, the pitch or its pointer can be seen, and then the tracks, 
 test "in the smallest windows, a player's drive is clear of the six tools and the longer verdict" {
   set_time_limit(30m)
   (width, height) = each((640, 320), (360, 640))
-  var visit = Visit(width, height)
+  var visit = Visit(width, height, device: each(Device.all))
   expect visit.boxes(".toolbar button").count(box => is_in_window(box, visit.window)) == 6
   visit.follow(shunt[..2])
   expect_panels_to_fit(visit.tab, width, height)
@@ -247,7 +289,7 @@ test "in the smallest windows, a player's drive is clear of the six tools and th
 
 test "in any window, a replay's hint fits with the signs and controls" {
   set_time_limit(10m)
-  tab = open_tab("/")
+  tab = open_on(each(Device.all))
   tab.store(:local, "entry/0", saved_drive(shunt))
   tab.press("b")
   tab.click(in_row("1. Buttercup Meadow", "Watch"))
@@ -268,7 +310,7 @@ fn saved_perfect_reverse(number: Size) -> Text {
 // There are more rows than the table would put on a page.
 test "in any window, the keyboard reaches each button of a long book, with its row in sight" {
   set_time_limit(10m)
-  tab = open_tab("/")
+  tab = open_on(each(Device.all))
   tab.store(:local, "entry/0", saved_drive(bump))
   for number in 2..27 {
     tab.store(:local, "entry/{number}", saved_perfect_reverse(number))

@@ -162,15 +162,15 @@ test "an attempt is refused unless its moves end as it says, short of the pitch"
 }
 
 // What some moves at Buttercup Meadow really come to.
-fn attempt_of(take moves: List<Move>) -> Attempt {
-  site = planner.plan(0)
+fn attempt_of(take moves: List<Move>, number: Size = 0) -> Attempt {
+  site = planner.plan(number)
   var progress = Progress { rig: site.start }
   for move in moves {
     progress = progress.after(site.field, move) else panic("it has parked")
   }
 
   Attempt {
-    number: 0,
+    number,
     moves,
     was_helped: false,
     rig: progress.rig,
@@ -185,6 +185,20 @@ pub fn shuttle(steps: Size) -> Attempt {
     pedals: if step / 100 % 2 == 0 { Pedals.reverse } else { Pedals.forward },
     is_step_due: true,
   }))
+}
+
+// It reverses into what's behind it and pulls forward a step, for this many bumps and pulls.
+pub fn battering(number: Size, times: Size) -> Attempt {
+  site = planner.plan(number)
+  var progress = Progress { rig: site.start }, moves = List<Move>()
+  while progress.pulls < times {
+    pedals = if progress.latest is :bump(_) { Pedals.forward } else { Pedals.reverse }
+    move = Move { pedals, is_step_due: true }
+    progress = progress.after(site.field, move) else panic("it has parked")
+    moves.push(move)
+  }
+
+  attempt_of(moves, number)
 }
 
 test "an attempt is kept up to 1,200.0 m, and no further" {
