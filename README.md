@@ -69,10 +69,11 @@ If you reload or close the page partway through an attempt, it opens with that a
 
 ## The window
 
-These rules apply from 360 by 640 upright, and from 640 by 320 sideways.
+These rules apply from 360 by 640 upright, and from 640 by 320 sideways, by mouse or touch, at any site up to 999, and with up to 999 pulls and 999 bumps.
 
-- The sign, toolbar, hint and controls never overlap, and the wheel and pedals are at least 44 pixels each way.
-- In a window that's wider than it's tall, and at most 480 high, they keep out of the middle, which is the box of half its width and half its height.
+- The sign, toolbar, hint and controls never overlap, and the site's number and name and the three counts can be read whole.
+- The wheel and pedals are at least 44 pixels each way, and on a touch screen so are the toolbar's buttons.
+- In a window that's wider than it's tall, and at most 480 high, the sign, toolbar, hint and controls keep out of the middle, which is the box of half its width and half its height.
 - Until you park, either the middle of the pitch or the whole pointer is in the window, clear of all those. The pointer moves aside to find room, and to keep off a wince, and aims at the pitch from wherever it is.
 - From five seconds after parking, unless you're looking around, the rig and all the tracks that are kept are in the window, with nothing over them. If you then stop looking around, or the window changes shape, the view glides to where that's so.
 - A bubble is whole, with nothing in front of it, and keeps off the pitch's middle, the pointer, a wince and, once you've parked, the tracks. One that's in the way moves to the nearest speaker who has room, and goes if there's nobody. A new remark waits for room, and bubbles are hidden while the help or the book is open.
@@ -108,7 +109,7 @@ These are only tested:
 
 - It's proved that, before you park, the pointer is only left out when the middle of the pitch is in the window and clear of what was measured.
 - Each bubble's place is checked on every frame. It's proved that none is shown unless its box is in the window, and clear of what was measured, of the other bubbles, and of the boxes that are kept for the pointer or the pitch, a wince, the rig and the tracks.
-- The rest of "The window" is only tested, in Chromium at many sizes and against plain models: the layout, the measuring, where a place in the field shows, that those boxes hold what they should, that room is found whenever there is any, that the pointer is clear, that a remark finds a speaker with room, and that the view fits the tracks. The tests of the layout don't use a touch screen, where the toolbar is wider and can cover part of the sign ([REVIEWS.md](REVIEWS.md)). Other browsers' fonts haven't been tried.
+- The rest of "The window" is only tested, in Chromium at many sizes, by mouse and with an emulated touch screen, and against plain models: the layout, the measuring, where a place in the field shows, that those boxes hold what they should, that room is found whenever there is any, that the pointer is clear, that a remark finds a speaker with room, and that the view fits the tracks. Other browsers' fonts haven't been tried.
 
 **Every pitch can be reached in one perfect reverse.** This is checked each time a site is made: the planner proposes a reverse, and the site is refused unless that parks. These are proved:
 

@@ -10,6 +10,11 @@
   --butter: #ffd95e;
   --ink: #2a1a20;
   --raised: 0 3px 12px rgb(0 0 0 / 0.55);
+  --tool: 2rem;
+}
+
+@media (pointer: coarse) {
+  :root { --tool: max(2.75rem, 44px); }
 }
 
 html, body { height: 100%; margin: 0; overflow: hidden; background: var(--pine); }
@@ -41,7 +46,7 @@ canvas { position: fixed; inset: 0; width: 100%; height: 100%; touch-action: non
 @keyframes tally { from { color: #ff7fab; scale: 1.35; } }
 
 .toolbar { top: 14px; right: 14px; display: flex; gap: 0; padding: 2px; }
-.toolbar button { color: inherit; }
+.toolbar button { width: var(--tool); height: var(--tool); min-height: 0; padding: 0; color: inherit; }
 .toolbar button:hover { background: rgb(255 255 255 / 0.18); }
 .toolbar button[aria-pressed="true"] { background: var(--butter); color: var(--ink); }
 .toolbar svg { width: 20px; height: 20px; }
@@ -211,8 +216,11 @@ main:has(dialog, .no-gpu) .bubble { visibility: hidden; }
 
 /* A sideways phone keeps its middle clear. At 320 high, that leaves 80 pixels above it and below. */
 @media (orientation: landscape) and (max-height: 480px) {
-  .sign { display: grid; grid-template-columns: auto auto; align-items: baseline; column-gap: 12px; width: max-content; padding: 3px 12px; }
-  .sign dl { grid-column: span 2; margin: 0; }
+  /* The sign stops short of the six tools, and the site's name goes under the title if it has to. */
+  .sign { width: max-content; max-width: calc(100vw - 6 * var(--tool) - 34px); padding: 3px 12px; line-height: 1.2; }
+  .sign h1, .sign h2 { display: inline-block; line-height: inherit; }
+  .sign h1 { margin: 0 12px 0 0; }
+  .sign dl { margin: 0; }
   .sign dl div { display: flex; align-items: baseline; gap: 5px; }
   .sign dd { font-size: 0.95rem; }
 

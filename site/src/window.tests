@@ -41,9 +41,9 @@ fn expect_tools_to_suit_fingers(tab: BrowserTab) {
   expect boxes_in(tab, ".toolbar button").count(box => min(box.width, box.height) >= 44.0) == 6
 }
 
-fn expect_panels_to_fit(tab: BrowserTab, width: Int, height: Int) {
+fn expect_panels_to_fit(tab: BrowserTab, width: Int, height: Int, has_hint: Bool = true) {
   parts = boxes_in(tab, panels)
-  expect parts.size == 6
+  expect parts.size == if has_hint { 6 } else { 5 }
   for index, part in parts {
     expect is_in_window(part, point(F64(width), F64(height)))
     expect not parts[..index].any(other => other.overlaps(part))
@@ -208,7 +208,7 @@ test "on a sideways touch screen, the toolbar keeps off the sign" {
   wait(1s)  // The counts swell as they appear.
   name = if site == 0 { "Buttercup Meadow" } else { "Drizzlecombe Farm" }
   expect tab.texts(css(".sign h2, .sign dd")) == ["{site + 1}. {name}", "30,000", "0", "0"]
-  expect_panels_to_fit(tab, width, height)
+  expect_panels_to_fit(tab, width, height, has_hint: site == 0)
   expect_sign_to_be_whole(tab)
   expect_tools_to_suit_fingers(tab)
 }
