@@ -85,6 +85,22 @@ export async function withTab(test) {
     async visit() {
       await send("Page.navigate", { url: `http://127.0.0.1:${server.address().port}/` });
       while (!(await tab.run(() => document.querySelector(".sign") !== null)));
+      await tab.passFrames(2);
+    },
+    passFrames: count => tab.run(count => passFrames(count), count),
+    async holdKey(key, frames = 0) {
+      await send("Input.dispatchKeyEvent", { type: "keyDown", key, code: key });
+      await tab.passFrames(frames);
+      await send("Input.dispatchKeyEvent", { type: "keyUp", key, code: key });
+    },
+    async dragSideways(selector, pixels) {
+      const { x, y } = await tab.run(selector => {
+        const box = document.querySelector(selector).getBoundingClientRect();
+        return { x: Math.round(box.x + box.width / 2), y: Math.round(box.y + box.height / 2) };
+      }, selector);
+      for (const [type, moved] of [["mousePressed", 0], ["mouseMoved", pixels], ["mouseReleased", pixels]]) {
+        await send("Input.dispatchMouseEvent", { type, x: x + moved, y, button: "left" });
+      }
     },
     // `fontSize` is the one in the browser's settings.
     async setDevice({ width, height, fontSize, hasTouch }) {
