@@ -8,6 +8,8 @@ There are six campsites, from a sunny meadow to an arrival after dark, each hard
     stet prove   # proves the claims
     stet test    # takes about 45 minutes, since the page's tests draw on a software GPU
 
+`stet test --scripts` also tries larger text, which needs node and Chromium.
+
 | To | Press | Or |
 |-|-|-|
 | Steer | ← → or A D | drag sideways on the wheel, a pedal or the crowd |
@@ -69,9 +71,10 @@ If you reload or close the page partway through an attempt, it opens with that a
 
 ## The window
 
-These rules apply from 360 by 640 upright, and from 640 by 320 sideways, by mouse or touch, at any site up to 999, and with up to 999 pulls and 999 bumps.
+These rules apply from 360 by 640 upright, and from 640 by 320 sideways, by mouse or touch, with the browser's font size from 16 to 24 pixels, at any site up to 999, and with up to 999 pulls and 999 bumps.
 
 - The sign, toolbar, hint and controls never overlap, and the site's number and name and the three counts can be read whole.
+- Every word is inside its sign, button or bubble. The sign, hint, pedals and verdict follow your font size as far as the window has room, which from 960 by 600 is all the way, and are never smaller than at 16. The help and the book always follow it. Bubbles and the pointer keep their own size.
 - The wheel and pedals are at least 44 pixels each way, and on a touch screen so are the toolbar's buttons.
 - In a window that's wider than it's tall, and at most 480 high, the sign, toolbar, hint and controls keep out of the middle, which is the box of half its width and half its height.
 - Until you park, either the middle of the pitch or the whole pointer is in the window, clear of all those. The pointer moves aside to find room, and to keep off a wince, and aims at the pitch from wherever it is.
@@ -110,6 +113,7 @@ These are only tested:
 - It's proved that, before you park, the pointer is only left out when the middle of the pitch is in the window and clear of what was measured.
 - Each bubble's place is checked on every frame. It's proved that none is shown unless its box is in the window, and clear of what was measured, of the other bubbles, and of the boxes that are kept for the pointer or the pitch, a wince, the rig and the tracks.
 - The rest of "The window" is only tested, in Chromium at many sizes, by mouse and with an emulated touch screen, and against plain models: the layout, the measuring, where a place in the field shows, that those boxes hold what they should, that room is found whenever there is any, that the pointer is clear, that a remark finds a speaker with room, and that the view fits the tracks. Other browsers' fonts haven't been tried.
+- Those tests have 16-pixel text. [larger_text.mjs](site/test/larger_text.mjs) changes Chromium's own font setting, to 16, 20, 24 and a size drawn from between, in 19 windows, by mouse and by touch. At the start, at a verdict, and in the help and the book, it checks the layout, that the pointer and the bubbles are clear, and each word's place and size. It writes the longest name, counts and verdict over the real ones. It doesn't check that the view fits the tracks, or that a pointer shows whenever it should.
 
 **Every pitch can be reached in one perfect reverse.** This is checked each time a site is made: the planner proposes a reverse, and the site is refused unless that parks. These are proved:
 

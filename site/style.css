@@ -10,11 +10,20 @@
   --butter: #ffd95e;
   --ink: #2a1a20;
   --raised: 0 3px 12px rgb(0 0 0 / 0.55);
-  --tool: 2rem;
+
+  /* Words over the field are sized in --rem, which follows the browser's font size as far as the
+     window has --room, and is never cut below 16 pixels. Their boxes are sized in --box. Each layout
+     sets its own --room. The help and the book can scroll, so they use the real rem. */
+  --room: min(2.5vw, 4vh);
+  --box: clamp(16px, var(--room), 1rem);
+  --rem: min(1rem, var(--box));
+  --words: calc(0.875 * var(--rem));
+  --small-words: calc(0.93 * var(--words));
+  --button: calc(2 * var(--rem));
 }
 
 @media (pointer: coarse) {
-  :root { --tool: max(2.75rem, 44px); }
+  :root { --words: var(--rem); --small-words: calc(0.875 * var(--rem)); --button: calc(2.75 * var(--box)); }
 }
 
 html, body { height: 100%; margin: 0; overflow: hidden; background: var(--pine); }
@@ -33,20 +42,22 @@ canvas { position: fixed; inset: 0; width: 100%; height: 100%; touch-action: non
   box-shadow: var(--raised);
 }
 
+.sign, .hint, .pedal, .verdict, .verdict button { font-size: var(--words); }
+
 .no-gpu { top: 50%; left: 50%; translate: -50% -50%; padding: 1rem 1.5rem; }
 
 /* The site's sign */
-.sign { top: 14px; left: 14px; width: 270px; padding: 10px 16px; pointer-events: none; }
-.sign h1 { font-size: 1.2rem; color: var(--butter); white-space: nowrap; }
-.sign h2 { margin-top: 4px; font-size: 0.95rem; }
-.sign p { font-size: 0.8rem; font-style: italic; line-height: 1.3; opacity: 0.85; }
+.sign { top: 14px; left: 14px; width: calc(16.875 * var(--box)); padding: 10px 16px; pointer-events: none; }
+.sign h1 { font-size: calc(1.2 * var(--rem)); color: var(--butter); white-space: nowrap; }
+.sign h2 { margin-top: 4px; font-size: calc(0.95 * var(--rem)); }
+.sign p { font-size: calc(0.8 * var(--rem)); font-style: italic; line-height: 1.3; opacity: 0.85; }
 .sign dl { display: flex; justify-content: space-between; gap: 10px; margin-top: 6px; }
-.sign dt { font-size: 0.7rem; color: inherit; opacity: 0.8; white-space: nowrap; }
-.sign dd { margin: 0; font-size: 1.15rem; font-weight: 700; line-height: 1.1; animation: tally 0.8s; }
+.sign dt { font-size: calc(0.7 * var(--rem)); color: inherit; opacity: 0.8; white-space: nowrap; }
+.sign dd { margin: 0; font-size: calc(1.15 * var(--rem)); font-weight: 700; line-height: 1.1; animation: tally 0.8s; }
 @keyframes tally { from { color: #ff7fab; scale: 1.35; } }
 
 .toolbar { top: 14px; right: 14px; display: flex; gap: 0; padding: 2px; }
-.toolbar button { width: var(--tool); height: var(--tool); min-height: 0; padding: 0; color: inherit; }
+.toolbar button { width: var(--button); height: var(--button); min-height: 0; padding: 0; color: inherit; }
 .toolbar button:hover { background: rgb(255 255 255 / 0.18); }
 .toolbar button[aria-pressed="true"] { background: var(--butter); color: var(--ink); }
 .toolbar svg { width: 20px; height: 20px; }
@@ -70,7 +81,7 @@ canvas { position: fixed; inset: 0; width: 100%; height: 100%; touch-action: non
   pointer-events: auto;
   touch-action: none;
 }
-.pedal { width: 108px; height: 54px; border-radius: 14px; font-weight: 700; }
+.pedal { width: calc(6.75 * var(--box)); height: calc(3.375 * var(--box)); min-height: 0; border-radius: 14px; font-weight: 700; }
 .pedal.held { background: var(--butter); color: var(--ink); translate: 0 2px; }
 .wheel { width: 104px; height: 104px; padding: 2px; border-radius: 50%; cursor: ew-resize; }
 .wheel svg { display: block; width: 100%; height: 100%; fill: none; }
@@ -153,16 +164,17 @@ main:has(dialog, .no-gpu) .bubble { visibility: hidden; }
   animation: rise 0.6s 1s backwards;
 }
 .verdict header { display: flex; flex-wrap: wrap; align-items: baseline; gap: 0 12px; }
-.verdict h2 { font-size: 1.5rem; color: var(--butter); }
+.verdict h2 { font-size: calc(1.5 * var(--rem)); color: var(--butter); }
 .verdict em { padding: 0 8px; border-radius: 8px; background: var(--butter); color: var(--ink); font-style: normal; }
-.verdict small { color: inherit; opacity: 0.75; }
-.verdict button { background: var(--cream); color: var(--ink); }
+.verdict small { font-size: var(--small-words); color: inherit; opacity: 0.75; }
+.verdict .row { --gap: 8px; }
+.verdict button { min-height: var(--button); background: var(--cream); color: var(--ink); }
 .verdict .next { background: var(--butter); font-weight: 700; }
 @keyframes rise { from { translate: -50% 130%; } }
 
 /* The visitors' book has a cloth cover, a gutter, a red margin and ruled lines. */
 .book {
-  width: min(680px, 100vw - 16px);
+  width: min(42.5rem, 100vw - 16px);
   max-width: none;
   max-height: calc(100dvh - 16px);
   padding: 10px 14px 14px 34px;
@@ -181,6 +193,7 @@ main:has(dialog, .no-gpu) .bubble { visibility: hidden; }
 .book tr { --row-background: transparent; }
 .book th { position: static; background: none; font-family: var(--font-heading); }
 .book td { padding-block: 6px; border-color: #a9c1d6; background: none; white-space: normal; overflow: visible; }
+.book td:last-child { max-width: none; }  /* Its column's width is in pixels, and buttons grow. */
 .book b { font-family: var(--font-heading); }
 .book p { margin: 0; }
 .book .handwritten { font: italic 1.1rem / 1.25 "Segoe Print", "Bradley Hand", Georgia, "DejaVu Serif", serif; color: #1f3a8a; }
@@ -190,22 +203,26 @@ main:has(dialog, .no-gpu) .bubble { visibility: hidden; }
 
 /* A wide window has room for the dashboard in a corner, where it's less often over a wince. */
 @media (min-aspect-ratio: 1) {
-  .dashboard { inset: auto 14px 14px auto; width: 340px; }
+  .dashboard { inset: auto 14px 14px auto; width: calc(21.25 * var(--box)); }
 }
 
 @media (max-width: 640px), (max-height: 480px) {
-  .sign { top: 8px; left: 8px; width: 215px; padding: 6px 12px; }
-  .sign h1 { font-size: 0.95rem; }
-  .sign h2 { margin: 0; font-size: 0.8rem; }
+  .sign { top: 8px; left: 8px; width: calc(13.4375 * var(--box)); padding: 6px 12px; }
+  .sign h1 { font-size: calc(0.95 * var(--rem)); }
+  .sign h2 { margin: 0; font-size: calc(0.8 * var(--rem)); }
   .sign p { display: none; }
   .toolbar { top: 8px; right: 8px; }
 }
 
 @media (max-width: 540px) {
+  :root { --room: min(100vw / 22.5, 2.5vh); }
   .toolbar { flex-direction: column; }
-
-  .book { padding-right: 10px; }
   .book h2 { font-size: 1.1rem; }
+}
+
+/* These widths are in em, since larger text needs a narrow book's layout in a wider window. */
+@media (max-width: 33.75em) {
+  .book { padding-right: 10px; }
   .book thead { display: none; }
   .book tr { display: grid; grid-template-columns: 1fr auto; padding: 6px 0; border-top: 1px solid #a9c1d6; }
   .book tr:first-child { margin-top: 8px; }
@@ -214,26 +231,34 @@ main:has(dialog, .no-gpu) .bubble { visibility: hidden; }
   .book .choices { flex-direction: column; }
 }
 
+@media (max-width: 20em) {
+  .book tr, .book td { display: block; }
+  .book .choices { flex-direction: row; justify-content: start; }
+  .book .choices button { scroll-margin-top: 9rem; }  /* The rest of its row is above it. */
+}
+
 /* A sideways phone keeps its middle clear. At 320 high, that leaves 80 pixels above it and below. */
 @media (orientation: landscape) and (max-height: 480px) {
+  :root { --room: min(2.5vw, 5vh); }
+
   /* The sign stops short of the six tools, and the site's name goes under the title if it has to. */
-  .sign { width: max-content; max-width: calc(100vw - 6 * var(--tool) - 34px); padding: 3px 12px; line-height: 1.2; }
+  .sign { width: max-content; max-width: calc(100vw - 6 * var(--button) - 34px); padding: 3px 12px; line-height: 1.2; }
   .sign h1, .sign h2 { display: inline-block; line-height: inherit; }
   .sign h1 { margin: 0 12px 0 0; }
   .sign dl { margin: 0; }
   .sign dl div { display: flex; align-items: baseline; gap: 5px; }
-  .sign dd { font-size: 0.95rem; }
+  .sign dd { font-size: calc(0.95 * var(--rem)); }
 
   .dashboard { inset: auto 8px 6px; display: flex; justify-content: end; align-items: end; width: auto; }
-  .hint { max-width: 380px; margin: 0 auto 0 0; font-size: 0.85rem; line-height: 1.3; }
+  .hint { max-width: calc(23.75 * var(--box)); margin: 0 auto 0 0; font-size: calc(0.85 * var(--rem)); line-height: 1.3; }
   .controls { flex: none; gap: 8px; }
-  .pedal { width: 100px; padding: 0; }
+  .pedal { width: calc(6.25 * var(--box)); padding: 0; }
   .wheel { width: 70px; height: 70px; }
 
   .verdict { bottom: 6px; flex-wrap: nowrap; gap: 12px; padding: 4px 12px; }
-  .verdict h2 { margin: 0; font-size: 1.05rem; }
+  .verdict h2 { margin: 0; font-size: calc(1.05 * var(--rem)); }
   .verdict header { column-gap: 8px; }
-  .verdict p, .verdict header { font-size: 0.85rem; line-height: 1.3; }
-  .verdict small { display: block; font-size: 0.7rem; line-height: 1.3; }
+  .verdict p, .verdict header { font-size: calc(0.85 * var(--rem)); line-height: 1.3; }
+  .verdict small { display: block; font-size: calc(0.7 * var(--rem)); line-height: 1.3; }
   .verdict .row { flex: none; }
 }

@@ -59,9 +59,20 @@ function inspect() {
     if (dialog.scrollWidth > dialog.clientWidth) faults.push(`${name(dialog)} scrolls sideways`);
   }
 
+  for (const button of all(".book tr button")) {
+    button.focus();
+    if (!holds(screen, box(button.closest("tr")))) faults.push(`the row of a focused ${button.innerText} is cut off`);
+    if (!holds(box(button.closest("td")), box(button))) faults.push(`${button.innerText} leaves its cell`);
+  }
+
   const walker = document.createTreeWalker(document.querySelector("main"), NodeFilter.SHOW_TEXT);
   while (walker.nextNode()) {
     const text = walker.currentNode, parent = text.parentElement;
+    if (text.data.trim() !== "" && !parent.closest(".remark, .flag-pointer")) {
+      const size = parseFloat(getComputedStyle(parent).fontSize);
+      texts.push({ words: text.data, size, isInDialog: parent.closest("dialog") !== null });
+    }
+
     if (!parent.checkVisibility() || parent.closest(".sr-only")) continue;
     const holder = parent.closest("button, td, th, dialog > *, .sign, .hint, .verdict, .remark, .flag-pointer, main > *");
     for (const { 0: word, index } of text.data.matchAll(/\S+/g)) {
@@ -72,10 +83,6 @@ function inspect() {
       if (pieces.length > 1) faults.push(`"${word}" is split`);
       if (pieces.some(piece => !holds(box(holder), piece))) faults.push(`"${word}" runs off ${name(holder)}`);
     }
-
-    if (parent.closest(".remark, .flag-pointer")) continue;
-    const size = parseFloat(getComputedStyle(parent).fontSize);
-    texts.push({ words: text.data, size, isInDialog: parent.closest("dialog") !== null });
   }
 
   return { faults, texts };
