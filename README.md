@@ -21,6 +21,8 @@ A control stays held until the last key or finger on it lets go. Both pedals at 
 
 R, P and N end an attempt without asking, and so do the book's Drive and Watch.
 
+Once you steer, press a pedal or come back to an attempt, Space and Enter work no toolbar button until you next move to one with Tab. Clicking a button doesn't count, and a pedal that's still held after Tab counts as driving since. At a verdict, Enter goes to the next site.
+
 ## What the words mean
 
 - **Your present curve** is where you'd go with the wheel held still. The parting, the wince, its rings and the gasps all follow it.

@@ -6,6 +6,7 @@ import ../game/bubbles { Bubbles }
 import ../game/driver { Control, tick_seconds }
 import ../game/tour { Holder, Tour }
 import ../world
+import ./focus
 import ./overlays
 import ./shelf
 
@@ -39,9 +40,10 @@ pub fn hold(holder: Holder, control: Control) {
   note_driving()
 }
 
-// The warden may have brought the player here, or another tab may have chosen a site since.
 fn note_driving() {
+  focus.leave_toolbar()
   if not @tour.is_paused and not @tour.game.drive.is_parked() {
+    // The warden may have brought the player here, or another tab may have chosen a site since.
     shelf.remember_site(@tour.game.number)
     @has_driven = true
     keep_soon()
@@ -140,6 +142,11 @@ fn fit_to_window(canvas: HTMLCanvasElement) {
   @bubbles = @bubbles.arranged(@tour.game, overlays.measure_remarks(@tour.game.chatter.remarks))
   await next_draw()
   overlays.fade_over_wince(@tour.game)
+}
+
+// Whoever comes back to an attempt has driven, though not on this page.
+task protect_restored_attempt {
+  if @tour.game.is_just_back { focus.leave_toolbar() }
 }
 
 task keep_on_leaving {

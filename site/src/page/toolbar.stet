@@ -4,6 +4,7 @@ import widgets/dialog
 import widgets/shortcuts { Command }
 import widgets/tooltips
 import ./dashboard
+import ./focus
 import ./play
 import ./visitors_book { VisitorsBook }
 
@@ -43,7 +44,7 @@ fn perform(chosen: Action) {
 pub view Toolbar() {
   live is_looking_around = play.tour.game.is_looking_around
 
-  <nav class="toolbar" aria-label="Game">
+  <nav class="toolbar" aria-label="Game" on.mousedown={focus.press_toolbar(event)} on.focusin={focus.enter_toolbar()}>
     <Tool does={:look_around} aria-pressed={@is_looking_around}>
       <Icon name={icons.binoculars}/>
     </Tool>

@@ -68,8 +68,9 @@ view Best(best: Score?) {
   }
 }
 
+// Both buttons end an attempt, so a press that slides off one mustn't leave it ready for Space.
 view Choices(line: Line) {
-  <div class="choices">
+  <div class="choices" on.mousedown={event.prevent_default()}>
     if line.best is not none {
       <button aria-describedby="site-{line.number}" on.click={play.watch(line.number)}>
         "Watch"
