@@ -1,8 +1,8 @@
 // Tests that a double click or tap on one of the book's buttons counts as one.
-import test_tabs { BrowserTab, css, in_row, wait }
+import test_tabs { BoundingBox, BrowserTab, css, in_row, wait }
 import ./game/drives { saved_drive, tidy }
 import ./rules/geometry { Point, point }
-import ./visit { Device, Visit, meadow, open_on, verdict }
+import ./visit { Device, Visit, boxes_in, meadow, open_on, sandy_bottom, site, verdict }
 
 with test_tabs
 
@@ -68,4 +68,67 @@ test "after Watch, a later press at the same spot starts afresh, and so does a k
   expect is_replaying(tab)
   tab.press("down")
   expect not is_replaying(tab)
+}
+
+// Whether a press changes anything, from when it goes down until it's lifted after `held`. Any
+// driving or choice of a site replaces what's kept.
+fn press_works(tab: BrowserTab, device: Device, at: Point, held: Duration) -> Bool {
+  tab.store(:local, "attempt", "kept", is_heard: false)
+  before = tab.screen()
+  press_down(tab, device, at)
+  lights_pedal = tab.count(css(".pedal.held")) > 0
+  wait(held)
+  lift(tab, device)
+  lights_pedal or tab.screen() != before or tab.stored(:local, "attempt") != "kept"
+}
+
+fn is_at(tab: BrowserTab, selector: Str, at: Point) -> Bool {
+  boxes_in(tab, selector)
+    .any(box => box.overlaps(BoundingBox { x: at.x, y: at.y, width: 1.0, height: 1.0 }))
+}
+
+fn button_in_row(row: Int, button: Str) -> Text {
+  css(".book tbody tr:nth-child({row}) button", text: button)
+}
+
+test "whatever is under a second press, it does nothing just if it begins soon enough and near enough" {
+  set_time_limit(10m)
+  device = each(Device.all)
+  tab = open_on(device)
+  tab.resize(640, 320)
+  tab.store(:local, "entry/0", saved_drive(tidy))
+  (button, under) = each(
+    (watch_meadow, "canvas"),
+    (button_in_row(if device == :mouse { 5 } else { 3 }, "Drive"), ".pedal"),
+    ("Close", ".toolbar button"),
+  )
+
+  // It may end after the half second, and still be the second of a double click.
+  for (gap, offset, held, is_second) in [
+    (0ms, point(0.0, 0.0), 0ms, true),
+    (480ms, point(-18.0, 4.0), 0ms, true),
+    (400ms, point(-3.0, 0.0), 300ms, true),
+    (520ms, point(0.0, 0.0), 0ms, false),
+    (100ms, point(-22.0, 0.0), 0ms, false),
+  ] {
+    at = click_in_book(tab, device, button) + offset
+    expect is_at(tab, under, at)
+    wait(gap)
+    expect press_works(tab, device, at, held) == not is_second
+    if tab.count(css("dialog")) > 0 { tab.press("escape") }
+    wait(1s)
+  }
+}
+
+test "a key in the book makes no press wait, and a click there makes no key wait" {
+  tab = open_on(:mouse)
+  tab.press("b")
+  tab.press_in("Close", "enter")
+  expect press_works(tab, :mouse, point(2.0, 2.0), 0ms)
+
+  wait(1s)
+  at = click_in_book(tab, :mouse, "Close")
+  expect not press_works(tab, :mouse, at, 0ms)
+  tab.press_in("Skip to the next site", "enter")
+  expect site(tab) == sandy_bottom
 }
