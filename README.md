@@ -42,6 +42,8 @@ Once you steer, press a pedal or come back to an attempt, Space and Enter work n
 
 The book has a row for each of the first six sites, each site with an entry, and the one you're at, in order. Drive starts that site afresh, and Watch replays its entry. While the book is open, the game stands still, whoever is driving. Held controls are let go, and none can be worked.
 
+A double click or tap on Drive, Watch or Close counts as one. Any further press that begins within half a second and 20 pixels of that click does nothing, however long it's held. Keys and all other presses work at once.
+
 **Entries.** Each site number has one at most, so sites 1 and 7 are separate.
 
 - When you park with no help from the warden, your drive is entered if there's no entry, or if it's better: fewer pulls and bumps together, then fewer bumps, then a shorter distance as shown. A tie keeps the old entry. He has only helped once he has moved the rig.

@@ -2,6 +2,7 @@
 import browser
 import gpu
 import ./page/dashboard { Dashboard }
+import ./page/double_click
 import ./page/keys
 import ./page/markers { FlagPointer, Remarks }
 import ./page/play
@@ -35,8 +36,10 @@ view Page() {
 
   <main
     class="light"
+    on.mount={double_click.guard(element)}
     on.keydown={keys.press(event)}
     on.keyup={keys.lift(event)}
+    on.pointerdown={double_click.note_press(event)}
     on.pointerup={dashboard.lift(event)}
     on.pointercancel={dashboard.lift(event)}
   >

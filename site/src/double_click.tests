@@ -30,6 +30,7 @@ const watch_meadow = in_row(meadow, "Watch")
 // Opens the book and clicks a button, and returns where that was.
 fn click_in_book(tab: BrowserTab, device: Device, button: Str) -> Point {
   tab.press("b")
+  tab.hover(button)  // That scrolls to it.
   box = tab.bounding_box(button)
   if device == :mouse { tab.click(button) } else { tab.tap(button) }
   point(box.x + box.width / 2.0, box.y + box.height / 2.0)
@@ -70,16 +71,21 @@ test "after Watch, a later press at the same spot starts afresh, and so does a k
   expect not is_replaying(tab)
 }
 
+// This leaves out tooltips, which come and go as the mouse moves.
+fn what_shows(tab: BrowserTab) -> List<Text> {
+  tab.texts(css(".sign, .dashboard, dialog, [aria-pressed=true]"))
+}
+
 // Whether a press changes anything, from when it goes down until it's lifted after `held`. Any
 // driving or choice of a site replaces what's kept.
 fn press_works(tab: BrowserTab, device: Device, at: Point, held: Duration) -> Bool {
   tab.store(:local, "attempt", "kept", is_heard: false)
-  before = tab.screen()
+  before = what_shows(tab)
   press_down(tab, device, at)
   lights_pedal = tab.count(css(".pedal.held")) > 0
   wait(held)
   lift(tab, device)
-  lights_pedal or tab.screen() != before or tab.stored(:local, "attempt") != "kept"
+  lights_pedal or what_shows(tab) != before or tab.stored(:local, "attempt") != "kept"
 }
 
 fn is_at(tab: BrowserTab, selector: Str, at: Point) -> Bool {
@@ -103,13 +109,16 @@ test "whatever is under a second press, it does nothing just if it begins soon e
     ("Close", ".toolbar button"),
   )
 
+  // Stet itself drops a quick second tap on a button that has taken another's place, from further.
+  too_far = if device == :touch_screen and button == "Close" { 60.0 } else { 22.0 }
+
   // It may end after the half second, and still be the second of a double click.
   for (gap, offset, held, is_second) in [
     (0ms, point(0.0, 0.0), 0ms, true),
     (480ms, point(-18.0, 4.0), 0ms, true),
     (400ms, point(-3.0, 0.0), 300ms, true),
     (520ms, point(0.0, 0.0), 0ms, false),
-    (100ms, point(-22.0, 0.0), 0ms, false),
+    (100ms, point(-too_far, 0.0), 0ms, false),
   ] {
     at = click_in_book(tab, device, button) + offset
     expect is_at(tab, under, at)
@@ -131,4 +140,20 @@ test "a key in the book makes no press wait, and a click there makes no key wait
   expect not press_works(tab, :mouse, at, 0ms)
   tab.press_in("Skip to the next site", "enter")
   expect site(tab) == sandy_bottom
+}
+
+test "a second press is ignored in a dialog too, and a later one works there" {
+  tab = open_on(:mouse)
+  at = click_in_book(tab, :mouse, "Close")
+  tab.press("b")
+  tab.click("Close")
+  expect tab.count(css("dialog")) == 1
+
+  tab.press("escape")
+  expect not press_works(tab, :mouse, at, 0ms)
+  (key, button) = each(("b", "Close"), ("?", "Right you are"))
+  tab.press(key)
+  wait(1s)
+  tab.click(button)
+  expect tab.count(css("dialog")) == 0
 }

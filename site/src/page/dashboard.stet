@@ -1,14 +1,19 @@
 // The wheel and the pedals. A sideways drag on any of them steers, so one thumb can do it all.
 import ../game/driver { Control }
 import ../rules/rig { full_lock }
+import ./double_click
 import ./play
 
 const degrees_per_pixel = 1.4
 
 var pointers_down = Set<Int>()
 
+fn is_for_driving(event: PointerEvent) -> Bool {
+  event.button == 0 and not double_click.is_second_half(event)
+}
+
 fn press(event: PointerEvent, pedal: Control?) {
-  if event.button != 0 { return }
+  if not is_for_driving(event) { return }
   @pointers_down.add(event.id)
   play.take_wheel()
   if pedal is some(control) { play.hold(:pointer(event.id), control) }
@@ -16,7 +21,7 @@ fn press(event: PointerEvent, pedal: Control?) {
 
 pub fn press_crowd(event: PointerEvent) {
   press(event, none)
-  if event.button == 0 { play.hold(:crowd(event.id), :reverse) }
+  if is_for_driving(event) { play.hold(:crowd(event.id), :reverse) }
 }
 
 pub fn drag(event: PointerEvent) {

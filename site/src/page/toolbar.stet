@@ -4,6 +4,7 @@ import widgets/dialog
 import widgets/shortcuts { Command }
 import widgets/tooltips
 import ./dashboard
+import ./double_click
 import ./focus
 import ./play
 import ./visitors_book { VisitorsBook }
@@ -73,7 +74,7 @@ view Tool(does: Action, children: view(), ...button) {
 }
 
 view Help() {
-  <dialog.Dialog aria-label="How to play" on.close={@shows_help = false}>
+  <dialog.Dialog aria-label="How to play" on.close={@shows_help = false} on.pointerdown={double_click.note_press(event)}>
     <div class="stack">
       // If the button had the focus, a short window would scroll down to it.
       <h2 tabindex="-1" autofocus>"How to play"</h2>

@@ -5,6 +5,7 @@ import widgets/dialog
 import ../game/campsites { campsite_for }
 import ../game/verdict { verdict_on }
 import ../rules/score { Score }
+import ./double_click
 import ./play
 import ./shelf
 
@@ -27,10 +28,10 @@ pub view VisitorsBook() {
 
   live table = data_table.table(@lines, line => line.site, columns)
 
-  <dialog.Dialog class="book" aria-label="The visitors' book" on.close={play.close_book()}>
+  <dialog.Dialog class="book" aria-label="The visitors' book" on.close={play.close_book()} on.pointerdown={double_click.note_press(event)}>
     <header>
       <h2 tabindex="-1" autofocus>"The visitors' book"</h2>
-      <button on.click={play.close_book()}>"Close"</button>
+      <BookButton on.choose={play.close_book()}>"Close"</BookButton>
     </header>
     if not shelf.is_saving {
       <p class="unsaved" role="status">
@@ -68,16 +69,25 @@ view Best(best: Score?) {
   }
 }
 
-// Both buttons end an attempt, so a press that slides off one mustn't leave it ready for Space.
 view Choices(line: Line) {
-  <div class="choices" on.mousedown={event.prevent_default()}>
+  <div class="choices">
     if line.best is not none {
-      <button aria-describedby="site-{line.number}" on.click={play.watch(line.number)}>
+      <BookButton aria-describedby="site-{line.number}" on.choose={play.watch(line.number)}>
         "Watch"
-      </button>
+      </BookButton>
     }
-    <button aria-describedby="site-{line.number}" on.click={play.go_to(line.number)}>
+    <BookButton aria-describedby="site-{line.number}" on.choose={play.go_to(line.number)}>
       "Drive"
-    </button>
+    </BookButton>
   </div>
+}
+
+// It takes no focus from a pointer, or a press that slid off it would leave it ready for Space.
+view BookButton(on.choose, children: view(), ...button) {
+  fn click(event: PointerEvent) {
+    double_click.note_click_in_book(event)
+    on.choose()
+  }
+
+  <button on.mousedown={event.prevent_default()} on.click={click(event)} ...>children()</button>
 }
