@@ -634,3 +634,14 @@ test "in any window, the help opens at its beginning, and the keyboard can close
   tab.press("enter")
   expect tab.count(css("dialog")) == 0
 }
+
+test "only the first visit to Buttercup Meadow promises one gentle bend" {
+  tab = open_tab("/")
+  tab.resize(1100, 700)
+  expect tab.texts(css(".sign p")) == ["One gentle bend. Nobody is watching."]
+  for number in [7, 13] {
+    for _ in 0..6 { tab.press("n") }
+    expect tab.texts(css(".sign h2")) == ["{number}. Buttercup Meadow"]
+    expect not tab.has_text(css(".sign p"), "gentle")
+  }
+}
