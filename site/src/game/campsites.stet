@@ -10,3 +10,5 @@ pub table Campsite | title: Str          | notice: Str {
 }
 
 pub fn campsite_for(number: Size) -> Campsite { Campsite.all[number % Campsite.all.size] }
+
+pub fn notice_for(number: Size) -> Text { campsite_for(number).notice }

@@ -1,4 +1,5 @@
 // The signs that say where you are and how it's going.
+import ../game/campsites { notice_for }
 import ../game/verdict { Verdict }
 import ../rules/onlookers
 import ./play
@@ -12,7 +13,7 @@ pub view SiteSign() {
   <header class="sign">
     <h1>"Left Hand Down a Bit"</h1>
     <h2>"{@number + 1}. {@campsite.title}"</h2>
-    <p>{@campsite.notice}</p>
+    <p>{notice_for(@number)}</p>
     <dl>
       <Tally label="Watching" count={onlookers.count(@pulls)}/>
       <Tally label="Pulls forward" count={@pulls}/>
