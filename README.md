@@ -2,7 +2,7 @@
 
 Reverse a caravan to the flag through thirty thousand helpful campers. They pick up their chairs wherever they reckon you're heading, so a parting opens behind you, or ahead while you pull forward, and swings with the wheel. Taps, tent pegs, barbecues and gnomes are hidden among them. Aim at one, and the faces round it turn pink and the wince spreads in rings. Every pull forward fetches more people out of their tents. Park, and they all sit down to look at your tyre tracks.
 
-There are six campsites, from a sunny meadow to an arrival after dark, each harder than the last. After those, they come round again with new layouts. If you touch nothing, the warden drives the tour for you. Steering or a pedal takes over from him. After you've looked around, opened the help or the visitors' book, or come back to an attempt, he only finishes a site that he has begun.
+There are six campsites, from a sunny meadow to an arrival after dark, each harder than the last. After those, they come round again with new layouts, all as hard as the sixth, so only the first site's notice promises one gentle bend. If you touch nothing, the warden drives the tour for you. Steering or a pedal takes over from him. After you've looked around, opened the help or the visitors' book, or come back to an attempt, he only finishes a site that he has begun.
 
     stet run     # serves it at http://127.0.0.1:8080, for a browser that has WebGPU
     stet prove   # proves the claims
@@ -92,9 +92,9 @@ These rules apply from 360 by 640 upright, and from 640 by 320 sideways, by mous
 
 The proofs cover the game, which moves on in ticks of a sixtieth of a second, and not the page round it. These parts are only tested, for every rule below:
 
-- The controls and the display: that your keys and fingers reach the game, that they move the wheel and the rig, and that the page keeps the game going and shows it.
+- The controls and the display: that your keys and fingers reach the game, that they move the wheel and the rig, that Space, Enter and a double click do no more than they should, and that the page keeps the game going and shows it.
 - All of the saving: writing entries and attempts down, reading them back, reloads, two tabs, damage, full storage and the site that the page opens at.
-- The sites: that each number gives a site, and always the same one.
+- The sites: that each number gives a site, and always the same one, and that no notice promises a gentler route than there is.
 - The geometry, which says where the bodywork is and what it touches. It's compared with a plain model, at random headings and folds.
 
 A browser that's killed outright may lose its last minute of saving. A new entry can then be lost, and an earlier attempt can come back, even one that you'd finished or given up.
@@ -174,11 +174,11 @@ An attempt is written twice a second while you drive, and at once when you let g
 
 **The caravan swings and jackknifes like a real trailer.** This is only tested, against the known curves for a trailer on a straight and on a circle, and by checking that its tyres don't slide sideways.
 
-Nothing about the picture is proved. [app.tests](site/src/app.tests) opens the page with a GPU, looks for each kind of thing where it should be, and reads the signs and a speech bubble. [window.tests](site/src/window.tests) looks at what's in front of what, [visitors_book.tests](site/src/visitors_book.tests) drives, saves and watches entries, and [coming_back.tests](site/src/coming_back.tests) leaves partway through. Hands, chairs and a burst tap's spray are tested on the CPU instead. The page has only been run on a software GPU, so its frame rate on a real one hasn't been measured. Only the last 1,200 meters or so of tyre tracks are kept.
+Nothing about the picture is proved. [app.tests](site/src/app.tests) opens the page with a GPU, looks for each kind of thing where it should be, and reads the signs and a speech bubble. [window.tests](site/src/window.tests) looks at what's in front of what, [visitors_book.tests](site/src/visitors_book.tests) drives, saves and watches entries, [coming_back.tests](site/src/coming_back.tests) leaves partway through, and [stray_keys.tests](site/src/stray_keys.tests) and [double_click.tests](site/src/double_click.tests) try presses that mustn't end an attempt or a replay. Hands, chairs and a burst tap's spray are tested on the CPU instead. The page has only been run on a software GPU, so its frame rate on a real one hasn't been measured. Only the last 1,200 meters or so of tyre tracks are kept.
 
 ## The code
 
-It's all in site/src.
+It's all in site/src, apart from the script in site/test.
 
 | | |
 |-|-|

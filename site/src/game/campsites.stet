@@ -11,4 +11,12 @@ pub table Campsite | title: Str          | notice: Str {
 
 pub fn campsite_for(number: Size) -> Campsite { Campsite.all[number % Campsite.all.size] }
 
-pub fn notice_for(number: Size) -> Text { campsite_for(number).notice }
+// When the meadow comes round again, it's as hard as the last of them.
+pub fn notice_for(number: Size) -> Text {
+  campsite = campsite_for(number)
+  if campsite == :meadow and number > 0 {
+    "More bends this year. Still nobody is watching."
+  } else {
+    campsite.notice
+  }
+}
