@@ -49,18 +49,21 @@ function connect(chromium) {
 }
 
 // This runs in the page. A frame is a tenth of a second, and only comes when it's asked for.
-// Nothing is drawn, since a software GPU is slow.
+// It lasts until the page tries to draw, which is skipped since a software GPU is slow.
 function takeOverFrames() {
-  let time = 0, waiting = [];
+  let time = 0, waiting = [], hasDrawn;
   window.requestAnimationFrame = callback => waiting.push(callback);
   window.passFrames = async count => {
     for (; count > 0; count--) {
       time += 100;
-      for (const callback of waiting.splice(0)) callback(time);
-      do await new Promise(resolve => setTimeout(resolve)); while (waiting.length === 0);
+      hasDrawn = false;
+      while (!hasDrawn) {
+        for (const callback of waiting.splice(0)) callback(time);
+        await new Promise(resolve => setTimeout(resolve));
+      }
     }
   };
-  GPURenderPassEncoder.prototype.draw = GPURenderPassEncoder.prototype.drawIndexed = () => {};
+  GPURenderPassEncoder.prototype.draw = GPURenderPassEncoder.prototype.drawIndexed = () => { hasDrawn = true; };
 }
 
 export async function withTab(test) {
