@@ -169,14 +169,7 @@ fn attempt_of(take moves: List<Move>, number: Size = 0) -> Attempt {
     progress = progress.after(site.field, move) else panic("it has parked")
   }
 
-  Attempt {
-    number,
-    moves,
-    was_helped: false,
-    rig: progress.rig,
-    wheel: 0,
-    score: progress.score(),
-  }
+  Attempt { number, moves, was_helped: false, rig: progress.rig, wheel: 0, score: progress.score() }
 }
 
 // It goes back 3 meters and forward again, over and over.

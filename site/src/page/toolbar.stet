@@ -45,7 +45,12 @@ fn perform(chosen: Action) {
 pub view Toolbar() {
   live is_looking_around = play.tour.game.is_looking_around
 
-  <nav class="toolbar" aria-label="Game" on.mousedown={focus.press_toolbar(event)} on.focusin={focus.enter_toolbar()}>
+  <nav
+    class="toolbar"
+    aria-label="Game"
+    on.mousedown={focus.press_toolbar(event)}
+    on.focusin={focus.enter_toolbar()}
+  >
     <Tool does={:look_around} aria-pressed={@is_looking_around}>
       <Icon name={icons.binoculars}/>
     </Tool>
@@ -74,7 +79,11 @@ view Tool(does: Action, children: view(), ...button) {
 }
 
 view Help() {
-  <dialog.Dialog aria-label="How to play" on.close={@shows_help = false} on.pointerdown={double_click.note_press(event)}>
+  <dialog.Dialog
+    aria-label="How to play"
+    on.close={@shows_help = false}
+    on.pointerdown={double_click.note_press(event)}
+  >
     <div class="stack">
       // If the button had the focus, a short window would scroll down to it.
       <h2 tabindex="-1" autofocus>"How to play"</h2>

@@ -28,7 +28,12 @@ pub view VisitorsBook() {
 
   live table = data_table.table(@lines, line => line.site, columns)
 
-  <dialog.Dialog class="book" aria-label="The visitors' book" on.close={play.close_book()} on.pointerdown={double_click.note_press(event)}>
+  <dialog.Dialog
+    class="book"
+    aria-label="The visitors' book"
+    on.close={play.close_book()}
+    on.pointerdown={double_click.note_press(event)}
+  >
     <header>
       <h2 tabindex="-1" autofocus>"The visitors' book"</h2>
       <BookButton on.choose={play.close_book()}>"Close"</BookButton>
