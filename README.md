@@ -42,7 +42,7 @@ Once you steer, press a pedal or come back to an attempt, Space and Enter work n
 
 The book has a row for each of the first six sites, each site with an entry, and the one you're at, in order. Drive starts that site afresh, and Watch replays its entry. While the book is open, the game stands still, whoever is driving. Held controls are let go, and none can be worked.
 
-A double click or tap on Drive, Watch or Close counts as one. Any further press that begins within half a second and 20 pixels of that click does nothing, however long it's held. Keys and all other presses work at once.
+A double click or tap on Drive, Watch or Close counts as one. Any further press that begins within half a second and 20 pixels of that click does nothing, however long it's held. Keys and all other presses work at once, except that Stet itself drops a quick second tap on a button from a little further away.
 
 **Entries.** Each site number has one at most, so sites 1 and 7 are separate.
 
@@ -94,7 +94,7 @@ The proofs cover the game, which moves on in ticks of a sixtieth of a second, an
 
 - The controls and the display: that your keys and fingers reach the game, that they move the wheel and the rig, that Space, Enter and a double click do no more than they should, and that the page keeps the game going and shows it.
 - All of the saving: writing entries and attempts down, reading them back, reloads, two tabs, damage, full storage and the site that the page opens at.
-- The sites: that each number gives a site, and always the same one, and that no notice promises a gentler route than there is.
+- The sites: that each number gives a site, and always the same one, and that only a route with one bend has a notice that calls it gentle.
 - The geometry, which says where the bodywork is and what it touches. It's compared with a plain model, at random headings and folds.
 
 A browser that's killed outright may lose its last minute of saving. A new entry can then be lost, and an earlier attempt can come back, even one that you'd finished or given up.
