@@ -327,6 +327,16 @@ test "the warden doesn't drive off while a new player reads the help" {
   expect tab.has_text(css(".hint"), "Reverse to the flag")
 }
 
+test "the warden drives on and parks while the help is open" {
+  set_time_limit(30m)
+  tab = Visit(width: 400, height: 400).tab
+  tab.set_gpu_drawing(false)
+  for key in ["p", "?"] { tab.press(key) }
+  wait(40s)
+  tab.click("Right you are")
+  expect tab.texts(css(".verdict header > *")) == ["That's how it's done", "33.0 m"]
+}
+
 test "whichever control is touched, the warden doesn't start unless he's asked to" {
   set_time_limit(30m)
   tab = Visit(width: 400, height: 400).tab
@@ -424,6 +434,25 @@ test "the letter keys drive as the arrows do, and leaving the window lets go of 
   tab.hide()
   tab.show()
   expect tab.count(css(".pedal.held")) == 0
+}
+
+test "an arrow key doesn't drive while Ctrl, Alt or Meta is held" {
+  set_time_limit(30m)
+  var visit = Visit(width: 400, height: 640)
+  visit.pass(3s, is_drawn: false)
+  tab = visit.tab
+  for modifier in ["ctrl", "alt", "meta"] {
+    tab.key_down(modifier)
+    tab.key_down("up")
+    wait(1s)
+    expect lit_pedals(tab).is_empty() and meters_to_flag(tab) == 32
+    expect tab.texts(css(".sign dd")) == ["30,000", "0", "0"]
+    tab.key_up("up")
+    tab.key_up(modifier)
+  }
+
+  visit.hold(:forward, 1s, is_drawn: false)
+  expect meters_to_flag(tab) > 32 and tab.texts(css(".sign dd")) == ["30,400", "1", "0"]
 }
 
 test "a thumb on Reverse keeps it held after the other has steered on the crowd" {

@@ -255,3 +255,34 @@ test "an attempt of 1,200.0 m comes back, and is forgotten once it goes further"
   visit.tab.reload()
   expect is_at_start(visit.tab, meadow)
 }
+
+test "an attempt that's carried on past 1,200.0 m parks, but is too long for the book" {
+  set_time_limit(30m)
+  var visit = new_visit()
+  tab = visit.tab
+  tab.store(:local, "attempt", saved.text_of_attempt(shuttle(40_000)))
+  tab.reload()
+  visit.follow(tidy)
+  expect verdict(tab) == ["A local legend", "1,233.2 m", "Too long for the book"]
+  tab.press("b")
+  expect tab.texts(css(".book tbody tr"))[0] == "{meadow} Not yet Drive"
+  expect tab.stored_keys(:local) == ["site"]
+}
+
+// Attempts like this are in people's browsers, so it has to go on opening.
+const attempt_saved_earlier = `2105496183 {"site":1,"was_helped":false,"x":-25.521250704417827,`
+  + `"y":-11.653301329630507,"heading":3.1661165975164214,"fold":0,"wheel":0,"pulls":1,"bumps":0,`
+  + `"decimeters":1,"moves":[4324,4324,4324,4324,4324,4324,4325,4324,4324,4325,4324,4325]}`
+
+test "an attempt that an earlier version of the page saved comes back, with its pull unfinished" {
+  set_time_limit(30m)
+  var visit = new_visit()
+  tab = visit.tab
+  tab.store(:local, "attempt", attempt_saved_earlier)
+  tab.reload()
+  expect site(tab) == sandy_bottom and hint(tab) == welcome_back
+  expect tallies(tab) == ["30,400", "1", "0"]
+
+  drive(edit visit, :forward, 1s)
+  expect tallies(tab) == ["30,400", "1", "0"] and kept_distance(tab) == 15
+}

@@ -55,6 +55,21 @@ test "a double click on Watch shows the replay, and one on Close lets it carry o
   expect verdict(tab) == ["One perfect reverse", "33.2 m"]
 }
 
+test "the half second counts from the click on Watch, however many clicks follow it" {
+  tab = open_on(:mouse)
+  tab.store(:local, "entry/0", saved_drive(tidy))
+  at = click_in_book(tab, :mouse, watch_meadow)
+  for _ in 0..2 {
+    wait(200ms)
+    click_at(tab, :mouse, at)
+    expect is_replaying(tab)
+  }
+
+  wait(200ms)
+  click_at(tab, :mouse, at)
+  expect site(tab) == meadow and tab.has_text(css(".hint"), "Reverse to the flag")
+}
+
 test "after Watch, a later press at the same spot starts afresh, and so does a key at once" {
   device = each(Device.all)
   tab = open_on(device)

@@ -1,5 +1,5 @@
 import ../rules/field { Hazard, Obstacle, Thing }
-import ../rules/fixtures { site_from }
+import ../rules/fixtures { site_from, site_with, tap_at }
 import ../rules/geometry { Point }
 import ../rules/rig { Rig, Wheel }
 import ./driver { Control }
@@ -315,6 +315,32 @@ test "the verdict adds bumps to pulls" {
   park_by_hand(edit game)
   expect (game.drive.pulls, game.drive.bumps.size) == (2, 2)
   expect game.verdict()?.title == "Well, it's in"
+}
+
+test "the more pulls and bumps in all, the ruder the verdict" {
+  set_time_limit(2m)
+  (pulls, bumps, title) = each(
+    (1, 0, "Not bad, considering"),
+    (1, 1, "Not bad, considering"),
+    (2, 1, "Well, it's in"),
+    (5, 0, "Well, it's in"),
+    (3, 3, "Like a ploughing match"),
+    (7, 4, "Like a ploughing match"),
+    (7, 5, "A local legend"),
+  )
+
+  // A pull of two seconds reaches the tap, and a pull of one stops short of it.
+  var game = Game.at(site_with([tap_at(6.0, 0.0)]))
+  for pull in 0..pulls {
+    hold(edit game, :forward, if pull < bumps { 2 } else { 1 })
+    press(edit game, :reverse)
+    _ = meters_until(edit game, drive => drive.rig.axle.x <= 0.0)
+    let_go(edit game)
+  }
+
+  hold(edit game, :reverse, 17)
+  expect (game.drive.pulls, game.drive.bumps.size) == (pulls, bumps)
+  expect game.verdict()?.title == title
 }
 
 test "steering off something with the pedal still down costs no more bumps" {

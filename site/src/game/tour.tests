@@ -35,6 +35,18 @@ test "a player takes over from the warden with the wheel where he left it" {
   expect tour.game.drive == before and before.wheel != 0
 }
 
+test "left and right together leave the wheel alone, until one is let go" {
+  var tour = Tour()
+  tour.hold(:key("ArrowLeft"), :left)
+  tour.hold(:key("ArrowRight"), :right)
+  pass(edit tour, 1)
+  expect tour.game.drive.wheel == 0
+
+  tour.release(:key("ArrowLeft"))
+  pass(edit tour, 2)
+  expect tour.game.drive.wheel == 540
+}
+
 test "a key that was down before a fresh start or a visit to another window holds nothing after it" {
   var tour = Tour()
   tour.hold(:key("KeyS"), :reverse)
