@@ -83,7 +83,7 @@ test "the rig waits, and the hint says so, until the player steers or presses a 
   tour.take_wheel()
   pass(edit tour, 30)
   expect tour.game.drive == left.drive and not tour.game.is_lit(:reverse)
-  expect tour.game.hint() == :back and tour.game.warden is none
+  expect tour.game.hint() == :back and tour.game.pilot is :player(_)
 
   if each(none, Control.left, Control.forward) is some(control) {
     hold(edit tour, control, 0)
@@ -122,6 +122,19 @@ test "the warden's part comes back too, and it's still a joint effort" {
   expect tour.game.drive == left.drive and tour.game.trail == left.trail
   hold(edit tour, :reverse, 3)
   expect tour.game.verdict()?.title == "A joint effort" and tour.game.entry() is none
+}
+
+test "the warden's part is kept as the same moves before a reload and after one" {
+  var tour = Tour()
+  tour.ask_warden()
+  pass(edit tour, 5)
+  hold(edit tour, :right, 1)
+  expect tour.game.attempt() is none
+
+  hold(edit tour, :reverse, 1)
+  attempt = attempt_in(tour.game)
+  expect attempt.moves[..120].map(move => move.wheel) == tour.game.drive.site.perfect_reverse[..120]
+  expect attempt.was_helped and attempt_in(come_back(tour.game)) == attempt
 }
 
 test "however the player drives, and whenever they leave, it comes back as it was" {

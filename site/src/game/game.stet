@@ -3,7 +3,6 @@ import ../rules/curve { outcome_of_holding }
 import ../rules/drive { Drive, is_faultless, is_fresh, keeps_score }
 import ../rules/entry { Entry }
 import ../rules/geometry { Point, point }
-import ../rules/move { Move }
 import ../rules/planner
 import ../rules/progress { Progress, is_possible }
 import ../rules/site { Site }
@@ -14,11 +13,13 @@ import ./campsites { Campsite, campsite_for }
 import ./chatter { Chatter }
 import ./driver { Control, Driver, tick_seconds }
 import ./layout { Area, Layout }
+import ./pilot { Pilot }
+import ./player { Player }
 import ./pointer { Pointer, middle_of_pitch, pointer_to }
 import ./recording { Recording }
 import ./replay { Replay, is_faithful }
 import ./trail { Trail }
-import ./verdict { Drivers, Verdict, verdict_on }
+import ./verdict { Verdict, verdict_on }
 import ./warden { Warden, is_on_course }
 
 // A visit opens on the whole crowd for this many seconds.
@@ -33,8 +34,8 @@ pub table Hint | words: Str {
   back         | "You're back where you left off."
 }
 
-// `time` is the seconds since the visit began. There's a `warden` while he has the wheel,
-// and a `replay` if an entry is being watched. He took `warden_steps` before `recording` began.
+// `time` is the seconds since the visit began. `pilot` is who has the wheel, and `driver` is what
+// the player's hands and feet are doing, whoever that is.
 // A game that was restored `is_just_back` until the player steers or presses a pedal.
 // The page keeps `layout` up to date, with its signs and controls as the covers.
 pub type Game {
@@ -46,11 +47,7 @@ pub type Game {
   pub readonly camera: Camera = Camera.whole_field(),
   pub readonly time: F64 = 0.0,
   pub readonly seconds_parked: F64 = 0.0,
-  pub readonly warden: Warden? = none,
-  pub readonly replay: Replay? = none,
-  was_helped: Bool = false,
-  warden_steps: Size = 0,
-  recording: Recording = Recording(),
+  pub readonly pilot: Pilot = :player(Player {}),
   pub driver: Driver = Driver(),
   pub is_looking_around: Bool = false,
   pub is_just_back: Bool = false,
@@ -58,11 +55,9 @@ pub type Game {
 }
   // The alarm is what the faces show.
   claim is_truthful(@alarm, @drive)
-  claim if @warden is some(warden) { is_on_course(warden, @drive) }
+  claim if @pilot is :warden(warden) { is_on_course(warden, @drive) }
   // A replay is left to itself, so it ends as its entry did.
-  claim if @replay is some(replay) {
-    is_faithful(replay, @drive) and @warden is none and not @was_helped
-  }
+  claim if @pilot is :replay(replay) { is_faithful(replay, @drive) }
 
 pub fn Game.new(number: Size) -> Game { Game.at(planner.plan(number), number) }
 
@@ -82,7 +77,7 @@ pub fn Game.at(take site: Site, number: Size = 0) -> Game {
 pub fn Game.replaying(entry: Entry) -> Game {
   claim is_fresh(result.drive) and result.number == entry.number
 
-  Game { ..Game.at(entry.site, entry.number), replay: Replay(entry) }
+  Game { ..Game.at(entry.site, entry.number), pilot: :replay(Replay(entry)) }
 }
 
 // Drives an attempt's moves again, and returns none unless they end as it did.
@@ -92,7 +87,8 @@ pub fn Game.restored(attempt: Attempt) -> Game? {
       and game.drive.rig == attempt.rig
       and game.drive.wheel == attempt.wheel
       and game.drive.score() == attempt.score
-      and game.was_helped == attempt.was_helped
+      and game.pilot is :player(player)
+      and player.was_helped == attempt.was_helped
   }
 
   // It's the player's to finish, and nothing is held.
@@ -127,8 +123,7 @@ pub fn Game.restored(attempt: Attempt) -> Game? {
     chatter: Chatter(attempt.number),
     camera: Camera.following(drive.rig, :reverse),
     time: opening_seconds,
-    was_helped: attempt.was_helped,
-    recording,
+    pilot: :player(Player { recording, was_helped: attempt.was_helped }),
     driver,
     is_just_back: true,
     drive,
@@ -141,22 +136,18 @@ pub fn Game.verdict(self) -> Verdict? {
   claim (result is none) == not @drive.is_parked()
   claim if result is some(verdict) {
     (verdict.title == "One perfect reverse")
-      == (is_faultless(@drive) and @warden is none and not @was_helped)
+      == (is_faultless(@drive) and @pilot is :player(Player { was_helped: false, .. }) | :replay(_))
   }
 
   if not @drive.is_parked() { return none }
-  verdict_on(@drivers(), @drive.score().slips())
-}
-
-fn Game.drivers(self) -> Drivers {
-  if @warden is not none { :warden } else if @was_helped { :both } else { :player }
+  verdict_on(@pilot.drivers(), @drive.score().slips())
 }
 
 // Whether the player has just parked it, with no help.
 pub fn Game.is_own_work(self) -> Bool {
-  claim result == (@drive.is_parked() and @warden is none and not @was_helped and @replay is none)
+  claim result == (@drive.is_parked() and @pilot is :player(player) and not player.was_helped)
 
-  @drive.is_parked() and @drivers() == :player and @replay is none
+  @drive.is_parked() and @pilot is :player(Player { was_helped: false, .. })
 }
 
 // The drive as it would go in the book, if it can.
@@ -164,53 +155,53 @@ pub fn Game.entry(self) -> Entry? {
   claim (result is not none) == (@is_own_work() and not @drive.score().is_too_long())
   claim if result is some(entry) { entry.number == @number and entry.score == @drive.score() }
 
+  :player(player) = @pilot else return none
   if not @is_own_work() or @drive.score().is_too_long() { return none }
-  Entry.checked(@number, @drive.site, @recording.moves, @drive.score())
+  Entry.checked(@number, @drive.site, player.recording.moves, @drive.score())
     else panic("a recording ends as its drive did")
 }
 
 // There's one to keep from when the player first moves the rig, until it parks or goes too far.
 pub fn Game.attempt(self) -> Attempt? {
   claim if @drive.is_parked() or @drive.score().is_too_long() { result is none }
-  claim if result is some(attempt) { attempt.was_helped == @was_helped }
+  claim if result is some(attempt) {
+    @pilot is :player(player) and attempt.was_helped == player.was_helped
+  }
 
-  if @recording.moves.is_empty() or @drive.is_parked() or @drive.score().is_too_long() {
+  :player(player) = @pilot else return none
+  if not player.recording.has_seen_step or @drive.is_parked() or @drive.score().is_too_long() {
     return none
   }
 
-  by_warden = @drive.site.perfect_reverse[..@warden_steps].map(wheel => Move {
-    wheel,
-    pedals: :reverse,
-    is_step_due: true,
-  })
-
   Attempt {
     number: @number,
-    moves: by_warden + @recording.moves_until_now(),
-    was_helped: @was_helped,
+    moves: player.recording.moves_until_now(),
+    was_helped: player.was_helped,
     rig: @drive.rig,
     wheel: @driver.wheel(),
     score: @drive.score(),
   }
 }
 
-pub fn Game.is_replaying(self) -> Bool { @replay is not none and not @drive.is_parked() }
+pub fn Game.is_replaying(self) -> Bool { @pilot is :replay(_) and not @drive.is_parked() }
 
 pub fn Game.is_lit(self, pedal: Control) -> Bool {
-  replay = @replay else return @driver.is_holding(pedal)
+  :replay(replay) = @pilot else return @driver.is_holding(pedal)
   (pedal, replay.latest_move().pedals) is (:reverse, :reverse | :both)
     | (:forward, :forward | :both)
 }
 
 pub fn Game.hint(self) -> Hint? {
-  if @replay is not none { return :replay }
-  if @warden is not none { return :watching }
-  if @is_just_back { return :back }
-  match @drive.latest {
-    :bump(_) => :bumped
-    :jackknife => :jackknifed
-    :rolling if @number == 0 and @trail.marks.size < 15 => :start
-    :rolling | :parked => none
+  match @pilot {
+    :replay(_) => :replay
+    :warden(_) => :watching
+    :player(_) if @is_just_back => :back
+    :player(_) => match @drive.latest {
+      :bump(_) => :bumped
+      :jackknife => :jackknifed
+      :rolling if @number == 0 and @trail.marks.size < 15 => :start
+      :rolling | :parked => none
+    }
   }
 }
 
@@ -249,25 +240,23 @@ pub fn Game.pointer(self) -> Pointer? {
 
 pub fn Game.hand_to_warden(edit self) {
   // He only knows the way from the start.
-  proved require is_fresh(@drive) and @replay is none
+  proved require is_fresh(@drive) and @pilot is not :replay(_)
 
-  @warden = Warden()
+  @pilot = :warden(Warden())
 }
 
 pub fn Game.dismiss_warden(edit self) {
   // Nobody gets the credit for his driving, by taking over partway or once he has parked.
-  claim if old @warden is none or @drive.is_parked() {
+  claim if old @pilot is not :warden(_) or @drive.is_parked() {
     identical(self, old self)
   } else {
-    @warden is none and @was_helped == (@drive.rig != @drive.site.start)
+    @pilot is :player(player) and player.was_helped == (@drive.rig != @drive.site.start)
   }
 
   claim identical(@drive, old @drive)
 
-  if @warden is none or @drive.is_parked() { return }
-  @warden = none
-  @was_helped = @drive.rig != @drive.site.start
-  @warden_steps = @drive.steps
+  if @pilot is not :warden(_) or @drive.is_parked() { return }
+  @pilot = :player(Player.taking_over(@drive))
   @driver.turn_to(F64(@drive.wheel))
 }
 
@@ -276,30 +265,23 @@ pub fn Game.tick(edit self) {
   // replay, the pedals that are lit are those that the player holds.
   claim @drive.is_parked()
     or @drive.curve.outcome
-      == if @warden is none and @is_lit(:forward) and not @is_lit(:reverse) {
+      == if @pilot is not :warden(_) and @is_lit(:forward) and not @is_lit(:reverse) {
         outcome_of_holding(@drive.site.field, @drive.rig, @drive.wheel, :forward, 200)
       } else {
         outcome_of_holding(@drive.site.field, @drive.rig, @drive.wheel, :reverse, 500)
       }
 
-  claim if @replay is none {
+  claim if @pilot is not :replay(_) {
     every pedal: Control { @is_lit(pedal) == (old @driver).is_holding(pedal) }
   }
 
-  // Whoever has the wheel keeps it, and the warden never dawdles.
-  claim if old @warden is some(before) {
-    @warden is some(after) and after.ticks == before.ticks + 1
-  } else {
-    @warden is none and @was_helped == old @was_helped
-  }
-
-  // Nor does a replay.
-  claim if old @replay is some(before) {
-    @replay is some(after)
+  // Whoever has the wheel keeps it, and neither the warden nor a replay dawdles.
+  claim match old @pilot {
+    :player(before) => @pilot is :player(after) and after.was_helped == before.was_helped
+    :warden(before) => @pilot is :warden(after) and after.ticks == before.ticks + 1
+    :replay(before) => @pilot is :replay(after)
       and after.ticks == before.ticks + 1
       and identical(after.entry, before.entry)
-  } else {
-    @replay is none
   }
 
   // The rig takes at most one step, and only the way that they're looking.
@@ -310,7 +292,7 @@ pub fn Game.tick(edit self) {
   claim if old @drive.is_parked() { identical(@drive, old @drive) }
 
   // While the player has the wheel, nothing happens without a pedal.
-  claim if old @warden is none and old @replay is none and old @driver.pedals() == :neither {
+  claim if old @pilot is :player(_) and old @driver.pedals() == :neither {
     identical(@drive.rig, old @drive.rig) and @drive.score() == old @drive.score()
   }
 
@@ -334,16 +316,7 @@ pub fn Game.tick(edit self) {
   if @drive.is_parked() { @seconds_parked += tick_seconds }
 
   before = @drive.latest
-  if edit @warden is some(warden) {
-    warden.tick(edit @drive)
-  } else if edit @replay is some(replay) {
-    replay.tick(edit @drive)
-  } else {
-    is_step_due = @driver.tick()
-    move = Move { wheel: @driver.wheel(), pedals: @driver.pedals(), is_step_due }
-    @recording.play(edit @drive, move)
-  }
-
+  @pilot.tick(edit @drive, edit @driver)
   if @drive.latest != before and @drive.latest is :bump(_) | :jackknife { @camera.shake = 0.3 }
   @alarm = alarm.raised_by(@drive, @alarm)
   @trail.follow(@drive.rig)

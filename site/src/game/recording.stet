@@ -12,10 +12,16 @@ type News = nothing | stopped | charged
 
 data Beat { move: Move, news: News }
 
-// `moves` goes as far as the latest step, and `stop` has what's kept of those since.
-pub type Recording { pub readonly moves: List<Move> = [], stop: List<Beat> = [] }
+// `moves` goes as far as the latest step, and `stop` has what's kept of those since. It
+// `has_seen_step` once it has noted one itself, so the moves that it began with don't count.
+pub type Recording {
+  pub readonly moves: List<Move>,
+  pub readonly has_seen_step: Bool = false,
+  stop: List<Beat> = [],
+}
 
-pub fn Recording.new() -> Recording { Recording {} }
+// `moves` are any that were made before the player had the wheel.
+pub fn Recording.new(take moves: List<Move> = []) -> Recording { Recording { moves } }
 
 pub fn Recording.moves_until_now(self) -> List<Move> { @moves + @stop.map(beat => beat.move) }
 
@@ -29,13 +35,14 @@ pub fn Recording.play(edit self, edit drive: Drive, move: Move) {
 
 // Keeps a move that has been made, for as long as the drive could still go in the book.
 pub fn Recording.note(edit self, move: Move, before: Progress, after: Progress) {
-  is_yet_to_start = @moves.is_empty() and @stop.is_empty() and move == Move {}
+  is_yet_to_start = not @has_seen_step and @stop.is_empty() and move == Move {}
   if is_yet_to_start or before.is_parked() or after.score().is_too_long() { return }
 
   if after.steps > before.steps {
     @moves.append(@stop.map(beat => beat.move))
     @moves.push(move)
     @stop.clear()
+    @has_seen_step = true
   } else if after.bumps.size > before.bumps.size {
     @wait(Beat { move, news: :charged })
   } else {

@@ -3,9 +3,7 @@ import ../rules/drive { Drive }
 import ../rules/entry { Entry, parks_with }
 import ../rules/move { Move }
 import ../rules/progress { Progress, make_move }
-
-// The view closes in for three seconds first.
-const ticks_to_get_ready = 180
+import ./pilot { ticks_to_get_ready }
 
 pub type Replay { pub readonly entry: Entry, pub readonly ticks: Size = 0 }
 

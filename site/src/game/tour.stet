@@ -24,7 +24,7 @@ pub type Tour {
 }
   // Until somebody drives, the rig waits at the start, where the warden can take it over.
   claim @has_player
-    or @game.warden is not none
+    or @game.pilot is :warden(_)
     or (is_fresh(@game.drive)
       and not @game.driver.is_holding(:reverse)
       and not @game.driver.is_holding(:forward))
@@ -33,12 +33,12 @@ pub type Tour {
     @game.driver.is_holding(control) == any _, held in @holds { held == control }
   }
   // No pedal is lit while the warden is driving, so he can't be going against one.
-  claim if not @has_player or (@game.warden is not none and not @game.drive.is_parked()) {
+  claim if not @has_player or (@game.pilot is :warden(_) and not @game.drive.is_parked()) {
     @holds.is_empty()
   }
   // Nothing is held during a pause or a replay, and the warden starts after neither.
   claim if @is_paused or @game.is_replaying() { @holds.is_empty() }
-  claim if @is_paused or @game.replay is not none { @has_player }
+  claim if @is_paused or @game.pilot is :replay(_) { @has_player }
   // A press on the crowd never works against Forward.
   claim if @game.driver.is_holding(:forward) {
     every holder, _ in @holds { holder is not :crowd(_) }
@@ -56,7 +56,7 @@ pub fn Tour.tick(edit self) {
   claim if old @has_player {
     @has_player
       and identical(@game.drive.site, old @game.drive.site)
-      and (@game.warden is none) == (old @game.warden is none)
+      and (@game.pilot is :warden(_)) == (old @game.pilot is :warden(_))
   }
 
   claim if old @is_paused { identical(self, old self) }
@@ -67,13 +67,13 @@ pub fn Tour.tick(edit self) {
   if @game.seconds_parked > seconds_to_admire {
     @visit(Game(@game.number + 1))
     @game.hand_to_warden()
-  } else if @game.time > seconds_before_warden_offers and @game.warden is none {
+  } else if @game.time > seconds_before_warden_offers and @game.pilot is not :warden(_) {
     @game.hand_to_warden()
   }
 }
 
 fn Tour.visit(edit self, take game: Game) {
-  proved require is_fresh(game.drive) and (@has_player or game.replay is none)
+  proved require is_fresh(game.drive) and (@has_player or game.pilot is not :replay(_))
   proved require every control: Control { not game.driver.is_holding(control) }
 
   @game = game
@@ -100,14 +100,14 @@ pub fn Tour.go_to(edit self, number: Size) {
 
 pub fn Tour.watch(edit self, entry: Entry) {
   claim @has_player and not @is_paused
-  claim @game.replay is some(replay) and replay.ticks == 0 and identical(replay.entry, entry)
+  claim @game.pilot is :replay(replay) and replay.ticks == 0 and identical(replay.entry, entry)
 
   @notice_player()
   @visit(Game.replaying(entry))
 }
 
 pub fn Tour.ask_warden(edit self) {
-  claim @has_player and @game.warden is some(warden) and warden.ticks == 0
+  claim @has_player and @game.pilot is :warden(warden) and warden.ticks == 0
 
   @go_to(@game.number)
   @game.hand_to_warden()
@@ -197,7 +197,7 @@ pub fn Tour.take_wheel(edit self) {
 
   // Nobody takes over a replay partway.
   claim if old @game.is_replaying() and not old @is_paused {
-    is_fresh(@game.drive) and @game.replay is none and @game.number == old @game.number
+    is_fresh(@game.drive) and @game.pilot is not :replay(_) and @game.number == old @game.number
   }
 
   if @is_paused { return }
@@ -216,13 +216,13 @@ pub fn after_asking_warden(take tour: Tour) -> Tour {
   for ticks in 0..180 + steps {
     invariant tour.has_player and not tour.is_paused
     invariant tour.game.drive.site.perfect_reverse.size == steps
-    invariant tour.game.warden is some(warden) and warden.ticks == ticks
+    invariant tour.game.pilot is :warden(warden) and warden.ticks == ticks
 
     tour.tick()
   }
 
   // He's still on course, with no steps left, so he has parked.
-  prove tour.game.warden is some(warden) and is_on_course(warden, tour.game.drive)
+  prove tour.game.pilot is :warden(warden) and is_on_course(warden, tour.game.drive)
   tour
 }
 
@@ -233,7 +233,7 @@ pub fn after_watching(take tour: Tour, entry: Entry) -> Tour {
 
   tour.watch(entry)
   for ticks in 0..180 + entry.moves.size {
-    invariant tour.game.replay is some(replay)
+    invariant tour.game.pilot is :replay(replay)
       and replay.ticks == ticks
       and identical(replay.entry, entry)
 
@@ -255,7 +255,7 @@ pub fn after_coming_back(left: Game, ticks: Size) -> Tour? {
 
   var tour = try Tour.restored(try left.attempt())
   for _ in 0..ticks {
-    invariant tour.has_player and tour.game.warden is none and tour.game.replay is none
+    invariant tour.has_player and tour.game.pilot is :player(_)
     invariant tour.game.number == left.number and tour.game.driver.pedals() == :neither
 
     tour.tick()

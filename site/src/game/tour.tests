@@ -8,7 +8,7 @@ test "left alone, the warden parks perfectly at one campsite after another" {
   set_time_limit(4m)
   var tour = Tour()
   pass(edit tour, 13)
-  expect tour.game.warden is none
+  expect tour.game.pilot is :player(_)
   for number in 0..7 {
     while not tour.game.drive.is_parked() { tour.tick() }
     expect (tour.game.number, tour.game.drive.pulls, tour.game.drive.bumps.size) == (number, 0, 0)
@@ -72,7 +72,8 @@ test "a pause stops the game whoever is driving, lets go of the controls, and ig
 
   tour.resume()
   pass(edit tour, 1)
-  expect tour.game.drive.steps == before.drive.steps + (if before.warden is none { 0 } else { 60 })
+  expect tour.game.drive.steps
+    == before.drive.steps + (if before.pilot is :warden(_) { 60 } else { 0 })
 }
 
 fn watching_shunt() -> Tour {
@@ -94,7 +95,7 @@ test "until a replay parks, any control starts its site afresh" {
 
   tour.release_all()
   pass(edit tour, 20)
-  expect tour.game.replay is none and tour.game.warden is none
+  expect tour.game.pilot is :player(_)
   expect tour.game.drive.rig == tour.game.drive.site.start and tour.game.drive.pulls == 0
 }
 

@@ -1,9 +1,7 @@
 // The warden, who has done this before, and drives a site's perfect reverse from its start.
 import ../rules/drive { Drive, is_faultless }
 import ../rules/site { is_perfect }
-
-// He adjusts the mirrors for this long, while the view closes in.
-const ticks_to_get_ready = 180
+import ./pilot { ticks_to_get_ready }
 
 pub type Warden { pub readonly ticks: Size = 0 }
 
