@@ -6,7 +6,8 @@ import ../rules/rig { footprints }
 import ./chatter { Remark }
 import ./game { Game }
 import ./layout { Area, Layout }
-import ./pointer { middle_of_pitch }
+import ./near_wince
+import ./pointer { middle_of_pitch, pointer_in }
 
 // These are the pixels that a bubble needs beside its words, and above and below them. style.css
 // puts it 12 above its speaker, for the tail.
@@ -54,36 +55,40 @@ fn Bubbles.place(self, remark: Remark, size: Point, layout: Layout, game: Game) 
   claim if result is some(bubble) { layout.is_clear(bubble.area) }
 
   if @ended.has(remark) { return none }
+  viewport = game.viewport()
   speaker = @showing(remark)?.speaker else remark.at
   to_tail = point(0.0, size.y / 2.0)
-  area = Area.around(game.pixel_of(speaker) - to_tail, size)
+  area = Area.around(viewport.pixel_of(speaker) - to_tail, size)
   if layout.is_clear(area) { return Bubble { remark, speaker, area } }
   if @showing(remark) is not none and is_over_wince(area, game) { return none }
 
   // The new speaker has to be inside the hedge, and there's nobody in the parting.
-  field = game.area_round(bounds.corners(), 0.0)
+  field = viewport.area_round(bounds.corners(), 0.0)
   within = Area {
     low: layout.window.low.max(field.low - point(size.x / 2.0, size.y)),
     high: layout.window.high.min(field.high + point(size.x / 2.0, 0.0)),
   }
 
-  parting = footprints(game.drive.curve.rigs, 50).map(body => game.area_round(body.corners(), 0.5))
+  parting =
+    footprints(game.drive.curve.rigs, 50).map(body => viewport.area_round(body.corners(), 0.5))
   moved = try Layout { window: within, covers: layout.covers + parting }.room_for(area)
-  Bubble { remark, speaker: game.place_at(moved.center() + to_tail), area: moved }
+  Bubble { remark, speaker: viewport.place_at(moved.center() + to_tail), area: moved }
 }
 
 fn is_over_wince(area: Area, game: Game) -> Bool {
-  game.alarm is some(alarm) and not area.misses(game.area_round([alarm.at.to_f64()], 0.0))
+  game.alarm is some(alarm)
+    and not area.misses(game.viewport().area_round([alarm.at.to_f64()], 0.0))
 }
 
 // Until you park, that's the pointer or the pitch, and any wince. Then it's the rig and its tracks.
 fn kept_in_sight(game: Game) -> List<Area> {
+  viewport = game.viewport()
   if game.drive.is_parked() {
     patches =
       game.trail.patches() + [game.drive.rig.car().corners(), game.drive.rig.caravan().corners()]
-    return patches.map(places => game.area_round(places, 0.5))
+    return patches.map(places => viewport.area_round(places, 0.5))
   }
 
-  pitch = middle_of_pitch(game.pixel_of(game.drive.site.field.pitch.center))
-  game.areas_of_wince() + [game.pointer()?.area else pitch]
+  pitch = middle_of_pitch(viewport.pixel_of(game.drive.site.field.pitch.center))
+  near_wince.reserved_areas(game.alarm, viewport) + [pointer_in(game)?.area else pitch]
 }

@@ -20,7 +20,7 @@ fn Audience.pass(edit self, ticks: Int) {
 }
 
 fn hides(bubble: Bubble, place: Point, game: Game) -> Bool {
-  pixel = game.pixel_of(place)
+  pixel = game.viewport().pixel_of(place)
   bubble.area.low.x <= pixel.x <= bubble.area.high.x
     and bubble.area.low.y <= pixel.y <= bubble.area.high.y
 }
@@ -43,16 +43,16 @@ test "through a whole visit, every remark finds a speaker, and hides nothing tha
 
     var places = now.trail.ruts.map(rut => rut.to.to_f64()) + now.drive.rig.corners()
     if not now.drive.is_parked() {
-      places = if now.pointer() is none { [now.drive.site.field.pitch.center] } else { [] }
+      places = if pointer_in(now) is none { [now.drive.site.field.pitch.center] } else { [] }
       if now.alarm is some(alarm) { places.push(alarm.at.to_f64()) }
     }
 
     for bubble in audience.bubbles.shown {
       expect not places.any(place => hides(bubble, place, now))
-      expect now.pointer() is not some(pointer) or pointer.area.misses(bubble.area)
+      expect pointer_in(now) is not some(pointer) or pointer.area.misses(bubble.area)
       expect bounds.distance_to(bubble.speaker) == 0.0
       tail = point(bubble.area.center().x, bubble.area.high.y)
-      expect (now.pixel_of(bubble.speaker) - tail).length() < 0.001
+      expect (now.viewport().pixel_of(bubble.speaker) - tail).length() < 0.001
       if bubble.speaker != bubble.remark.at { moved += 1 }
     }
   }
@@ -106,10 +106,11 @@ test "a new remark waits for room" {
 test "a bubble ends early if it comes to be over a wince" {
   var audience = first_remark()
   remark = copy audience.game.chatter.remarks[0]
-  wince = audience.game.pixel_of((audience.game.alarm else panic("no wince")).at.to_f64())
+  wince =
+    audience.game.viewport().pixel_of((audience.game.alarm else panic("no wince")).at.to_f64())
 
   // It's as though it had been moved there before the wince began.
-  speaker = audience.game.place_at(wince + point(0.0, 20.0))
+  speaker = audience.game.viewport().place_at(wince + point(0.0, 20.0))
   audience.bubbles = Bubbles { shown: [Bubble { ..audience.bubbles.shown[0], speaker }] }
   audience.pass(1)
   expect audience.game.chatter.remarks == [remark] and audience.bubbles.showing(remark) is none

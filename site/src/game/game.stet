@@ -2,24 +2,24 @@
 import ../rules/curve { outcome_of_holding }
 import ../rules/drive { Drive, is_faultless, is_fresh, keeps_score }
 import ../rules/entry { Entry }
-import ../rules/geometry { Point, point }
+import ../rules/geometry { point }
 import ../rules/planner
 import ../rules/progress { Progress, is_possible }
 import ../rules/site { Site }
-import ./alarm { Alarm, is_truthful, wince_margin }
+import ./alarm { Alarm, is_truthful }
 import ./attempt { Attempt }
 import ./camera { Camera }
 import ./campsites { Campsite, campsite_for }
 import ./chatter { Chatter }
 import ./driver { Control, Driver, tick_seconds }
-import ./layout { Area, Layout }
+import ./layout { Layout }
 import ./pilot { Pilot }
 import ./player { Player }
-import ./pointer { Pointer, middle_of_pitch, pointer_to }
 import ./recording { Recording }
 import ./replay { Replay, is_faithful }
 import ./trail { Trail }
 import ./verdict { Verdict, verdict_on }
+import ./viewport { Viewport }
 import ./warden { Warden, is_on_course }
 
 // A visit opens on the whole crowd for this many seconds.
@@ -132,6 +132,8 @@ pub fn Game.restored(attempt: Attempt) -> Game? {
 
 pub fn Game.campsite(self) -> Campsite { campsite_for(@number) }
 
+pub fn Game.viewport(self) -> Viewport { Viewport { camera: @camera, size: @layout.window.size() } }
+
 pub fn Game.verdict(self) -> Verdict? {
   claim (result is none) == not @drive.is_parked()
   claim if result is some(verdict) {
@@ -203,39 +205,6 @@ pub fn Game.hint(self) -> Hint? {
       :rolling | :parked => none
     }
   }
-}
-
-// Where a place shows in the window.
-pub fn Game.pixel_of(self, place: Point) -> Point {
-  size = @layout.window.size()
-  @camera.in_window(place, size.x / size.y) * size
-}
-
-pub fn Game.place_at(self, pixel: Point) -> Point {
-  size = @layout.window.size()
-  @camera.center + (pixel / size - 0.5) * @camera.visible_size(size.x / size.y)
-}
-
-// The part of the window that shows some places, and this many meters round them.
-pub fn Game.area_round(self, places: [Point], meters: F64) -> Area {
-  var low = places[0], high = low
-  for place in places { (low, high) = (low.min(place), high.max(place)) }
-  Area { low: @pixel_of(low - meters), high: @pixel_of(high + meters) }
-}
-
-// Anything that's put here has to fade.
-pub fn Game.areas_of_wince(self) -> List<Area> {
-  if @alarm is some(alarm) { [@area_round([alarm.at.to_f64()], wince_margin)] } else { [] }
-}
-
-pub fn Game.pointer(self) -> Pointer? {
-  // Until you park, there's a pointer unless the pitch is in plain sight.
-  claim @drive.is_parked()
-    or result is not none
-    or @layout.is_clear(middle_of_pitch(@pixel_of(@drive.site.field.pitch.center)))
-
-  if @drive.is_parked() { return none }
-  pointer_to(@pixel_of(@drive.site.field.pitch.center), @layout, @areas_of_wince())
 }
 
 pub fn Game.hand_to_warden(edit self) {

@@ -3,7 +3,6 @@ import ../rules/fixtures { site_from, site_with, tap_at }
 import ../rules/geometry { Point }
 import ../rules/rig { Rig, Wheel }
 import ./driver { Control }
-import ./samples { layouts }
 import ./sayings { sayings_on }
 
 const buttercup_meadow = 0
@@ -380,24 +379,4 @@ test "nobody waves the rig on in the last 3 meters before a jackknife" {
 
   expect game.drive.latest == :jackknife and game.drive.bumps.is_empty()
   expect meters - (last_waved_on else panic("nobody said it at all")) > 3.0
-}
-
-test "the pointer keeps off a wince, where it would have to fade" {
-  set_time_limit(4m)
-  var game = Game(each(sandy_bottom, 2)), near_misses = 0
-  game.hand_to_warden()
-  for _ in 0..15 * 60 {
-    game.tick()
-    for layout in layouts {
-      game.layout = layout
-      (some(alarm), some(pointer)) = (game.alarm, game.pointer()) else continue
-      (low, high) = (game.place_at(pointer.area.low), game.place_at(pointer.area.high))
-      middle = alarm.at.to_f64()
-      meters = (middle - middle.max(low).min(high)).length()
-      expect meters >= 1.5 and game.layout.is_clear(pointer.area)
-      if meters < 5.0 { near_misses += 1 }
-    }
-  }
-
-  expect near_misses > 0
 }

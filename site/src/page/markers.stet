@@ -1,11 +1,12 @@
 // Words that float over places in the field.
 import ../game/chatter { Remark }
+import ../game/pointer { pointer_in }
 import ./play
 
 pub view FlagPointer() {
   live pitch = play.tour.game.drive.site.field.pitch.center
   live meters = (@pitch - play.tour.game.drive.rig.caravan().center).length()
-  live pointer = play.tour.game.pointer()
+  live pointer = pointer_in(play.tour.game)
 
   if @pointer is some(pointer) {
     at = pointer.area.center()
@@ -25,7 +26,7 @@ pub view Remarks() {
 // A remark is hidden, to be measured, until there's room for its bubble.
 view Bubble(remark: Remark) {
   live speaker = play.bubbles.showing(remark)?.speaker
-  live at = play.tour.game.pixel_of(@speaker else remark.at)
+  live at = play.tour.game.viewport().pixel_of(@speaker else remark.at)
 
   <q
     id="remark-{remark.id}"

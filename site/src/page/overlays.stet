@@ -34,8 +34,9 @@ pub fn measure_remarks(remarks: [Remark]) -> Map<Int, Point> {
 
 // The wince is the only warning that a player gets, so whatever is in front of its middle fades.
 pub fn fade_over_wince(game: Game) {
-  middle = game.alarm.map(alarm => game.pixel_of(alarm.at.to_f64()))
-  reach = game.pixel_of(point(wince_margin, 0.0)).x - game.pixel_of(Point.zero()).x
+  middle = game.alarm.map(alarm => game.viewport().pixel_of(alarm.at.to_f64()))
+  reach =
+    game.viewport().pixel_of(point(wince_margin, 0.0)).x - game.viewport().pixel_of(Point.zero()).x
   for overlay in document.query_selector_all(overlays) {
     is_in_front = middle is some(pixel) and pixels_between(area_of(overlay), pixel) < reach
     _ = overlay.toggle_attribute("data-see-through", force: is_in_front)
