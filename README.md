@@ -88,7 +88,7 @@ These rules apply from 360 by 640 upright, and from 640 by 320 sideways, by mous
 
 ## The rules
 
-[promises.stet](site/src/rules/promises.stet) states the main ones as a player would check them, and the end of [tour.stet](site/src/game/tour.stet) does that for the warden, a replay and coming back.
+[promises.stet](site/src/rules/promises.stet) states the main ones as a player would check them, and [game/promises.stet](site/src/game/promises.stet) does that for the warden, a replay and coming back.
 
 The proofs cover the game, which moves on in ticks of a sixtieth of a second, and not the page round it. These parts are only tested, for every rule below:
 

@@ -1,11 +1,10 @@
 // The tour goes from site to site. Until somebody touches something, the warden drives it.
-import ../rules/drive { is_faultless, is_fresh }
+import ../rules/drive { is_fresh }
 import ../rules/entry { Entry }
 import ./attempt { Attempt }
 import ./driver { Control, Driver }
 import ./game { Game }
 import ./layout { Layout }
-import ./warden { is_on_course }
 
 const seconds_before_warden_offers = 14.0
 const seconds_to_admire = 11.0
@@ -15,11 +14,12 @@ const seconds_to_admire = 11.0
 pub type Holder = key(Text) | pointer(Int) | crowd(Int)
 
 // `visits` counts the games that have been started. It's paused while the visitors' book is open.
+// It `has_player` from when somebody first touches something.
 pub type Tour {
   pub readonly game: Game,
   pub readonly visits: Int = 1,
   pub readonly is_paused: Bool = false,
-  has_player: Bool = false,
+  pub readonly has_player: Bool = false,
   holds: Map<Holder, Control> = Map(),
 }
   // Until somebody drives, the rig waits at the start, where the warden can take it over.
@@ -204,62 +204,4 @@ pub fn Tour.take_wheel(edit self) {
   if @game.is_replaying() { @go_to(@game.number) }
   @notice_player()
   @game.dismiss_warden()
-}
-
-// A promise, like those in rules/promises.stet: ask the warden at any time, and he parks without a
-// slip, in three seconds and then one tick for each step. These are the calls that the page makes.
-pub fn after_asking_warden(take tour: Tour) -> Tour {
-  claim result.game.drive.is_parked() and is_faultless(result.game.drive)
-
-  tour.ask_warden()
-  steps = tour.game.drive.site.perfect_reverse.size
-  for ticks in 0..180 + steps {
-    invariant tour.has_player and not tour.is_paused
-    invariant tour.game.drive.site.perfect_reverse.size == steps
-    invariant tour.game.pilot is :warden(warden) and warden.ticks == ticks
-
-    tour.tick()
-  }
-
-  // He's still on course, with no steps left, so he has parked.
-  prove tour.game.pilot is :warden(warden) and is_on_course(warden, tour.game.drive)
-  tour
-}
-
-// Another: watch any entry, and it parks with the score that the book shows, in three seconds and
-// then one tick for each move.
-pub fn after_watching(take tour: Tour, entry: Entry) -> Tour {
-  claim result.game.drive.is_parked() and result.game.drive.score() == entry.score
-
-  tour.watch(entry)
-  for ticks in 0..180 + entry.moves.size {
-    invariant tour.game.pilot is :replay(replay)
-      and replay.ticks == ticks
-      and identical(replay.entry, entry)
-
-    tour.tick()
-  }
-
-  tour
-}
-
-// A third: if an attempt comes back at all, it's at the same site, with the rig and the score as
-// they were left, and they stay so for as long as you touch nothing.
-pub fn after_coming_back(left: Game, ticks: Size) -> Tour? {
-  claim if result is some(tour) {
-    tour.game.number == left.number
-      and tour.game.drive.rig == left.drive.rig
-      and tour.game.drive.score() == left.drive.score()
-      and tour.game.driver.pedals() == :neither
-  }
-
-  var tour = try Tour.restored(try left.attempt())
-  for _ in 0..ticks {
-    invariant tour.has_player and tour.game.pilot is :player(_)
-    invariant tour.game.number == left.number and tour.game.driver.pedals() == :neither
-
-    tour.tick()
-  }
-
-  tour
 }

@@ -1,5 +1,5 @@
-// The game's promises, put as a player would check them. Each claim is proved for every site and
-// every state of play. The page never calls these functions.
+// The promises about driving, put as a player would check them. Each claim is proved for every site
+// and every state of play. The page never calls these functions. game/promises.stet has the rest.
 import ./curve { foresight, outcome_of_holding }
 import ./drive { Contact, Drive, is_against }
 import ./field { Obstacle }
