@@ -303,7 +303,7 @@ test "after a reload, a replay winces, bumps and pulls away, and ends as the dri
   tab = visit.tab
   original = driven(bump[..1] + [pause(30s)] + bump[1..])
   entry = original.entry() else panic("it parks")
-  tab.store(:local, "entry/0", saved.text_of(entry))
+  tab.store(:local, "entry/0", saved.text_of_entry(entry))
   tab.reload()
   visit.pass(200ms, is_drawn: false)
   choose(tab, meadow, "Watch")
@@ -324,5 +324,5 @@ test "after a reload, a replay winces, bumps and pulls away, and ends as the dri
     expect visit.percent(original.trail.ruts[index * 61].to.to_f64(), 0.3, is_mud) > 0
   }
 
-  expect tab.stored(:local, "entry/0") == saved.text_of(entry)
+  expect tab.stored(:local, "entry/0") == saved.text_of_entry(entry)
 }

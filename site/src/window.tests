@@ -304,7 +304,7 @@ fn saved_perfect_reverse(number: Size) -> Text {
   site = planner.plan(number)
   moves = site.perfect_reverse.map(wheel => Move { wheel, pedals: :reverse, is_step_due: true })
   score = Score { pulls: 0, bumps: 0, distance: distance_of(moves.size) }
-  saved.text_of(Entry.checked(number, site, moves, score) else panic("it parks"))
+  saved.text_of_entry(Entry.checked(number, site, moves, score) else panic("it parks"))
 }
 
 // There are more rows than the table would put on a page.

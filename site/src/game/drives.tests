@@ -40,7 +40,7 @@ pub fn driven(legs: [Leg], number: Size = 0) -> Game {
 }
 
 pub fn saved_drive(legs: [Leg], number: Size = 0) -> Text {
-  saved.text_of(driven(legs, number).entry() else panic("it doesn't park"))
+  saved.text_of_entry(driven(legs, number).entry() else panic("it doesn't park"))
 }
 
 test "each drive parks, and its distance counts the way forward as well as back" {

@@ -13,7 +13,7 @@ import ./attempt { Attempt }
 data SavedEntry { pulls: Int, bumps: Int, decimeters: Int, moves: List<Int> }
 SavedEntry is Json { is_saved = true }
 
-pub fn text_of(entry: Entry) -> Text {
+pub fn text_of_entry(entry: Entry) -> Text {
   Score { pulls, bumps, distance } = entry.score
   json.encode(SavedEntry {
     pulls,

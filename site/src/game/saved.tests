@@ -5,7 +5,7 @@ fn bump_entry() -> Entry { driven(bump).entry() else panic("it parks") }
 test "a saved entry reads back as it was, but only at its own site" {
   set_time_limit(2m)
   entry = bump_entry()
-  text = text_of(entry)
+  text = text_of_entry(entry)
   expect text.starts_with(`{"pulls":1,"bumps":1,"decimeters":588,"moves":[4322,4322,`)
   expect entry_from(text, 0) == entry
   expect entry_from(text, 1) is none and entry_from(text, 6) is none
@@ -13,7 +13,7 @@ test "a saved entry reads back as it was, but only at its own site" {
 
 test "a saved entry that's damaged, or that claims another score, is left out" {
   set_time_limit(2m)
-  text = text_of(bump_entry())
+  text = text_of_entry(bump_entry())
   (all_but_last_move, _) = text.cut_last(',')
   for damaged in [
     text.replace(`"bumps":1`, `"bumps":0`),

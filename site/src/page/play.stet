@@ -6,6 +6,7 @@ import ../game/bubbles { Bubbles }
 import ../game/driver { Control, tick_seconds }
 import ../game/tour { Holder, Tour }
 import ../world
+import ./autosave
 import ./focus
 import ./overlays
 import ./shelf
@@ -16,10 +17,6 @@ pub var bubbles = Bubbles()
 // The latest of the tour's visits to have gone in the book.
 var entered_visit: Int? = none
 pub live is_new_best = @entered_visit == @tour.visits
-
-// Whether the player has driven since the game was last kept. Only the player's own doing is ever
-// kept, so a tab that's left alone, or to the warden, can't overwrite another's.
-var has_driven = false
 
 fn restored_tour() -> Tour? { Tour.restored(try shelf.last_attempt()) }
 
@@ -42,44 +39,22 @@ pub fn hold(holder: Holder, control: Control) {
 
 fn note_driving() {
   focus.leave_toolbar()
-  if not @tour.is_paused and not @tour.game.drive.is_parked() {
-    // The warden may have brought the player here, or another tab may have chosen a site since.
-    shelf.remember_site(@tour.game.number)
-    @has_driven = true
-    keep_soon()
-  }
-}
-
-// A long attempt is too much to write in every frame.
-action keep_soon() {
-  skip if running
-
-  await sleep(500ms)
-  keep_driving()
-}
-
-fn keep_driving() {
-  if @has_driven { keep() }
-}
-
-fn keep() {
-  shelf.keep(@tour.game)
-  @has_driven = false
+  autosave.note_driving()
 }
 
 pub fn release(holder: Holder) {
   @tour.release(holder)
-  keep_driving()
+  autosave.save_if_driven()
 }
 
 pub fn go_to(number: Size) {
   @tour.go_to(number)
-  keep()
+  autosave.save_now()
 }
 
 pub fn watch(number: Size) {
   @tour.watch(shelf.book.entries.get(number) else panic("only an entry has Watch"))
-  keep()
+  autosave.save_now()
 }
 
 pub fn start_again() { go_to(@tour.game.number) }
@@ -88,7 +63,7 @@ pub fn next_site() { go_to(@tour.game.number + 1) }
 
 pub fn ask_warden() {
   @tour.ask_warden()
-  keep()
+  autosave.save_now()
 }
 
 pub fn look_around() { @tour.look_around() }
@@ -131,7 +106,7 @@ fn tick() {
   if was_parked or not @tour.game.drive.is_parked() { return }
 
   // Forgetting the attempt first leaves its room for the entry.
-  keep_driving()
+  autosave.save_if_driven()
   if shelf.sign(@tour.game) { @entered_visit = @tour.visits }
 }
 
@@ -147,13 +122,6 @@ fn fit_to_window(canvas: HTMLCanvasElement) {
 // Whoever comes back to an attempt has driven, though not on this page.
 task protect_restored_attempt {
   if @tour.game.is_just_back { focus.leave_toolbar() }
-}
-
-task keep_on_leaving {
-  loop {
-    await Window.wait_for(["blur", "visibilitychange", "pagehide"])
-    keep_driving()
-  }
 }
 
 // A key that's let go in another window is never reported.

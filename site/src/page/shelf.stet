@@ -1,6 +1,6 @@
 // What's kept in the browser: the visitors' book, and the attempt or the site to open at. Each
 // entry is saved under a key of its own, so that neither damage nor another tab can cost the
-// others.
+// others. autosave.stet decides when the game is remembered.
 import storage
 import ../game/attempt { Attempt }
 import ../game/book { Book }
@@ -11,6 +11,7 @@ import ../rules/score { Score }
 const site_key = "site"
 const attempt_key = "attempt"
 const entry_prefix = "entry/"
+const trial_key = "trial"
 
 pub var book = Book()
 
@@ -35,7 +36,7 @@ pub fn last_attempt() -> Attempt? { saved.attempt_from(try Storage.get(:local, a
 
 // Has the page open next time as this game is now. If the browser refuses its attempt, the one
 // that was there mustn't stay, since that's out of date.
-pub fn keep(game: Game) {
+pub fn remember_game(game: Game) {
   text = game.attempt().map(saved.text_of_attempt)
   if not Storage.set(:local, attempt_key, text) { _ = Storage.set(:local, attempt_key, none) }
   remember_site(game.number)
@@ -49,13 +50,20 @@ pub fn sign(game: Game) -> Bool {
   _ = take_in(game.number)
   is_new_best = @book.sign(game)
   @unsaved.add(game.number)
-  for number in copy @unsaved { save(number) }
+  for number in copy @unsaved { save_entry(number) }
   is_new_best
 }
 
+// Brings the book up to date, as it's about to be read.
 pub fn open() {
   catch_up()
-  @has_room = Storage.set(:local, "trial", "") and Storage.set(:local, "trial", none)
+  @has_room = browser_will_save()
+}
+
+// The only way to find out is to try, so this saves an empty text and removes it again. That lets
+// the book warn the player before there's an entry to lose.
+fn browser_will_save() -> Bool {
+  Storage.set(:local, trial_key, "") and Storage.set(:local, trial_key, none)
 }
 
 // Two tabs can save at the same moment. The one with the better entry then hears that it has been
@@ -63,10 +71,10 @@ pub fn open() {
 fn catch_up() {
   for key in Storage.keys(:local) {
     number = number_in(key.strip_prefix(entry_prefix) else continue) else continue
-    if take_in(number) is not none { save(number) }
+    if take_in(number) is not none { save_entry(number) }
   }
 
-  for number in copy @unsaved { save(number) }
+  for number in copy @unsaved { save_entry(number) }
 }
 
 // Nobody could have skipped four billion sites, so a larger number is damage.
@@ -84,12 +92,12 @@ fn take_in(number: Size) -> Score? {
 }
 
 // Saves the book's entry for a site, unless one that's as good is there.
-fn save(number: Size) {
+fn save_entry(number: Size) {
   @unsaved.swap_remove(number)
   found = take_in(number)
   entry = @book.entries.get(number) else return
   if found is some(score) and not entry.score.beats(score) { return }
-  text = saved.text_of(entry)
+  text = saved.text_of_entry(entry)
   if Storage.set(:local, "{entry_prefix}{number}", text) {
     @checked[number] = (text, entry.score)
   } else {
