@@ -3,6 +3,7 @@ import browser
 import gpu
 import ./page/dashboard { Dashboard }
 import ./page/double_click
+import ./page/frames
 import ./page/keys
 import ./page/markers { FlagPointer, Remarks }
 import ./page/play
@@ -28,7 +29,7 @@ task find_gpu {
 task run_game {
   run while @has_gpu == true and @screen is some(canvas)
 
-  await play.run(canvas)
+  await frames.run(canvas)
 }
 
 view Page() {

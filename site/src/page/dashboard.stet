@@ -2,6 +2,7 @@
 import ../game/driver { Control }
 import ../rules/rig { full_lock }
 import ./double_click
+import ./focus
 import ./play
 
 const degrees_per_pixel = 1.4
@@ -15,6 +16,7 @@ fn is_for_driving(event: PointerEvent) -> Bool {
 fn press(event: PointerEvent, pedal: Control?) {
   if not is_for_driving(event) { return }
   @pointers_down.add(event.id)
+  focus.leave_toolbar()
   play.take_wheel()
   if pedal is some(control) { play.hold(:pointer(event.id), control) }
 }
@@ -25,7 +27,9 @@ pub fn press_crowd(event: PointerEvent) {
 }
 
 pub fn drag(event: PointerEvent) {
-  if @pointers_down.has(event.id) { play.turn_by(event.dx * degrees_per_pixel) }
+  if not @pointers_down.has(event.id) { return }
+  focus.leave_toolbar()
+  play.turn_by(event.dx * degrees_per_pixel)
 }
 
 // The whole page listens for this, since the verdict may have replaced the pedal that was pressed.

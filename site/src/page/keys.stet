@@ -1,5 +1,6 @@
 // The keyboard.
 import ../game/driver { Control }
+import ./focus
 import ./play
 import ./toolbar
 
@@ -19,6 +20,7 @@ pub fn press(event: KeyEvent) {
 
   // A key that was down as the page reloaded goes on repeating.
   if event.repeat and play.tour.game.is_just_back { return }
+  focus.leave_toolbar()
   play.hold(:key(event.code), control)
 }
 

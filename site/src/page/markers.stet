@@ -1,6 +1,7 @@
 // Words that float over places in the field.
 import ../game/chatter { Remark }
 import ../game/pointer { pointer_in }
+import ./frames
 import ./play
 
 pub view FlagPointer() {
@@ -25,7 +26,7 @@ pub view Remarks() {
 
 // A remark is hidden, to be measured, until there's room for its bubble.
 view Bubble(remark: Remark) {
-  live speaker = play.bubbles.showing(remark)?.speaker
+  live speaker = frames.bubbles.showing(remark)?.speaker
   live at = play.tour.game.viewport().pixel_of(@speaker else remark.at)
 
   <q
