@@ -4,6 +4,9 @@ import test_tabs { BrowserTab, css, open_tab, wait }
 import ./game/game { Game }
 import ./picture/paint { Pose }
 import ./picture/sky
+import ./readings {
+  dialog_count, flag_pointer, hint, lit_pedals, overlays, site, tallies, verdict, wheel,
+}
 import ./rules/geometry { point }
 import ./visit {
   Visit, is_blue, is_brass, is_dark, is_grass, is_green, is_mud, is_orange, is_pink, is_red,
@@ -115,12 +118,12 @@ test "faces turn pink round a barbecue ahead, and stay so until Forward is let g
   visit.hold(:forward, 3s)
   barbecue = visit.middle_of_wince()
   expect visit.percent(barbecue, 1.5, is_pink) > 30
-  expect visit.tab.texts(css(".sign dd")) == ["30,400", "1", "0"]
+  expect tallies(visit.tab) == ["30,400", "1", "0"]
 
   // They've stood back from it by now.
   visit.hold(:forward, 3s)
   expect visit.percent(barbecue, 2.7, is_pink) > 15
-  expect visit.tab.texts(css(".sign dd")) == ["30,400", "1", "1"]
+  expect tallies(visit.tab) == ["30,400", "1", "1"]
   visit.pass(300ms)
   expect visit.percent(barbecue, 2.7, is_pink) == 0
 }
@@ -144,7 +147,7 @@ test "the pointer on the Forward pedal brings a wince at once" {
   visit.game.driver.release(:forward)
   visit.pass(300ms)
   expect visit.percent(gnome, 1.5, is_pink) == 0
-  expect visit.tab.texts(css(".sign dd")) == ["30,400", "1", "0"]
+  expect tallies(visit.tab) == ["30,400", "1", "0"]
 }
 
 test "a phone shows the wince where the car would meet the hedge" {
@@ -157,7 +160,7 @@ test "a phone shows the wince where the car would meet the hedge" {
 
   // That's in the middle of the window, away from the signs and the controls.
   expect (visit.pixel_of(hedge) - visit.window / 2.0).length() < 130.0
-  expect visit.tab.texts(css(".sign dd")) == ["30,400", "1", "0"]
+  expect tallies(visit.tab) == ["30,400", "1", "0"]
 }
 
 test "a phone shows a wince that's as far behind as the crowd looks" {
@@ -178,9 +181,6 @@ test "in a small window, the hint doesn't hide a wince" {
   expect visit.count_over_wince(".hint:not([data-see-through])") == 0
 }
 
-// Everything that's laid over the canvas, apart from the dashboard's own box, which is clear.
-const overlay = ":is(main > :not(canvas, .dashboard), .dashboard > :not(.controls), .controls > *)"
-
 test "in any window, whatever is in front of a wince is see-through, and only during one" {
   set_time_limit(30m)
   (site, is_looking_around) = each((0, false), (1, false), (3, true))
@@ -197,8 +197,8 @@ test "in any window, whatever is in front of a wince is see-through, and only du
 
     // The page is a frame behind.
     if visit.game.alarm is some(alarm) and alarm.age > 0.1 {
-      overlaps += visit.count_over_wince(overlay)
-      expect visit.count_over_wince("{overlay}:not([data-see-through])") == 0
+      overlaps += visit.count_over_wince(overlays)
+      expect visit.count_over_wince("{overlays}:not([data-see-through])") == 0
     } else if was_calm and visit.game.alarm is none {
       expect visit.tab.count(css("[data-see-through]")) == 0
       calm_moments += 1
@@ -273,7 +273,7 @@ test "the barbecue that's hit comes into view, in a clearing, and smokes" {
   expect visit.percent(barbecue.at, 0.4, is_dark) > 10
   expect visit.percent(barbecue.at, 0.9, is_grass) > 30
   expect visit.percent(barbecue.at + point(4.0, 1.35), 0.5, color => color.r < 150) > 80
-  expect visit.tab.texts(css(".sign dd")) == ["30,000", "0", "1"]
+  expect tallies(visit.tab) == ["30,000", "0", "1"]
 
   // Its owner has something to say, in a bubble that's just above their head.
   lament = visit.game.chatter.remarks.first_where(remark => remark.topic == :bump(:barbecue))
@@ -297,7 +297,7 @@ test "pulling forward brings people in nightcaps" {
 
   visit.pass(7s)
   expect visit.percent(beside, 5.0, is_violet) > 10
-  expect visit.tab.texts(css(".sign dd")) == ["32,000", "5", "0"]
+  expect tallies(visit.tab) == ["32,000", "5", "0"]
 }
 
 test "the sign names the site, and the toolbar and its keys move on and open the help" {
@@ -307,40 +307,37 @@ test "the sign names the site, and the toolbar and its keys move on and open the
   tab.click("Skip to the next site")
   tab.press("n")
   tab.click("Start again")
-  expect tab.texts(css(".sign h2")) == ["3. Drizzlecombe Farm"]
+  expect site(tab) == "3. Drizzlecombe Farm"
 
   tab.press("?")
   expect tab.has_text(css("dialog"), "inside the bunting")
   expect tab.has_text(css("dialog"), "hold Forward on its own, they look 6 meters ahead")
   expect tab.has_text(css("dialog"), "The visitors' book keeps your best drive")
   tab.click("Right you are")
-  expect tab.count(css("dialog")) == 0
+  expect dialog_count(tab) == 0
 }
 
 test "the warden doesn't drive off while a new player reads the help" {
   set_time_limit(30m)
   tab = Visit().tab
-  tab.set_gpu_drawing(false)
   tab.click("How to play")
   wait(15s)
   tab.click("Right you are")
-  expect tab.has_text(css(".hint"), "Reverse to the flag")
+  expect hint(tab).contains("Reverse to the flag")
 }
 
 test "the warden drives on and parks while the help is open" {
   set_time_limit(30m)
   tab = Visit(width: 400, height: 400).tab
-  tab.set_gpu_drawing(false)
   for key in ["p", "?"] { tab.press(key) }
   wait(40s)
   tab.click("Right you are")
-  expect tab.texts(css(".verdict header > *")) == ["That's how it's done", "33.0 m"]
+  expect verdict(tab) == ["That's how it's done", "33.0 m"]
 }
 
 test "whichever control is touched, the warden doesn't start unless he's asked to" {
   set_time_limit(30m)
   tab = Visit(width: 400, height: 400).tab
-  tab.set_gpu_drawing(false)
 
   // A control that's added has to be tried here too. The ninth is the one that asks him.
   expect tab.count(css("button, [role=slider]")) == 9
@@ -357,17 +354,16 @@ test "whichever control is touched, the warden doesn't start unless he's asked t
     )
   )
   wait(15s)
-  expect not tab.texts(css(".hint")).any(hint => hint.contains("warden"))
+  expect not hint(tab).contains("warden")
 }
 
 test "if nothing is touched, the warden starts by himself, and a tap on the wheel stops him" {
   set_time_limit(30m)
   tab = Visit(width: 400, height: 400).tab
-  tab.set_gpu_drawing(false)
   wait(15s)
-  expect tab.has_text(css(".hint"), "warden")
+  expect hint(tab).contains("warden")
   tab.click("Steering wheel")
-  expect tab.has_text(css(".hint"), "Reverse to the flag")
+  expect hint(tab).contains("Reverse to the flag")
 }
 
 test "once the caravan is parked, everyone sits down and the tracks and the hazards show" {
@@ -400,40 +396,38 @@ test "once the caravan is parked, everyone sits down and the tracks and the haza
 test "dragging the wheel only steers, and a press on the crowd or a pedal drives too" {
   set_time_limit(30m)
   var visit = Visit()
-  visit.tab.set_gpu_drawing(false)
-  expect visit.tab.has_text(css(".hint"), "If anyone winces")
+  expect hint(visit.tab).contains("If anyone winces")
   visit.drag("Steering wheel", -100.0, 4s)
-  expect visit.tab.attribute("Steering wheel", "aria-valuenow") == "-140"
-  expect visit.tab.texts(css(".flag-pointer")) == ["Flag 32 m"]
+  expect wheel(visit.tab) == "-140"
+  expect flag_pointer(visit.tab) == "Flag 32 m"
 
   visit.drag(css("canvas"), 500.0, 5s)
-  expect visit.tab.attribute("Steering wheel", "aria-valuenow") == "540"
+  expect wheel(visit.tab) == "540"
   expect visit.tab.is_visible("Jackknifed. Pull forward to straighten up.")
 
   visit.drag("Forward", 0.0, 1s)
-  expect visit.tab.texts(css(".sign dd")) == ["30,400", "1", "0"]
-  expect visit.tab.count(css(".pedal.held")) == 0
+  expect tallies(visit.tab) == ["30,400", "1", "0"]
+  expect lit_pedals(visit.tab).is_empty()
 }
 
 test "the letter keys drive as the arrows do, and leaving the window lets go of them" {
   set_time_limit(30m)
   tab = Visit().tab
-  tab.set_gpu_drawing(false)
   for (key, degrees) in [("a", "-540"), ("d", "540")] {
     tab.key_down(key)
     wait(3s)
     tab.key_up(key)
-    expect tab.attribute("Steering wheel", "aria-valuenow") == degrees
+    expect wheel(tab) == degrees
   }
 
   tab.key_down("w")
-  expect tab.texts(css(".pedal.held")) == ["↑ Forward"]
+  expect lit_pedals(tab) == ["↑ Forward"]
   tab.key_up("w")
   tab.key_down("s")
-  expect tab.texts(css(".pedal.held")) == ["↓ Reverse"]
+  expect lit_pedals(tab) == ["↓ Reverse"]
   tab.hide()
   tab.show()
-  expect tab.count(css(".pedal.held")) == 0
+  expect lit_pedals(tab).is_empty()
 }
 
 test "an arrow key doesn't drive while Ctrl, Alt or Meta is held" {
@@ -446,13 +440,13 @@ test "an arrow key doesn't drive while Ctrl, Alt or Meta is held" {
     tab.key_down("up")
     wait(1s)
     expect lit_pedals(tab).is_empty() and meters_to_flag(tab) == 32
-    expect tab.texts(css(".sign dd")) == ["30,000", "0", "0"]
+    expect tallies(tab) == ["30,000", "0", "0"]
     tab.key_up("up")
     tab.key_up(modifier)
   }
 
   visit.hold(:forward, 1s, is_drawn: false)
-  expect meters_to_flag(tab) > 32 and tab.texts(css(".sign dd")) == ["30,400", "1", "0"]
+  expect meters_to_flag(tab) > 32 and tallies(tab) == ["30,400", "1", "0"]
 }
 
 test "a thumb on Reverse keeps it held after the other has steered on the crowd" {
@@ -461,12 +455,10 @@ test "a thumb on Reverse keeps it held after the other has steered on the crowd"
   tab.finger_down(css("canvas"), 400.0, 300.0, finger: 2)
   tab.finger_move(css("canvas"), 450.0, 300.0, finger: 2)
   tab.finger_up(finger: 2)
-  expect tab.texts(css(".pedal.held")) == ["↓ Reverse"]
+  expect lit_pedals(tab) == ["↓ Reverse"]
   tab.finger_up(finger: 1)
-  expect tab.count(css(".pedal.held")) == 0
+  expect lit_pedals(tab).is_empty()
 }
-
-fn lit_pedals(tab: BrowserTab) -> List<Text> { tab.texts(css(".pedal.held")) }
 
 // How much farther off the flag is after two seconds, by its pointer.
 fn meters_pulled_away(tab: BrowserTab) -> Int {
@@ -476,7 +468,7 @@ fn meters_pulled_away(tab: BrowserTab) -> Int {
 }
 
 fn meters_to_flag(tab: BrowserTab) -> Int {
-  tab.texts(css(".flag-pointer"))[0].words().list()[1].to_int() else panic("it has no number")
+  flag_pointer(tab).words().list()[1].to_int() else panic("it has no number")
 }
 
 test "with a thumb on Forward, the other only steers on the crowd, until it's lifted" {
@@ -489,17 +481,17 @@ test "with a thumb on Forward, the other only steers on the crowd, until it's li
   tab.finger_move(css("canvas"), 450.0, 300.0, finger: 2)
   expect lit_pedals(tab) == ["↑ Forward"]
   expect meters_pulled_away(tab) >= 2
-  expect tab.attribute("Steering wheel", "aria-valuenow") == "70"
+  expect wheel(tab) == "70"
 
   tab.finger_up(finger: 1)
   tab.finger_move(css("canvas"), 500.0, 300.0, finger: 2)
   expect lit_pedals(tab).is_empty() and meters_pulled_away(tab) == 0
-  expect tab.attribute("Steering wheel", "aria-valuenow") == "140"
+  expect wheel(tab) == "140"
 
   tab.finger_up(finger: 2)
   tab.finger_down(css("canvas"), 400.0, 300.0, finger: 2)
   expect lit_pedals(tab) == ["↓ Reverse"]
-  expect tab.texts(css(".sign dd")) == ["30,400", "1", "0"]
+  expect tallies(tab) == ["30,400", "1", "0"]
 }
 
 test "Forward takes over from a finger on the crowd, but not from the key for Reverse" {
@@ -614,7 +606,6 @@ test "gulls and beach balls pass over the hats" {
 test "a pointer that's lifted after its control has gone doesn't go on steering" {
   set_time_limit(30m)
   var visit = Visit()
-  visit.tab.set_gpu_drawing(false)
   visit.tab.press("p")
   wait(19s)
   visit.drag("Reverse", 0.0, 6s)
@@ -623,7 +614,7 @@ test "a pointer that's lifted after its control has gone doesn't go on steering"
   visit.tab.click("Have another go")
   for x in [300.0, 500.0] { visit.tab.point_at(css("canvas"), x, 300.0) }
   wait(200ms)
-  expect visit.tab.attribute("Steering wheel", "aria-valuenow") == "0"
+  expect wheel(visit.tab) == "0"
 }
 
 test "the game carries on after the GPU is lost, and looking around shows the whole field again" {
@@ -635,7 +626,7 @@ test "the game carries on after the GPU is lost, and looking around shows the wh
   visit.game.is_looking_around = true
   visit.pass(7s)
   expect visit.tab.attribute("Look around", "aria-pressed") == "true"
-  expect visit.tab.texts(css(".sign dd")) == ["30,400", "1", "0"]
+  expect tallies(visit.tab) == ["30,400", "1", "0"]
   expect visit.percent(visit.game.drive.site.field.pitch.center, 1.5, is_orange) > 50
   expect is_white(visit.color_at(visit.game.drive.rig.caravan().place(-0.3, -0.45)))
 }
@@ -661,7 +652,7 @@ test "in any window, the help opens at its beginning, and the keyboard can close
 
   tab.press("tab")
   tab.press("enter")
-  expect tab.count(css("dialog")) == 0
+  expect dialog_count(tab) == 0
 }
 
 test "only the first visit to Buttercup Meadow promises one gentle bend" {
@@ -670,7 +661,7 @@ test "only the first visit to Buttercup Meadow promises one gentle bend" {
   expect tab.texts(css(".sign p")) == ["One gentle bend. Nobody is watching."]
   for number in [7, 13] {
     for _ in 0..6 { tab.press("n") }
-    expect tab.texts(css(".sign h2")) == ["{number}. Buttercup Meadow"]
+    expect site(tab) == "{number}. Buttercup Meadow"
     expect not tab.has_text(css(".sign p"), "gentle")
   }
 }

@@ -5,17 +5,16 @@ import ./game/driver { Control }
 import ./game/drives { Leg, bump, driven, saved_drive, tidy }
 import ./game/game { Game }
 import ./game/saved
-import ./visit { Visit, choose, is_mud, is_pink, meadow, sandy_bottom, site, tallies, verdict }
+import ./readings {
+  flag_pointer, hint, lit_pedals, meadow, rows, sandy_bottom, site, tallies, verdict, wheel,
+}
+import ./visit { Visit, choose, is_mud, is_pink }
 
 with test_tabs
 
 const welcome_back = "You're back where you left off."
 
-fn new_visit() -> Visit {
-  visit = Visit(width: 400, height: 640)
-  visit.tab.set_gpu_drawing(false)
-  visit
-}
+fn new_visit() -> Visit { Visit(width: 400, height: 640) }
 
 fn drive(edit visit: Visit, pedal: Control, time: Duration) {
   visit.follow([Leg { wheel: 0, pedal, time }])
@@ -27,10 +26,6 @@ fn reload(edit visit: Visit) {
   visit.game = Game.restored(visit.game.attempt() else panic("the twin hasn't moved"))
     else panic("it was refused")
 }
-
-fn hint(tab: BrowserTab) -> Text { tab.texts(css(".hint")).join("") }
-
-fn wheel(tab: BrowserTab) -> Text? { tab.attribute(css(".wheel"), "aria-valuenow") }
 
 // No sign gives the distance before you park, so this is in tenths of a meter from what's kept.
 fn kept_distance(tab: BrowserTab) -> Int? {
@@ -59,7 +54,7 @@ test "a bump comes back with its wince, and leaning on it costs no other" {
   reload(edit visit)
   visit.pass(500ms)
   expect tallies(tab) == ["30,000", "0", "1"] and hint(tab) == welcome_back
-  expect tab.texts(css(".flag-pointer")) == ["Flag 22 m"] and kept_distance(tab) == 128
+  expect flag_pointer(tab) == "Flag 22 m" and kept_distance(tab) == 128
 
   // People stand back from the barbecue, so this takes in the first ring.
   expect visit.percent(visit.middle_of_wince(), 7.0, is_pink) > 20
@@ -123,11 +118,11 @@ test "a rig that was moving comes back standing still, though its key is still d
   tab.reload()
   distance = kept_distance(tab) else 0
   expect 68 <= distance <= 86 and hint(tab) == welcome_back
-  before = tab.texts(css(".flag-pointer"))
+  before = flag_pointer(tab)
   tab.key_repeat("down")
-  expect tab.count(css(".pedal.held")) == 0
+  expect lit_pedals(tab).is_empty()
   wait(5s)
-  expect tab.texts(css(".flag-pointer")) == before and before.size == 1
+  expect flag_pointer(tab) == before and before != ""
   expect kept_distance(tab) == distance and hint(tab) == welcome_back
 }
 
@@ -264,9 +259,7 @@ test "an attempt that's carried on past 1,200.0 m parks, but is too long for the
   tab.reload()
   visit.follow(tidy)
   expect verdict(tab) == ["A local legend", "1,233.2 m", "Too long for the book"]
-  tab.press("b")
-  expect tab.texts(css(".book tbody tr"))[0] == "{meadow} Not yet Drive"
-  expect tab.stored_keys(:local) == ["site"]
+  expect rows(tab)[0] == "{meadow} Not yet Drive" and tab.stored_keys(:local) == ["site"]
 }
 
 // Attempts like this are in people's browsers, so it has to go on opening.

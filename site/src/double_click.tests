@@ -1,8 +1,9 @@
 // Tests that a double click or tap on one of the book's buttons counts as one.
 import test_tabs { BoundingBox, BrowserTab, css, in_row, wait }
 import ./game/drives { saved_drive, tidy }
+import ./readings { boxes_in, dialog_count, hint, lit_pedals, meadow, sandy_bottom, site, verdict }
 import ./rules/geometry { Point, point }
-import ./visit { Device, Visit, boxes_in, meadow, open_on, sandy_bottom, site, verdict }
+import ./visit { Device, Visit, open_on }
 
 with test_tabs
 
@@ -36,13 +37,12 @@ fn click_in_book(tab: BrowserTab, device: Device, button: Str) -> Point {
   point(box.x + box.width / 2.0, box.y + box.height / 2.0)
 }
 
-fn is_replaying(tab: BrowserTab) -> Bool { tab.has_text(css(".dashboard"), "replay") }
+fn is_replaying(tab: BrowserTab) -> Bool { hint(tab).contains("replay") }
 
 test "a double click on Watch shows the replay, and one on Close lets it carry on" {
   set_time_limit(30m)
   device = each(Device.all)
   tab = Visit(width: 800, height: 600, device).tab
-  tab.set_gpu_drawing(false)
   tab.store(:local, "entry/0", saved_drive(tidy))
   for button in [watch_meadow, "Close"] {
     at = click_in_book(tab, device, button)
@@ -67,7 +67,7 @@ test "the half second counts from the click on Watch, however many clicks follow
 
   wait(200ms)
   click_at(tab, :mouse, at)
-  expect site(tab) == meadow and tab.has_text(css(".hint"), "Reverse to the flag")
+  expect site(tab) == meadow and hint(tab).contains("Reverse to the flag")
 }
 
 test "after Watch, a later press at the same spot starts afresh, and so does a key at once" {
@@ -97,7 +97,7 @@ fn press_works(tab: BrowserTab, device: Device, at: Point, held: Duration) -> Bo
   tab.store(:local, "attempt", "kept", is_heard: false)
   before = what_shows(tab)
   press_down(tab, device, at)
-  lights_pedal = tab.count(css(".pedal.held")) > 0
+  lights_pedal = not lit_pedals(tab).is_empty()
   wait(held)
   lift(tab, device)
   lights_pedal or what_shows(tab) != before or tab.stored(:local, "attempt") != "kept"
@@ -139,7 +139,7 @@ test "whatever is under a second press, it does nothing just if it begins soon e
     expect is_at(tab, under, at)
     wait(gap)
     expect press_works(tab, device, at, held) == not is_second
-    if tab.count(css("dialog")) > 0 { tab.press("escape") }
+    if dialog_count(tab) > 0 { tab.press("escape") }
     wait(1s)
   }
 }
@@ -162,7 +162,7 @@ test "a second press is ignored in a dialog too, and a later one works there" {
   at = click_in_book(tab, :mouse, "Close")
   tab.press("b")
   tab.click("Close")
-  expect tab.count(css("dialog")) == 1
+  expect dialog_count(tab) == 1
 
   tab.press("escape")
   expect not press_works(tab, :mouse, at, 0ms)
@@ -170,5 +170,5 @@ test "a second press is ignored in a dialog too, and a later one works there" {
   tab.press(key)
   wait(1s)
   tab.click(button)
-  expect tab.count(css("dialog")) == 0
+  expect dialog_count(tab) == 0
 }

@@ -3,7 +3,8 @@ import random { Rng }
 import test_tabs { BrowserTab, css, in_row, wait }
 import ./game/attempt { shuttle }
 import ./game/saved
-import ./visit { Device, Visit, meadow, open_on, sandy_bottom, site, tallies, verdict }
+import ./readings { dialog_count, hint, meadow, sandy_bottom, site, tallies, verdict }
+import ./visit { Device, Visit, open_on }
 
 with test_tabs
 
@@ -27,7 +28,6 @@ test "after a click on the toolbar and a pull forward, Space and Enter leave the
   )
   var visit = Visit(width: 400, height: 640)
   tab = visit.tab
-  tab.set_gpu_drawing(false)
   tab.click(button)
   if each(true, false) {
     visit.hold(:forward, 1s, is_drawn: false)
@@ -37,7 +37,7 @@ test "after a click on the toolbar and a pull forward, Space and Enter leave the
 
   for key in ["space", "enter"] { tab.press(key) }
   expect site(tab) == name and tallies(tab) == one_pull
-  expect not tab.has_text(css(".dashboard"), "warden")
+  expect not hint(tab).contains("warden")
 
   tab.reload()
   expect site(tab) == name and tallies(tab) == one_pull
@@ -66,7 +66,6 @@ test "Space works a button that's Tabbed to until you drive again, and Enter wor
 test "a pedal that's still held after Tab counts as driving since" {
   set_time_limit(30m)
   tab = Visit(width: 400, height: 640).tab
-  tab.set_gpu_drawing(false)
   tab.key_down("up")
   tab_to(tab, "Start again")
   wait(1s)
@@ -134,9 +133,9 @@ fn perform(tab: BrowserTab, step: Step, edit rng: Rng, attempt: Str) {
 // Four of the tools and the book's buttons forget what's kept, and the rest show on the page.
 fn key_works_a_button(tab: BrowserTab, key: Str) -> Bool {
   tab.store(:local, "attempt", "kept", is_heard: false)
-  before = (tab.attribute(css("[aria-pressed]"), "aria-pressed"), tab.count(css("dialog")))
+  before = (tab.attribute(css("[aria-pressed]"), "aria-pressed"), dialog_count(tab))
   tab.press(key)
-  after = (tab.attribute(css("[aria-pressed]"), "aria-pressed"), tab.count(css("dialog")))
+  after = (tab.attribute(css("[aria-pressed]"), "aria-pressed"), dialog_count(tab))
   after != before or tab.stored(:local, "attempt") != "kept"
 }
 
@@ -162,7 +161,7 @@ test "whatever else you do, Space and Enter work a tool only if you've Tabbed to
     }
 
     // A dialog hands the focus back as it closes, so try the key on both sides of that.
-    if tab.count(css("dialog")) > 0 {
+    if dialog_count(tab) > 0 {
       expect not key_works_a_button(tab, key)
       tab.press("escape")
     }

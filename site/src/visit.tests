@@ -5,13 +5,9 @@ import ./game/driver { Control }
 import ./game/drives { Leg }
 import ./game/game { Game }
 import ./game/layout { Area, Layout }
+import ./readings { boxes_in, dialog_count, panels }
 import ./rules/field { Thing }
 import ./rules/geometry { Point, Rectangle, direction, point }
-
-pub const panels = ".sign, .toolbar, .hint, .pedal, .wheel, .verdict"
-
-pub const meadow = "1. Buttercup Meadow"
-pub const sandy_bottom = "2. Sandy Bottom"
 
 pub data Visit { tab: BrowserTab, game: Game, window: Point }
 
@@ -30,16 +26,18 @@ pub fn open_on(device: Device) -> BrowserTab {
   tab
 }
 
+// Nothing is drawn until `pass` asks for a frame, since a test's GPU is slow.
 pub fn Visit.new(width: Int = 800, height: Int = 600, device: Device = :mouse) -> Visit {
   tab = blank_tab_on(device)
   tab.add_gpu()
   tab.resize(width, height)
   tab.visit("/")
   tab.set_frame_rate(10)
+  tab.set_gpu_drawing(false)
   Visit { tab, game: Game(0), window: point(F64(width), F64(height)) }
 }
 
-// Only the last frame is drawn, since a test's GPU is slow.
+// At most the last frame is drawn.
 pub fn Visit.pass(edit self, time: Duration, is_drawn: Bool = true) {
   @tab.set_gpu_drawing(false)
   wait(time - 100ms)
@@ -51,21 +49,11 @@ pub fn Visit.pass(edit self, time: Duration, is_drawn: Bool = true) {
 
 pub fn Visit.boxes(self, selector: Str) -> List<BoundingBox> { boxes_in(@tab, selector) }
 
-pub fn boxes_in(tab: BrowserTab, selector: Str) -> List<BoundingBox> {
-  if tab.count(css(selector)) == 0 { [] } else { tab.bounding_boxes(css(selector)) }
-}
-
 pub fn choose(tab: BrowserTab, site: Str, button: Str) {
   tab.press("b")
   tab.click(in_row(site, button))
-  expect tab.count(css("dialog")) == 0
+  expect dialog_count(tab) == 0
 }
-
-pub fn verdict(tab: BrowserTab) -> List<Text> { tab.texts(css(".verdict header > *")) }
-
-pub fn site(tab: BrowserTab) -> Text { tab.texts(css(".sign h2"))[0] }
-
-pub fn tallies(tab: BrowserTab) -> List<Text> { tab.texts(css(".sign dd")) }
 
 fn area_of(box: BoundingBox) -> Area {
   Area { low: point(box.x, box.y), high: point(box.x + box.width, box.y + box.height) }

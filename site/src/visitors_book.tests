@@ -3,26 +3,17 @@ import test_tabs { BrowserTab, css, open_tab, wait }
 import ./game/drives { bump, driven, pause, saved_drive, shunt, through_dunes, tidy }
 import ./game/game { Game }
 import ./game/saved
-import ./visit {
-  Visit, choose, is_mud, is_pink, is_white, meadow, sandy_bottom, site, tallies, verdict,
+import ./readings {
+  flag_pointer, hint, lit_pedals, meadow, rows, rows_of_open_book, sandy_bottom, site, tallies,
+  verdict, wheel,
 }
+import ./visit { Visit, choose, is_mud, is_pink, is_white }
 
 with test_tabs
 
-// Opens the book, reads it and closes it.
-fn rows(tab: BrowserTab) -> List<Text> {
-  tab.press("b")
-  texts = tab.texts(css(".book tbody tr"))
-  tab.press("escape")
-  texts
-}
-
 // What shows of where the rig is, and of what the driver is doing.
-fn readings(tab: BrowserTab) -> (List<Text>, Text?) {
-  (
-    tab.texts(css(".flag-pointer, .pedal.held, .sign dd")),
-    tab.attribute(css(".wheel"), "aria-valuenow"),
-  )
+fn readings(tab: BrowserTab) -> List<Text> {
+  [flag_pointer(tab), wheel(tab) else ""][..] + lit_pedals(tab) + tallies(tab)
 }
 
 fn shows_warning(tab: BrowserTab) -> Bool {
@@ -55,29 +46,28 @@ test "the book opens from the toolbar, and keys and fingers don't drive until it
   tab = open_tab("/")
   tab.key_down("down")
   tab.click("The visitors' book")
-  expect tab.count(css(".pedal.held")) == 0
+  expect lit_pedals(tab).is_empty()
   tab.key_up("down")
   tab.key_down("up")
   tab.press("n")
-  expect tab.count(css(".pedal.held")) == 0 and site(tab) == meadow
+  expect lit_pedals(tab).is_empty() and site(tab) == meadow
 
   tab.key_up("up")
   tab.click("Close")
   tab.key_down("up")
-  expect tab.texts(css(".pedal.held")) == ["↑ Forward"]
+  expect lit_pedals(tab) == ["↑ Forward"]
 }
 
 test "a pointer that was down when the book opened doesn't steer after it" {
   set_time_limit(30m)
   tab = Visit(width: 400, height: 400).tab
-  tab.set_gpu_drawing(false)
   tab.point_at("Reverse", 50.0, 30.0)
   tab.pointer_down()
   _ = rows(tab)
   tab.point_at("Reverse", 90.0, 30.0)
   wait(200ms)
-  expect tab.attribute("Steering wheel", "aria-valuenow") == "0"
-  expect tab.count(css(".pedal.held")) == 0
+  expect wheel(tab) == "0"
+  expect lit_pedals(tab).is_empty()
 }
 
 test "each verdict gives its distance, and only a better drive goes in the book" {
@@ -115,9 +105,9 @@ test "a replay stands still under the book, and a tap on a key starts its site a
   entered = rows(tab)
   choose(tab, meadow, "Watch")
   wait(10s)
-  expect tab.has_text(css(".hint"), "replay") and tallies(tab) == ["30,400", "1", "0"]
+  expect hint(tab).contains("replay") and tallies(tab) == ["30,400", "1", "0"]
   before = readings(tab)
-  expect before.0.has("↓ Reverse") and before.1 == "-112"
+  expect lit_pedals(tab).has("↓ Reverse") and wheel(tab) == "-112"
 
   tab.press("b")
   tab.press("left")
@@ -125,15 +115,15 @@ test "a replay stands still under the book, and a tap on a key starts its site a
   expect readings(tab) == before
   tab.press("escape")
   wait(100ms)
-  expect readings(tab).1 == "-112"
+  expect wheel(tab) == "-112"
   wait(5s)
-  expect readings(tab).1 == "-294"
+  expect wheel(tab) == "-294"
 
   tab.press("left")
   wait(4s)  // By then the view has closed in, so the pointer shows.
   at_start = readings(tab)
-  expect at_start.0 == ["Flag 32 m", "30,000", "0", "0"]
-    and tab.has_text(css(".hint"), "Reverse to")
+  expect flag_pointer(tab) == "Flag 32 m" and tallies(tab) == ["30,000", "0", "0"]
+  expect lit_pedals(tab).is_empty() and hint(tab).contains("Reverse to")
   wait(3s)
   expect readings(tab) == at_start and rows(tab) == entered
 }
@@ -160,7 +150,7 @@ test "two tabs keep the better entry from either, and lose none" {
 
   // The first tab's book has been open all along.
   first.tab.show()
-  expect first.tab.texts(css(".book tbody tr"))[..2] == both and rows(second.tab)[..2] == both
+  expect rows_of_open_book(first.tab)[..2] == both and rows(second.tab)[..2] == both
   for tab in [first.tab, second.tab] {
     tab.reload()
     expect rows(tab)[..2] == both
@@ -205,7 +195,7 @@ test "a damaged entry is left out, and the others stay" {
   tab.reload()
   expect rows(tab)[0] == "{meadow} Not yet Drive" and rows(tab).size == 6
   choose(tab, sandy_bottom, "Watch")
-  expect site(tab) == sandy_bottom and tab.has_text(css(".hint"), "replay")
+  expect site(tab) == sandy_bottom and hint(tab).contains("replay")
 }
 
 test "with the storage full, an entry can be watched, and is saved once there's room" {
@@ -219,7 +209,7 @@ test "with the storage full, an entry can be watched, and is saved once there's 
   expect shows_warning(tab) and tab.stored(:local, "entry/0") is none
   choose(tab, meadow, "Watch")
   wait(5s)
-  expect tab.has_text(css(".hint"), "replay") and readings(tab).0.has("↓ Reverse")
+  expect hint(tab).contains("replay") and lit_pedals(tab).has("↓ Reverse")
 
   tab.set_storage_full(false)
   expect not shows_warning(tab)
@@ -271,7 +261,6 @@ test "if the saved site is damaged, the page opens at the first" {
 test "nothing that the warden has a hand in goes in the book" {
   set_time_limit(30m)
   tab = Visit(width: 400, height: 400).tab
-  tab.set_gpu_drawing(false)
   tab.press("p")
   wait(22s)
   expect verdict(tab) == ["That's how it's done", "33.0 m"]
@@ -289,7 +278,6 @@ test "the warden tours from the saved site, and that saves nothing" {
   tab = Visit(width: 400, height: 400).tab
   choose(tab, sandy_bottom, "Drive")
   tab.reload()
-  tab.set_gpu_drawing(false)
   expect site(tab) == sandy_bottom
   wait(60s)
   expect site(tab) == "3. Drizzlecombe Farm"
@@ -311,11 +299,10 @@ test "after a reload, a replay winces, bumps and pulls away, and ends as the dri
 
   visit.pass(6s)
   expect visit.percent(visit.middle_of_wince(), 1.5, is_pink) > 30
-  tab.set_gpu_drawing(false)
   while tallies(tab) == ["30,000", "0", "0"] { visit.pass(100ms, is_drawn: false) }
   expect tallies(tab) == ["30,000", "0", "1"]
   visit.pass(2s, is_drawn: false)
-  expect tallies(tab) == ["30,400", "1", "1"] and readings(tab).0.has("↑ Forward")
+  expect tallies(tab) == ["30,400", "1", "1"] and lit_pedals(tab).has("↑ Forward")
 
   visit.pass(32s)
   expect verdict(tab) == ["Not bad, considering", "58.8 m"] and tallies(tab) == ["30,400", "1", "1"]

@@ -4,17 +4,15 @@ import test_tabs { BoundingBox, BrowserTab, css, in_row, wait }
 import ./game/attempt { battering }
 import ./game/drives { bump, saved_drive, shunt }
 import ./game/saved
+import ./readings { boxes_in, dialog_count, hint, overlays, panels, site, tallies }
 import ./rules/entry { Entry }
 import ./rules/geometry { Point, point }
 import ./rules/move { Move }
 import ./rules/planner
 import ./rules/score { Score, distance_of }
-import ./visit { Device, Visit, boxes_in, is_mud, is_white, open_on, panels, tallies }
+import ./visit { Device, Visit, is_mud, is_white, open_on }
 
 with test_tabs
-
-// Whatever lies over the canvas once you've parked, including anything that's added later.
-const overlay = "main > :not(canvas)"
 
 fn is_in_window(box: BoundingBox, window: Point) -> Bool {
   0.0 <= box.x <= window.x - box.width and 0.0 <= box.y <= window.y - box.height
@@ -267,7 +265,7 @@ test "in any window, the pitch or its pointer can be seen, and then the tracks, 
   for (width, height) in [(641, 481), (640, 320), (360, 640), (1100, 700)] {
     visit.resize(width, height)
     visit.pass(4s, is_drawn: false)
-    expect visit.game.drive.is_parked() and shows_tracks(visit, overlay)
+    expect visit.game.drive.is_parked() and shows_tracks(visit, overlays)
     expect expect_whole_bubbles(visit) > 0
   }
 }
@@ -282,7 +280,7 @@ test "in the smallest windows, a player's drive is clear of the six tools and th
   visit.follow(shunt[2..])
   visit.pass(200ms, is_drawn: false)
   while visit.game.seconds_parked < 5.0 { visit.pass(100ms, is_drawn: false) }
-  expect visit.tab.is_visible("A new best") and shows_tracks(visit, overlay)
+  expect visit.tab.is_visible("A new best") and shows_tracks(visit, overlays)
   expect is_in_sight(visit, visit.tab.bounding_box(css(".verdict")), ".sign, .toolbar")
   expect not visit.tab.overflows_horizontally(css(".verdict"))
 }
@@ -293,7 +291,7 @@ test "in any window, a replay's hint fits with the signs and controls" {
   tab.store(:local, "entry/0", saved_drive(shunt))
   tab.press("b")
   tab.click(in_row("1. Buttercup Meadow", "Watch"))
-  expect tab.has_text(css(".hint"), "replay")
+  expect hint(tab).contains("replay")
   for (width, height) in edge_windows {
     tab.resize(width, height)
     expect_panels_to_fit(tab, width, height)
@@ -340,5 +338,5 @@ test "in any window, the keyboard reaches each button of a long book, with its r
   tab.press("b")
   for _ in 0..5 { tab.press("tab") }
   tab.press("enter")
-  expect tab.count(css("dialog")) == 0 and tab.texts(css(".sign h2")) == ["2. Sandy Bottom"]
+  expect dialog_count(tab) == 0 and site(tab) == "2. Sandy Bottom"
 }
