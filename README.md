@@ -174,7 +174,7 @@ An attempt is written twice a second while you drive, and at once when you let g
 
 **The caravan swings and jackknifes like a real trailer.** This is only tested, against the known curves for a trailer on a straight and on a circle, and by checking that its tyres don't slide sideways.
 
-Nothing about the picture is proved. [app.tests](site/src/app.tests) opens the page with a GPU, looks for each kind of thing where it should be, and reads the signs and a speech bubble. [window.tests](site/src/window.tests) looks at what's in front of what, [visitors_book.tests](site/src/visitors_book.tests) drives, saves and watches entries, [coming_back.tests](site/src/coming_back.tests) leaves partway through, and [stray_keys.tests](site/src/stray_keys.tests) and [double_click.tests](site/src/double_click.tests) try presses that mustn't end an attempt or a replay. Hands, chairs and a burst tap's spray are tested on the CPU instead. The page has only been run on a software GPU, so its frame rate on a real one hasn't been measured. Only the last 1,200 meters or so of tyre tracks are kept.
+Nothing about the picture is proved. [picture.tests](site/src/picture.tests) opens the page with a GPU, looks for each kind of thing where it should be, and reads the signs and a speech bubble. [window.tests](site/src/window.tests) looks at what's in front of what, [visitors_book.tests](site/src/visitors_book.tests) drives, saves and watches entries, [coming_back.tests](site/src/coming_back.tests) leaves partway through, and [stray_keys.tests](site/src/stray_keys.tests) and [double_click.tests](site/src/double_click.tests) try presses that mustn't end an attempt or a replay. Hands, chairs and a burst tap's spray are tested on the CPU instead. The page has only been run on a software GPU, so its frame rate on a real one hasn't been measured. Only the last 1,200 meters or so of tyre tracks are kept.
 
 ## The code
 
