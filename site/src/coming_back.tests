@@ -1,8 +1,7 @@
 // Tests of leaving the page partway through an attempt. Each second of driving takes about one.
 import test_tabs { BrowserTab, css, open_blank_tab, open_tab, wait }
-import ./game/attempt { shuttle }
 import ./game/driver { Control }
-import ./game/drives { Leg, bump, driven, saved_drive, tidy }
+import ./game/drives { Leg, bump, driven, saved_drive, shuttle, tidy }
 import ./game/game { Game }
 import ./game/saved
 import ./readings {

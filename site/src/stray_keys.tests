@@ -1,7 +1,7 @@
 // Tests that Space and Enter only work a button that the player has Tabbed to.
 import random { Rng }
 import test_tabs { BrowserTab, css, in_row, wait }
-import ./game/attempt { shuttle }
+import ./game/drives { shuttle }
 import ./game/saved
 import ./readings { dialog_count, hint, meadow, sandy_bottom, site, tallies, verdict }
 import ./visit { Device, Visit, open_on }

@@ -1,8 +1,7 @@
 // Tests of what can be seen in windows of different shapes, and of what's in front of it.
 import random { Rng }
 import test_tabs { BoundingBox, BrowserTab, css, in_row, wait }
-import ./game/attempt { battering }
-import ./game/drives { bump, saved_drive, shunt }
+import ./game/drives { battering, bump, saved_drive, shunt }
 import ./game/saved
 import ./readings { boxes_in, dialog_count, hint, overlays, panels, site, tallies }
 import ./rules/entry { Entry }

@@ -1,10 +1,8 @@
 import random
-import ../rules/move { Pedals }
-import ../rules/planner
-import ../rules/progress { Progress }
 import ./driver { Control }
-import ./drives { Leg, bump, driven, follow, pause, tidy }
+import ./drives { Leg, attempt_of, bump, driven, follow, pause, shuttle, tidy }
 import ./game { Game }
+import ./playing { hold, pass }
 import ./tour { Tour }
 
 fn attempt_in(game: Game) -> Attempt { game.attempt() else panic("there's nothing to keep") }
@@ -13,17 +11,6 @@ fn come_back(game: Game) -> Game { Game.restored(attempt_in(game)) else panic("i
 
 fn come_back_to(tour: Tour) -> Tour {
   Tour.restored(attempt_in(tour.game)) else panic("it was refused")
-}
-
-fn pass(edit tour: Tour, seconds: Int) {
-  for _ in 0..seconds * 60 { tour.tick() }
-}
-
-fn hold(edit tour: Tour, control: Control, seconds: Int) {
-  tour.hold(:pointer(1), control)
-  pass(edit tour, seconds)
-  tour.release_all()
-  tour.tick()
 }
 
 test "a bump comes back with its wince, and leaning on it costs no other" {
@@ -172,39 +159,6 @@ test "an attempt is refused unless its moves end as it says, short of the pitch"
   ] {
     expect Game.restored(wrong) is none
   }
-}
-
-// What some moves at Buttercup Meadow really come to.
-fn attempt_of(take moves: List<Move>, number: Size = 0) -> Attempt {
-  site = planner.plan(number)
-  var progress = Progress { rig: site.start }
-  for move in moves {
-    progress = progress.after(site.field, move) else panic("it has parked")
-  }
-
-  Attempt { number, moves, was_helped: false, rig: progress.rig, wheel: 0, score: progress.score() }
-}
-
-// It goes back 3 meters and forward again, over and over.
-pub fn shuttle(steps: Size) -> Attempt {
-  attempt_of(List.filled_by(steps, step => Move {
-    pedals: if step / 100 % 2 == 0 { Pedals.reverse } else { Pedals.forward },
-    is_step_due: true,
-  }))
-}
-
-// It reverses into what's behind it and pulls forward a step, for this many bumps and pulls.
-pub fn battering(number: Size, times: Size) -> Attempt {
-  site = planner.plan(number)
-  var progress = Progress { rig: site.start }, moves = List<Move>()
-  while progress.pulls < times {
-    pedals = if progress.latest is :bump(_) { Pedals.forward } else { Pedals.reverse }
-    move = Move { pedals, is_step_due: true }
-    progress = progress.after(site.field, move) else panic("it has parked")
-    moves.push(move)
-  }
-
-  attempt_of(moves, number)
 }
 
 test "an attempt is kept up to 1,200.0 m, and no further" {

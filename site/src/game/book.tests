@@ -1,12 +1,8 @@
 import ../rules/field { Hazard }
-import ../rules/fixtures { site_with, tap_at }
-import ../rules/move { Move, Pedals }
+import ../rules/fixtures { site_with, steps, tap_at }
+import ../rules/move { Move }
 import ./driver { Control }
 import ./drives { bump, driven, follow, shunt, tidy }
-
-fn steps(count: Size, pedals: Pedals) -> List<Move> {
-  List.filled(count, Move { pedals, is_step_due: true })
-}
 
 // A straight drive of 29 meters, made longer by pulling forward and back. With a bump, the first
 // pull ends at a tap.

@@ -1,4 +1,4 @@
-import ./samples { layouts }
+import ./sample_layouts { layouts }
 
 data Audience { game: Game, bubbles: Bubbles = Bubbles() }
 

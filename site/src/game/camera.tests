@@ -1,7 +1,7 @@
 import ../rules/curve { Curve }
 import ../rules/field { Hazard }
 import ../rules/fixtures { field_with, site_with, straight_rig }
-import ./samples { layouts }
+import ./sample_layouts { layouts }
 import ./trail { Trail }
 
 test "the view behind has room for any tent that the car's nose could swing into" {

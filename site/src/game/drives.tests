@@ -1,5 +1,9 @@
-// Three drives at Buttercup Meadow and one at Sandy Bottom, for tests of the game and of the page.
+// Drives and unfinished attempts, for tests of the game and of the page.
+import ../rules/move { Move, Pedals }
+import ../rules/planner
+import ../rules/progress { Progress }
 import ../rules/rig { Wheel }
+import ./attempt { Attempt }
 import ./driver { Control }
 import ./game { Game }
 import ./saved
@@ -16,10 +20,12 @@ pub fn pause(time: Duration) -> Leg { Leg { wheel: 0, pedal: none, time } }
 const bends: List<Leg> = [back(28, 4s), back(-112, 5s), back(-294, 3s)]
 const wider_bends = bends + [back(-49, 3s), back(0, 5s)]
 
+// These three park at Buttercup Meadow.
 pub const tidy = bends + [back(0, 8s)]
 pub const shunt = [ahead(1s), back(0, 1s)][..] + wider_bends
 pub const bump = [back(0, 8s), ahead(7300ms)][..] + wider_bends
 
+// This parks at Sandy Bottom.
 pub const through_dunes =
   [28, -28, -168, -182, -294, 98, 140, 224, 70, -28, -238].map(wheel => back(wheel, 3s))
 
@@ -41,6 +47,39 @@ pub fn driven(legs: [Leg], number: Size = 0) -> Game {
 
 pub fn saved_drive(legs: [Leg], number: Size = 0) -> Text {
   saved.text_of_entry(driven(legs, number).entry() else panic("it doesn't park"))
+}
+
+// The attempt that some moves really come to, from the start of a site.
+pub fn attempt_of(take moves: List<Move>, number: Size = 0) -> Attempt {
+  site = planner.plan(number)
+  var progress = Progress { rig: site.start }
+  for move in moves {
+    progress = progress.after(site.field, move) else panic("it has parked")
+  }
+
+  Attempt { number, moves, was_helped: false, rig: progress.rig, wheel: 0, score: progress.score() }
+}
+
+// It goes back 3 meters and forward again, over and over.
+pub fn shuttle(steps: Size) -> Attempt {
+  attempt_of(List.filled_by(steps, step => Move {
+    pedals: if step / 100 % 2 == 0 { Pedals.reverse } else { Pedals.forward },
+    is_step_due: true,
+  }))
+}
+
+// It reverses into what's behind it and pulls forward a step, for this many bumps and pulls.
+pub fn battering(number: Size, times: Size) -> Attempt {
+  site = planner.plan(number)
+  var progress = Progress { rig: site.start }, moves = List<Move>()
+  while progress.pulls < times {
+    pedals = if progress.latest is :bump(_) { Pedals.forward } else { Pedals.reverse }
+    move = Move { pedals, is_step_due: true }
+    progress = progress.after(site.field, move) else panic("it has parked")
+    moves.push(move)
+  }
+
+  attempt_of(moves, number)
 }
 
 test "each drive parks, and its distance counts the way forward as well as back" {

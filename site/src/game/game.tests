@@ -2,33 +2,13 @@ import ../rules/field { Hazard, Obstacle, Thing }
 import ../rules/fixtures { site_from, site_with, tap_at }
 import ../rules/geometry { Point }
 import ../rules/rig { Rig, Wheel }
-import ./driver { Control }
+import ./playing { hold, let_go, pass, press }
 import ./sayings { sayings_on }
 
 const buttercup_meadow = 0
 const sandy_bottom = 1
 const sunset_view = 4
 const late_arrivals = 5
-
-fn pass(edit game: Game, seconds: Int) {
-  for _ in 0..seconds * 60 { game.tick() }
-}
-
-fn press(edit game: Game, control: Control) {
-  game.driver.hold(control)
-  game.tick()
-}
-
-fn let_go(edit game: Game) {
-  game.driver.release_all()
-  game.tick()
-}
-
-fn hold(edit game: Game, control: Control, seconds: Int) {
-  game.driver.hold(control)
-  pass(edit game, seconds)
-  let_go(edit game)
-}
 
 // Plays on until something happens, and returns how far the car went.
 fn meters_until(edit game: Game, has_happened: fn(Drive) -> Bool) -> F64 {

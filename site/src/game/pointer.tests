@@ -1,5 +1,5 @@
 import ../rules/geometry { direction }
-import ./samples { layouts }
+import ./sample_layouts { layouts }
 
 test "wherever the pitch is, it's in plain sight, or else the pointer is and aims at it" {
   layout = layouts[each(0..layouts.size)]

@@ -1,5 +1,5 @@
 import random
-import ../rules/fixtures { site_with, tap_at }
+import ../rules/fixtures { boxed_in_site, site_with }
 import ../rules/move { Pedals }
 import ../rules/progress { Progress }
 
@@ -53,10 +53,10 @@ test "a long stop keeps its jackknife" {
   expect has_jackknifed
 }
 
-// The rig is boxed in by taps, so that there are bumps in the middle of long and busy stops.
+// At this site there are bumps in the middle of long and busy stops.
 test "however the player fidgets, the recording goes the same way, with no stop over 2 seconds" {
   set_time_limit(4m)
-  site = site_with([tap_at(4.2, 0.0), tap_at(3.3, 1.3), tap_at(3.3, -1.3), tap_at(-7.0, 1.6)])
+  site = boxed_in_site()
   var rng = random.new(each(0..8)), recording = Recording(), drive = Drive(site)
   var path = List<Progress>()
   for _ in 0..60 {

@@ -1,8 +1,5 @@
 import ./drives { driven, shunt }
-
-fn pass(edit tour: Tour, seconds: Int) {
-  for _ in 0..seconds * 60 { tour.tick() }
-}
+import ./playing { pass }
 
 test "left alone, the warden parks perfectly at one campsite after another" {
   set_time_limit(4m)

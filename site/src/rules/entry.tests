@@ -1,9 +1,4 @@
-import ./fixtures { site_with, tap_at }
-import ./move { Pedals }
-
-fn steps(count: Size, pedals: Pedals) -> List<Move> {
-  List.filled(count, Move { pedals, is_step_due: true })
-}
+import ./fixtures { site_with, steps, tap_at }
 
 // The tap stops the car after 18 steps forward, and the pitch is 967 behind the start.
 fn is_accepted(moves: List<Move>, pulls: Int, bumps: Int, distance: Int) -> Bool {

@@ -1,5 +1,7 @@
+// Small sites and plain moves, for tests of the rules and of the game.
 import ./field { Field, Hazard }
 import ./geometry { Point, Rectangle, point }
+import ./move { Move, Pedals }
 import ./rig { Rig }
 import ./site { Site }
 
@@ -21,6 +23,11 @@ pub fn site_with(take hazards: List<Hazard>) -> Site {
     else panic("the way is blocked")
 }
 
+// Taps stand close round the rig, so that almost any drive keeps bumping.
+pub fn boxed_in_site() -> Site {
+  site_with([tap_at(4.2, 0.0), tap_at(3.3, 1.3), tap_at(3.3, -1.3), tap_at(-7.0, 1.6)])
+}
+
 // The same straight reverse, with this much room between the caravan's right side and the hedge.
 pub fn site_along_hedge(room: F64) -> Site {
   start = Rig { axle: point(0.0, 44.0 - 1.15 - room), heading: 0.0 }
@@ -36,4 +43,8 @@ pub fn site_from(start: Rig, take hazards: List<Hazard>) -> Site {
   field = Field { hazards, pitch: Rectangle { ..rigs[200].caravan(), length: 7.4, width: 4.0 } }
   steps = rigs.find_where(rig => field.is_parked(rig)) else panic("the last one is parked")
   Site.checked(field, start, List.filled(steps, 150)) else panic("the way is blocked")
+}
+
+pub fn steps(count: Size, pedals: Pedals) -> List<Move> {
+  List.filled(count, Move { pedals, is_step_due: true })
 }

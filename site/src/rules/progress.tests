@@ -1,11 +1,10 @@
 import random
-import ./fixtures { site_with, tap_at }
+import ./fixtures { boxed_in_site }
 import ./move { Pedals }
 
-// The rig is boxed in by taps, so that it keeps bumping.
 test "the progress that some moves make gives just the drive that they would" {
   set_time_limit(2m)
-  site = site_with([tap_at(4.2, 0.0), tap_at(3.3, 1.3), tap_at(3.3, -1.3), tap_at(-7.0, 1.6)])
+  site = boxed_in_site()
   var rng = random.new(each(0..4)), drive = Drive(site), progress = Progress { rig: site.start }
   for _ in 0..40 {
     (wheel, pedals) = (rng.between(-540, 540), Pedals.all[rng.below(4)])
