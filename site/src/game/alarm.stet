@@ -10,9 +10,6 @@ import ./driver { tick_seconds }
 const ring_speed: F32 = 7
 const ring_spacing: F32 = 5.2
 
-// This many meters round the middle of a wince are kept in sight too.
-pub const wince_margin = 1.5
-
 // `age` is in seconds. `urgency` goes from 0 to 1 as the bump draws near.
 pub data Alarm { at: Vec2, age: F32, urgency: F32 }
 

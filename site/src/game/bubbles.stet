@@ -60,7 +60,9 @@ fn Bubbles.place(self, remark: Remark, size: Point, layout: Layout, game: Game) 
   to_tail = point(0.0, size.y / 2.0)
   area = Area.around(viewport.pixel_of(speaker) - to_tail, size)
   if layout.is_clear(area) { return Bubble { remark, speaker, area } }
-  if @showing(remark) is not none and is_over_wince(area, game) { return none }
+  if @showing(remark) is not none and near_wince.ends_bubble(area, game.alarm, viewport) {
+    return none
+  }
 
   // The new speaker has to be inside the hedge, and there's nobody in the parting.
   field = viewport.area_round(bounds.corners(), 0.0)
@@ -73,11 +75,6 @@ fn Bubbles.place(self, remark: Remark, size: Point, layout: Layout, game: Game) 
     footprints(game.drive.curve.rigs, 50).map(body => viewport.area_round(body.corners(), 0.5))
   moved = try Layout { window: within, covers: layout.covers + parting }.room_for(area)
   Bubble { remark, speaker: viewport.place_at(moved.center() + to_tail), area: moved }
-}
-
-fn is_over_wince(area: Area, game: Game) -> Bool {
-  game.alarm is some(alarm)
-    and not area.misses(game.viewport().area_round([alarm.at.to_f64()], 0.0))
 }
 
 // Until you park, that's the pointer or the pitch, and any wince. Then it's the rig and its tracks.

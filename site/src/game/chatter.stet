@@ -5,8 +5,8 @@ import ../rules/field { Outcome, bounds }
 import ../rules/geometry { Point, point }
 import ../rules/rig { footprints }
 import ./advice { advice_for }
-import ./alarm
 import ./campsites { Campsite }
+import ./near_wince
 import ./sayings { Topic, sayings_on }
 
 const seconds_shown = 3.4
@@ -40,7 +40,7 @@ pub fn Chatter.tick(edit self, drive: Drive, campsite: Campsite, middle: Point, 
   claim every remark in @remarks { is_honest(remark.topic, drive) }
 
   @remarks.retain(remark => remark.until > time and is_honest(remark.topic, drive))
-  @remarks.retain(remark => not covers_wince(remark.at, drive))
+  @remarks.retain(remark => not near_wince.rules_out_speaker(remark.at, drive))
   if @news(drive) is some(topic) {
     @say(topic, drive, middle, time)
   } else if time >= @quiet_until {
@@ -97,7 +97,7 @@ fn Chatter.find_speaker(edit self, drive: Drive, middle: Point) -> Point? {
   parting = footprints(drive.curve.rigs, 50)
   for _ in 0..40 {
     at = middle + (point(@rng.float(), @rng.float()) - 0.5) * 17.0
-    if covers_wince(at, drive) { continue }
+    if near_wince.rules_out_speaker(at, drive) { continue }
     covers_parting = parting.any(body => body.distance_to(at - point(0.0, 1.0)) < 4.0)
     covers_remark =
       @remarks.any(other => (other.at.x - at.x).abs() < 11.0 and (other.at.y - at.y).abs() < 3.5)
@@ -105,11 +105,4 @@ fn Chatter.find_speaker(edit self, drive: Drive, middle: Point) -> Point? {
   }
 
   none
-}
-
-// A wince that's near the rig can start among the speakers, under a bubble.
-fn covers_wince(speaker: Point, drive: Drive) -> Bool {
-  obstacle = drive.wince() else return false
-  from_wince = speaker - alarm.place_of(obstacle, drive)
-  from_wince.x.abs() < 9.0 and -1.0 < from_wince.y < 5.5
 }

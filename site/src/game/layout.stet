@@ -42,6 +42,12 @@ fn Area.parts_beside(self, cover: Area) -> [Area; 4] {
   ]
 }
 
+pub data Circle { center: Point, radius: F64 }
+
+pub fn Circle.overlaps(self, area: Area) -> Bool {
+  (@center - @center.max(area.low).min(area.high)).length() < @radius
+}
+
 pub data Layout { window: Area, covers: List<Area> = [] }
 
 pub fn Layout.new(size: Point, take covers: List<Area> = []) -> Layout {

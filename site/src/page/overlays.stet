@@ -1,18 +1,26 @@
 // What lies over the canvas. Where each thing is depends on the window and on how its words have
 // wrapped, so it has to be measured.
 import browser
-import ../game/alarm { wince_margin }
 import ../game/chatter { Remark }
 import ../game/game { Game }
 import ../game/layout { Area, Layout }
+import ../game/near_wince
 import ../rules/geometry { Point, point }
 
-const panels = ".sign, .toolbar, .hint, .pedal, .wheel, [role=tooltip]"
-const overlays = ".sign, .toolbar, .hint, .pedal, .wheel, .flag-pointer, .bubble"
+// These are in both lists below. The verdict is measured apart, and nobody winces once it's there.
+const panels = ".sign, .toolbar, .hint, .pedal, .wheel"
+
+// The pointer and the bubbles keep clear of these. A tooltip is only in this list, so it never
+// fades.
+const covers_to_avoid = "{panels}, [role=tooltip]"
+
+// The pointer and the bubbles are only in this list, or they'd have to keep clear of themselves.
+// They try to keep off a wince, but the pointer can't in a window that has no room for it.
+const things_to_fade = "{panels}, .flag-pointer, .bubble"
 
 pub fn measure(canvas: HTMLCanvasElement) -> Layout {
   var covers = List<Area>()
-  for panel in document.query_selector_all(panels) { covers.push(area_of(panel)) }
+  for cover in document.query_selector_all(covers_to_avoid) { covers.push(area_of(cover)) }
 
   // The verdict slides up into its place, which is kept for it from the start.
   if document.query_selector(".verdict")?.as<HTMLElement>() is some(verdict) {
@@ -32,13 +40,10 @@ pub fn measure_remarks(remarks: [Remark]) -> Map<Int, Point> {
   })
 }
 
-// The wince is the only warning that a player gets, so whatever is in front of its middle fades.
 pub fn fade_over_wince(game: Game) {
-  middle = game.alarm.map(alarm => game.viewport().pixel_of(alarm.at.to_f64()))
-  reach =
-    game.viewport().pixel_of(point(wince_margin, 0.0)).x - game.viewport().pixel_of(Point.zero()).x
-  for overlay in document.query_selector_all(overlays) {
-    is_in_front = middle is some(pixel) and pixels_between(area_of(overlay), pixel) < reach
+  too_near = near_wince.fading_circle(game.alarm, game.viewport())
+  for overlay in document.query_selector_all(things_to_fade) {
+    is_in_front = too_near is some(circle) and circle.overlaps(area_of(overlay))
     _ = overlay.toggle_attribute("data-see-through", force: is_in_front)
   }
 }
@@ -46,8 +51,4 @@ pub fn fade_over_wince(game: Game) {
 fn area_of(element: Element) -> Area {
   box = element.get_bounding_client_rect()
   Area { low: point(box.left, box.top), high: point(box.right, box.bottom) }
-}
-
-fn pixels_between(area: Area, pixel: Point) -> F64 {
-  (pixel - pixel.max(area.low).min(area.high)).length()
 }
