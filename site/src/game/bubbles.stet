@@ -13,6 +13,9 @@ import ./pointer { middle_of_pitch, pointer_in }
 // puts it 12 above its speaker, for the tail.
 const trimmings = point(6.0, 15.0)
 
+// This many meters are left round the tracks, the rig or the parting, when a bubble keeps off them.
+const elbow_room = 0.5
+
 // `speaker` is a place in the field, and shows at the middle of the bottom of `area`.
 pub data Bubble { remark: Remark, speaker: Point, area: Area }
 
@@ -71,8 +74,8 @@ fn Bubbles.place(self, remark: Remark, size: Point, layout: Layout, game: Game) 
     high: layout.window.high.min(field.high + point(size.x / 2.0, 0.0)),
   }
 
-  parting =
-    footprints(game.drive.curve.rigs, 50).map(body => viewport.area_round(body.corners(), 0.5))
+  parting = footprints(game.drive.curve.rigs, 50)
+    .map(body => viewport.area_round(body.corners(), elbow_room))
   moved = try Layout { window: within, covers: layout.covers + parting }.room_for(area)
   Bubble { remark, speaker: viewport.place_at(moved.center() + to_tail), area: moved }
 }
@@ -81,9 +84,10 @@ fn Bubbles.place(self, remark: Remark, size: Point, layout: Layout, game: Game) 
 fn kept_in_sight(game: Game) -> List<Area> {
   viewport = game.viewport()
   if game.drive.is_parked() {
-    patches =
-      game.trail.patches() + [game.drive.rig.car().corners(), game.drive.rig.caravan().corners()]
-    return patches.map(places => viewport.area_round(places, 0.5))
+    tracks =
+      game.trail.patches().map(patch => viewport.area_round([patch.low, patch.high], elbow_room))
+    bodies = [game.drive.rig.car(), game.drive.rig.caravan()]
+    return tracks + bodies.map(body => viewport.area_round(body.corners(), elbow_room))
   }
 
   pitch = middle_of_pitch(viewport.pixel_of(game.drive.site.field.pitch.center))

@@ -31,10 +31,10 @@ test "every rut lies in a patch, even after the oldest have gone" {
   for index, rut in trail.ruts {
     expect patches[index / 60 * 3..][..3].any(
       patch => [rut.from, rut.to].all(
-        end => end.to_f64().max(patch[0]).min(patch[1]) == end.to_f64()
+        end => end.to_f64().max(patch.low).min(patch.high) == end.to_f64()
       )
     )
   }
 
-  expect patches.all(patch => (patch[1] - patch[0]).length() < 8.0)
+  expect patches.all(patch => (patch.high - patch.low).length() < 8.0)
 }
