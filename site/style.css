@@ -12,18 +12,25 @@
   --raised: 0 3px 12px rgb(0 0 0 / 0.55);
 
   /* Words over the field are sized in --rem, which follows the browser's font size as far as the
-     window has --room, and is never cut below 16 pixels. Their boxes are sized in --box. Each layout
-     sets its own --room. The help and the book can scroll, so they use the real rem. */
-  --room: min(2.5vw, 4vh);
-  --box: clamp(16px, var(--room), 1rem);
-  --rem: min(1rem, var(--box));
+     window has --room, and is never cut below 16 pixels. Their boxes are sized in --box-px, which is
+     one pixel for text of 16 and grows with it. The help and the book can scroll, so they use the
+     real rem. Each layout sets its own --room. This one has room for 24-pixel text at 960 by 600. */
+  --room: min(100vw * 24 / 960, 100vh * 24 / 600);
+  --text-that-fits: clamp(16px, var(--room), 1rem);
+  --rem: min(1rem, var(--text-that-fits));
+  --box-px: calc(var(--text-that-fits) / 16);
   --words: calc(0.875 * var(--rem));
   --small-words: calc(0.93 * var(--words));
   --button: calc(2 * var(--rem));
+
+  /* The sign and the toolbar stand this far from the window's edges. */
+  --edge: 14px;
+  --panel-border: 3px;
+  --toolbar-padding: 2px;
 }
 
 @media (pointer: coarse) {
-  :root { --words: var(--rem); --small-words: calc(0.875 * var(--rem)); --button: calc(2.75 * var(--box)); }
+  :root { --words: var(--rem); --small-words: calc(0.875 * var(--rem)); --button: calc(44 * var(--box-px)); }
 }
 
 html, body { height: 100%; margin: 0; overflow: hidden; background: var(--pine); }
@@ -35,7 +42,7 @@ canvas { position: fixed; inset: 0; width: 100%; height: 100%; touch-action: non
 
 .sign, .toolbar, .verdict, .no-gpu {
   position: fixed;
-  border: 3px solid var(--cream);
+  border: var(--panel-border) solid var(--cream);
   border-radius: 14px;
   background: var(--pine);
   color: var(--cream);
@@ -47,7 +54,7 @@ canvas { position: fixed; inset: 0; width: 100%; height: 100%; touch-action: non
 .no-gpu { top: 50%; left: 50%; translate: -50% -50%; padding: 1rem 1.5rem; }
 
 /* The site's sign */
-.sign { top: 14px; left: 14px; width: calc(16.875 * var(--box)); padding: 10px 16px; pointer-events: none; }
+.sign { top: var(--edge); left: var(--edge); width: calc(270 * var(--box-px)); padding: 10px 16px; pointer-events: none; }
 .sign h1 { font-size: calc(1.2 * var(--rem)); color: var(--butter); white-space: nowrap; }
 .sign h2 { margin-top: 4px; font-size: calc(0.95 * var(--rem)); }
 .sign p { font-size: calc(0.8 * var(--rem)); font-style: italic; line-height: 1.3; opacity: 0.85; }
@@ -56,7 +63,7 @@ canvas { position: fixed; inset: 0; width: 100%; height: 100%; touch-action: non
 .sign dd { margin: 0; font-size: calc(1.15 * var(--rem)); font-weight: 700; line-height: 1.1; animation: tally 0.8s; }
 @keyframes tally { from { color: #ff7fab; scale: 1.35; } }
 
-.toolbar { top: 14px; right: 14px; display: flex; gap: 0; padding: 2px; }
+.toolbar { top: var(--edge); right: var(--edge); display: flex; gap: 0; padding: var(--toolbar-padding); }
 .toolbar button { width: var(--button); height: var(--button); min-height: 0; padding: 0; color: inherit; }
 .toolbar button:hover { background: rgb(255 255 255 / 0.18); }
 .toolbar button[aria-pressed="true"] { background: var(--butter); color: var(--ink); }
@@ -81,7 +88,7 @@ canvas { position: fixed; inset: 0; width: 100%; height: 100%; touch-action: non
   pointer-events: auto;
   touch-action: none;
 }
-.pedal { width: calc(6.75 * var(--box)); height: calc(3.375 * var(--box)); min-height: 0; border-radius: 14px; font-weight: 700; }
+.pedal { width: calc(108 * var(--box-px)); height: calc(54 * var(--box-px)); min-height: 0; border-radius: 14px; font-weight: 700; }
 .pedal.held { background: var(--butter); color: var(--ink); translate: 0 2px; }
 .wheel { width: 104px; height: 104px; padding: 2px; border-radius: 50%; cursor: ew-resize; }
 .wheel svg { display: block; width: 100%; height: 100%; fill: none; }
@@ -201,26 +208,14 @@ main:has(dialog, .no-gpu) .bubble { visibility: hidden; }
 .book .unsaved { margin: 6px 0; padding: 4px 10px; background: var(--butter); }
 .book .choices { display: flex; justify-content: end; gap: 6px; }
 
-/* A wide window has room for the dashboard in a corner, where it's less often over a wince. */
-@media (min-aspect-ratio: 1) {
-  .dashboard { inset: auto 14px 14px auto; width: calc(21.25 * var(--box)); }
-}
-
-@media (max-width: 640px), (max-height: 480px) {
-  .sign { top: 8px; left: 8px; width: calc(13.4375 * var(--box)); padding: 6px 12px; }
-  .sign h1 { font-size: calc(0.95 * var(--rem)); }
-  .sign h2 { margin: 0; font-size: calc(0.8 * var(--rem)); }
-  .sign p { display: none; }
-  .toolbar { top: 8px; right: 8px; }
-}
-
+/* The book gives way in three steps as the window narrows. First, a phone has a smaller heading,
+   whatever the size of its text. */
 @media (max-width: 540px) {
-  :root { --room: min(100vw / 22.5, 2.5vh); }
-  .toolbar { flex-direction: column; }
   .book h2 { font-size: 1.1rem; }
 }
 
-/* These widths are in em, since larger text needs a narrow book's layout in a wider window. */
+/* Second, the columns go, and a row's buttons stand beside its words. That's at the same 540 pixels
+   for text of 16, but it's in em, since larger text needs it in a wider window. */
 @media (max-width: 33.75em) {
   .book { padding-right: 10px; }
   .book thead { display: none; }
@@ -231,18 +226,48 @@ main:has(dialog, .no-gpu) .bubble { visibility: hidden; }
   .book .choices { flex-direction: column; }
 }
 
+/* Third, the buttons go under the words. That takes larger text on a phone, such as 24 pixels in a
+   window of 480. */
 @media (max-width: 20em) {
   .book tr, .book td { display: block; }
   .book .choices { flex-direction: row; justify-content: start; }
   .book .choices button { scroll-margin-top: 9rem; }  /* The rest of its row is above it. */
 }
 
-/* A sideways phone keeps its middle clear. At 320 high, that leaves 80 pixels above it and below. */
-@media (orientation: landscape) and (max-height: 480px) {
-  :root { --room: min(2.5vw, 5vh); }
+/* A wide window has room for the dashboard in a corner, where it's less often over a wince. */
+@media (min-aspect-ratio: 1) {
+  .dashboard { inset: auto 14px 14px auto; width: calc(340 * var(--box-px)); }
+}
 
-  /* The sign stops short of the six tools, and the site's name goes under the title if it has to. */
-  .sign { width: max-content; max-width: calc(100vw - 6 * var(--button) - 34px); padding: 3px 12px; line-height: 1.2; }
+/* A small window has a smaller sign, without its notice. */
+@media (max-width: 640px), (max-height: 480px) {
+  :root { --edge: 8px; }
+  .sign { width: calc(215 * var(--box-px)); padding: 6px 12px; }
+  .sign h1 { font-size: calc(0.95 * var(--rem)); }
+  .sign h2 { margin: 0; font-size: calc(0.8 * var(--rem)); }
+  .sign p { display: none; }
+}
+
+/* An upright phone has the toolbar down the side, and room for 16-pixel text at 360 by 640. */
+@media (max-width: 540px) {
+  :root { --room: min(100vw * 16 / 360, 100vh * 16 / 640); }
+  .toolbar { flex-direction: column; }
+}
+
+/* A sideways phone keeps its middle clear. At 320 high, that leaves 80 pixels above it and below.
+   It has room for 16-pixel text at 640 by 320. */
+@media (orientation: landscape) and (max-height: 480px) {
+  :root { --room: min(100vw * 16 / 640, 100vh * 16 / 320); }
+
+  /* The sign stops short of the six tools, and the site's name goes under the title if it has to.
+     There's an --edge at each side of the window, and a third between the sign and the toolbar. */
+  .sign {
+    --toolbar-width: calc(6 * var(--button) + 2 * (var(--toolbar-padding) + var(--panel-border)));
+    width: max-content;
+    max-width: calc(100vw - var(--toolbar-width) - 3 * var(--edge));
+    padding: 3px 12px;
+    line-height: 1.2;
+  }
   .sign h1, .sign h2 { display: inline-block; line-height: inherit; }
   .sign h1 { margin: 0 12px 0 0; }
   .sign dl { margin: 0; }
@@ -250,9 +275,9 @@ main:has(dialog, .no-gpu) .bubble { visibility: hidden; }
   .sign dd { font-size: calc(0.95 * var(--rem)); }
 
   .dashboard { inset: auto 8px 6px; display: flex; justify-content: end; align-items: end; width: auto; }
-  .hint { max-width: calc(23.75 * var(--box)); margin: 0 auto 0 0; font-size: calc(0.85 * var(--rem)); line-height: 1.3; }
+  .hint { max-width: calc(380 * var(--box-px)); margin: 0 auto 0 0; font-size: calc(0.85 * var(--rem)); line-height: 1.3; }
   .controls { flex: none; gap: 8px; }
-  .pedal { width: calc(6.25 * var(--box)); padding: 0; }
+  .pedal { width: calc(100 * var(--box-px)); padding: 0; }
   .wheel { width: 70px; height: 70px; }
 
   .verdict { bottom: 6px; flex-wrap: nowrap; gap: 12px; padding: 4px 12px; }
