@@ -26,16 +26,12 @@ pub fn run(canvas: HTMLCanvasElement) {
   var last_frame = await Window.next_frame(), unspent = head_start_seconds
   loop {
     now = await Window.next_frame()
+    elapsed = min((now - last_frame) / 1000.0, longest_frame_seconds)
+    seconds = if play.tour.is_paused { 0.0 } else { elapsed }
+    last_frame = now
 
     // Ticks are all the same length, so what's left of a frame's time goes toward the next.
-    seconds = if play.tour.is_paused {
-      0.0
-    } else {
-      min((now - last_frame) / 1000.0, longest_frame_seconds)
-    }
-
     unspent += seconds
-    last_frame = now
     while unspent >= tick_seconds {
       note_held_controls()
       play.tick()
