@@ -22,6 +22,13 @@ pub fn Pilot.drivers(self) -> Drivers {
 
 // Only the player goes by what `driver` is holding.
 pub fn Pilot.tick(edit self, edit drive: Drive, edit driver: Driver) {
+  // Whoever it is, the rig takes at most one step, and only the way that the crowd is looking.
+  claim identical(drive.rig, old drive.rig)
+    or identical(drive.rig, (old drive.rig).rolled(drive.wheel, drive.curve.gear))
+
+  // A bump is only charged for the thing that they're wincing at.
+  claim drive.bumps == old drive.bumps or drive.bumps.last() == drive.wince()
+
   match edit self {
     :player(player) => player.tick(edit drive, edit driver)
     :warden(warden) => warden.tick(edit drive)
