@@ -1,11 +1,32 @@
-// Tests of the page as a whole: its GPU, its sign and toolbar, and when the warden starts. The
-// other .tests files in this folder each take one subject, apart from the helpers in readings.tests
-// and visit.tests.
+// Tests of the page as a whole: a first drive, the GPU, the sign and toolbar, and when the warden
+// starts. The other .tests files in this folder each take one subject, apart from the helpers in
+// readings.tests and visit.tests.
 import test_tabs { css, open_tab, wait }
-import ./readings { hint, site, tallies }
-import ./visit { Visit, is_orange, is_white }
+import ./game/drives { tidy }
+import ./readings { hint, site, tallies, verdict }
+import ./visit { Visit, is_orange, is_pink, is_white }
 
 with test_tabs
+
+test "README.md's first drive goes as it says" {
+  set_time_limit(30m)
+  var visit = Visit(width: 400, height: 640)
+  tab = visit.tab
+  tab.press("r")
+  visit.pass(3s)
+  expect visit.percent(visit.middle_of_wince(), 1.5, is_pink) > 30
+
+  visit.hold(:reverse, 8s, is_drawn: false)
+  expect tallies(tab) == ["30,000", "0", "1"]
+
+  tab.press("p")
+  wait(22s)
+  expect verdict(tab) == ["That's how it's done", "33.0 m"]
+
+  tab.click("Have another go")
+  visit.follow(tidy)
+  expect verdict(tab) == ["One perfect reverse", "33.2 m", "A new best"]
+}
 
 test "without a GPU, the page says so" {
   tab = open_tab("/")
